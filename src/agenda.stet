@@ -1,0 +1,47 @@
+// The event clock: what is due to happen, and in which order.
+
+// Deadlines come after everything else in their instant, so that a wait which ends just as its
+// time runs out still counts as a success.
+pub data Due { time: Int, is_deadline: Bool }
+
+type Entry<T> { due: Due, serial: Int, event: T }
+
+pub type Agenda<T> { pub readonly now: Int, entries: Heap<Entry<T>>, next_serial: Int }
+  // The clock never jumps over an event.
+  claim every entry in @entries.items() { entry.due.time >= @now }
+  claim is_heap(@entries.items(), comes_before)
+
+  // The clock never runs backward.
+  claim every method { @now >= old @now }
+
+fn comes_before<T>(a: Entry<T>, b: Entry<T>) -> Bool {
+  if a.due.time != b.due.time { return a.due.time < b.due.time }
+  if a.due.is_deadline != b.due.is_deadline { return b.due.is_deadline }
+
+  a.serial < b.serial
+}
+
+pub fn Agenda.new<T>() -> Agenda<T> { Agenda { now: 0, entries: Heap<Entry<T>>(), next_serial: 0 } }
+
+// Events that are due together come out in the order they were added.
+pub fn Agenda.add(edit self, due: Due, take event: T) {
+  require due.time >= @now
+  claim @now == old @now and @entries.size == old @entries.size + 1
+
+  @entries.push(Entry { due, serial: @next_serial, event }, comes_before)
+  @next_serial += 1
+}
+
+pub fn Agenda.next_due(self) -> Due? { @entries.peek()?.due }
+
+// Removes the next event, and moves the clock to its time.
+pub fn Agenda.advance(edit self) -> T? {
+  claim (result is none) == (old @entries.size == 0)
+  claim if (old self).next_due() is some(due) {
+    @now == due.time and @entries.size == old @entries.size - 1
+  }
+
+  entry = try @entries.pop(comes_before)
+  @now = entry.due.time
+  take entry.event
+}
