@@ -1,0 +1,183 @@
+// Expressions whose names and types have been checked, and how they're worked out.
+import random
+import ./time
+
+pub table Type | phrase: Str {
+  number       | "a number"
+  duration     | "a duration"
+  time         | "a time"
+  test         | "a test"
+}
+
+// An amount is a number, or a duration or a time in milliseconds. It's always finite.
+pub type Value = amount(F64) | truth(Bool)
+
+pub type Expression = constant(Value) | variable(Size) | apply(Operation, List<Expression>)
+
+// What an operation depends on, apart from its operands.
+pub type Input = nothing | chance | clock | person
+
+pub type Form = operator | function | word
+
+pub table Operation | form: Form | input: Input {
+  add               | :operator  | :nothing
+  subtract          | :operator  | :nothing
+  multiply          | :operator  | :nothing
+  divide            | :operator  | :nothing
+  negate            | :operator  | :nothing
+  equal             | :operator  | :nothing
+  unequal           | :operator  | :nothing
+  less              | :operator  | :nothing
+  at_most           | :operator  | :nothing
+  greater           | :operator  | :nothing
+  at_least          | :operator  | :nothing
+  both              | :operator  | :nothing
+  either            | :operator  | :nothing
+  opposite          | :operator  | :nothing
+  min               | :function  | :nothing
+  max               | :function  | :nothing
+  round             | :function  | :nothing
+  chance            | :function  | :chance
+  pick              | :function  | :chance
+  uniform           | :function  | :chance
+  triangular        | :function  | :chance
+  exponential       | :function  | :chance
+  about             | :function  | :chance
+  now               | :word      | :clock
+  size              | :word      | :person
+  member            | :word      | :person
+}
+
+// All that an expression can see. The defaults suit one that's outside any traveler or officer.
+pub data Scene { now: Int = 0, variables: [Value] = [], size: Int = 1, member: Int = 1 }
+
+// An expression has no value, or has one that can't be used.
+pub data BadValue { message: Text }
+
+pub fn Value.as_amount(self) -> F64 {
+  :amount(amount) = self else panic("the script's types were checked")
+  amount
+}
+
+pub fn Value.as_truth(self) -> Bool {
+  :truth(truth) = self else panic("the script's types were checked")
+  truth
+}
+
+// Rounds a time or a duration to the millisecond.
+pub fn Value.as_milliseconds(self) -> Int {
+  amount = @as_amount()
+  if amount < 0.0 {
+    fail BadValue { message: "a time or a duration can't be negative here" }
+  }
+
+  time.from_float(amount) else fail BadValue { message: "this is too far in the future" }
+}
+
+// Rounds a number to the nearest whole one.
+pub fn Value.as_count(self, least: Size) -> Size {
+  rounded = @as_amount().round()
+  if rounded < F64(least) { fail BadValue { message: "this has to be at least {least}" } }
+
+  rounded.to_int(least, 1 << 53) else fail BadValue { message: "this is too large to count" }
+}
+
+pub fn Expression.evaluate(self, scene: Scene, edit rng: random.Rng) -> Value {
+  match self {
+    :constant(value) => value
+    :variable(slot) => scene.variables[slot]
+    :apply(:both, operands) => :truth(operands.all(x => x.evaluate(scene, edit rng).as_truth()))
+    :apply(:either, operands) => :truth(operands.any(x => x.evaluate(scene, edit rng).as_truth()))
+    :apply(:pick, operands) => operands[rng.below(operands.size)].evaluate(scene, edit rng)
+    :apply(operation, operands) => {
+      values = operands.map(operand => operand.evaluate(scene, edit rng))
+      value = apply(operation, values, scene, edit rng)
+      if value is :amount(amount) and not amount.is_finite() {
+        fail BadValue { message: "the result is too large" }
+      }
+
+      value
+    }
+  }
+}
+
+fn apply(operation: Operation, values: [Value], scene: Scene, edit rng: random.Rng) -> Value {
+  match operation {
+    :add => :amount(values[0].as_amount() + values[1].as_amount())
+    :subtract => :amount(values[0].as_amount() - values[1].as_amount())
+    :multiply => :amount(values[0].as_amount() * values[1].as_amount())
+    :divide => :amount(divide(values[0].as_amount(), values[1].as_amount()))
+    :negate => :amount(-values[0].as_amount())
+    :equal => :truth(values[0] == values[1])
+    :unequal => :truth(values[0] != values[1])
+    :less => :truth(values[0].as_amount() < values[1].as_amount())
+    :at_most => :truth(values[0].as_amount() <= values[1].as_amount())
+    :greater => :truth(values[0].as_amount() > values[1].as_amount())
+    :at_least => :truth(values[0].as_amount() >= values[1].as_amount())
+    :opposite => :truth(not values[0].as_truth())
+    :min => :amount(min(values[0].as_amount(), values[1].as_amount()))
+    :max => :amount(max(values[0].as_amount(), values[1].as_amount()))
+    :round => :amount(values[0].as_amount().round())
+    :chance => :truth(chance(values[0].as_amount(), edit rng))
+    :uniform => :amount(uniform(values[0].as_amount(), values[1].as_amount(), edit rng))
+    :triangular => :amount(
+      triangular(values[0].as_amount(), values[1].as_amount(), values[2].as_amount(), edit rng)
+    )
+    :exponential => :amount(exponential(values[0].as_amount(), edit rng))
+    :about => :amount(log_normal(values[0].as_amount(), values[1].as_amount(), edit rng))
+    :now => :amount(F64(scene.now))
+    :size => :amount(F64(scene.size))
+    :member => :amount(F64(scene.member))
+    :both | :either | :pick => panic("these choose which of their operands to evaluate")
+  }
+}
+
+fn divide(dividend: F64, divisor: F64) -> F64 {
+  if divisor == 0.0 { fail BadValue { message: "this divides by zero" } }
+
+  dividend / divisor
+}
+
+fn chance(probability: F64, edit rng: random.Rng) -> Bool {
+  if not 0.0 <= probability <= 1.0 { fail BadValue { message: "a chance runs from 0% to 100%" } }
+
+  rng.float() < probability
+}
+
+fn uniform(low: F64, high: F64, edit rng: random.Rng) -> F64 {
+  if low > high {
+    fail BadValue { message: "uniform needs its lower value first" }
+  }
+
+  low + (high - low) * rng.float()
+}
+
+fn triangular(low: F64, likeliest: F64, high: F64, edit rng: random.Rng) -> F64 {
+  if not low <= likeliest <= high {
+    fail BadValue { message: "triangular needs the lowest, likeliest and highest, in that order" }
+  }
+
+  width = high - low
+  drawn = rng.float() * width
+  if drawn < likeliest - low { return low + (drawn * (likeliest - low)).sqrt() }
+
+  high - ((width - drawn) * (high - likeliest)).sqrt()
+}
+
+fn exponential(mean: F64, edit rng: random.Rng) -> F64 {
+  if mean < 0.0 {
+    fail BadValue { message: "exponential needs a mean that isn't negative" }
+  }
+
+  -mean * (1.0 - rng.float()).ln()
+}
+
+// Unlike a normal distribution, this is never negative, and has the long tail of a real task.
+fn log_normal(mean: F64, deviation: F64, edit rng: random.Rng) -> F64 {
+  if mean <= 0.0 or deviation < 0.0 {
+    fail BadValue { message: "about needs a mean above zero, and a spread that isn't negative" }
+  }
+
+  variance = (1.0 + (deviation / mean).powi(2)).ln()
+  mean * (variance.sqrt() * rng.normal() - variance / 2.0).exp()
+}
