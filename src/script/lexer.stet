@@ -16,6 +16,8 @@ pub type Kind =
 
 pub data Token { kind: Kind, text: Text, place: Place }
 
+pub fn Token.mistake(self, message: Str) -> Mistake { Mistake { place: @place, message } }
+
 const digits = ascii_set("0123456789")
 const number_bytes = ascii_set("0123456789.")
 const blanks = ascii_set(" \t\r")
