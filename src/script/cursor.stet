@@ -24,6 +24,33 @@ pub fn Cursor.eat(edit self, text: Str) -> Bool {
   true
 }
 
+// Like `eat`, but the word may be on a later line.
+pub fn Cursor.eat_continuing(edit self, text: Str) -> Bool {
+  start = @at
+  @skip_empty_lines()
+  if @eat(text) { return true }
+
+  @at = start
+  false
+}
+
+// Moves to the next line of a block, or else past its closing brace.
+pub fn Cursor.has_line_in_block(edit self) -> Bool {
+  @skip_empty_lines()
+  not @eat("}")
+}
+
+fn Cursor.skip_empty_lines(edit self) {
+  while @peek().kind is :end_of_line { @at += 1 }
+}
+
+// Fails if there's more on the line, other than a closing brace.
+pub fn Cursor.end_line(self) {
+  if @peek().kind is not :end_of_line | :end_of_file and not @sees("}") {
+    fail @expected("the end of the line")
+  }
+}
+
 pub fn Cursor.demand(edit self, text: Str) {
   if not @eat(text) { fail @expected("\"{text}\"") }
 }

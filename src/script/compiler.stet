@@ -1,0 +1,152 @@
+// Compiles scripts to a Program, in one pass over each declaration.
+part statements
+
+import /src/expression { Expression, Type }
+import /src/program { Action, Flight, Formula, Group, Instruction, Kind, Piece, Program }
+import ./cursor { Cursor }
+import ./formulas { Context, Meaning, Names, Parser, Typed }
+import ./lexer { Token }
+import ./source { Mistake, Place, Source }
+
+// Declarations are compiled in this order, so that it doesn't matter which file each is in.
+type Declaration = stop | traveler | flight
+
+const reserved: List<Text> = [
+  "and", "at", "else", "false", "if", "leave", "let", "member", "not", "note", "now", "of", "or",
+  "over", "repeat", "size", "true", "until", "wait", "while",
+]
+
+type Compiler {
+  input: Cursor,
+  names: Names = Names(),
+  program: Program = Program {},
+  locals: List<Text> = [],  // the variables that are in scope, innermost last
+  next_slot: Size = 0,
+}
+
+pub fn compile(sources: [Source]) -> Program {
+  var tokens = List<Token>()
+  for index, source in sources { tokens.append(lexer.tokenize(source.text, index)) }
+
+  var compiler = Compiler { input: Cursor { tokens } }
+  for (declaration, at) in find_declarations(tokens).sorted_by(((each, _)) => Int(each)) {
+    compiler.input.at = at
+    compiler.declaration(declaration) catch TooDeep(_) {
+      fail Mistake { place: compiler.input.place(), message: "these steps are nested too deeply" }
+    }
+  }
+
+  take compiler.program
+}
+
+// Returns each declaration, with the position of its first token.
+fn find_declarations(tokens: [Token]) -> List<(Declaration, Size)> {
+  var found = List<(Declaration, Size)>(), braces = List<Place>(), begins_line = true
+  for at, token in tokens {
+    ends_line = token.kind is :end_of_line | :end_of_file
+    if begins_line and braces.is_empty() and not ends_line {
+      declaration = Declaration.from_name(token.text) else {
+        known = Declaration.all.map(each => each.name).join(", ")
+        fail Cursor { tokens, at }.expected("a declaration ({known})")
+      }
+
+      found.push((declaration, at))
+    }
+
+    if token.text == "\{" { braces.push(token.place) }
+    if token.text == "}" and braces.pop() is none { fail token.mistake("this closes nothing") }
+    if token.kind is :end_of_file and braces.last() is some(place) {
+      fail Mistake { place, message: "this is never closed" }
+    }
+
+    begins_line = ends_line
+  }
+
+  found
+}
+
+fn Compiler.declaration(edit self, declaration: Declaration) {
+  keyword = @input.next()
+  match declaration {
+    :stop => @stop(keyword)
+    :traveler => @traveler()
+    :flight => @flight()
+  }
+
+  @input.end_line()
+}
+
+// stop at TIME
+fn Compiler.stop(edit self, keyword: Token) {
+  if @program.stop is not none { fail keyword.mistake("the run already has a time to stop") }
+
+  @input.demand("at")
+  @program.stop = @formula(:time, :fixed).fixed(value => value.as_milliseconds())
+}
+
+// traveler NAME { STEPS }
+fn Compiler.traveler(edit self) {
+  name = @new_name(:kind(@program.kinds.size))
+  entry = @process(name.place)
+  @program.kinds.push(Kind { name: name.text, entry })
+}
+
+// flight NAME at TIME [over DURATION] { COUNT KIND [of SIZE] ... }
+fn Compiler.flight(edit self) {
+  name = @new_name(:flight)
+  @input.demand("at")
+  landing = @formula(:time, :flight)
+  unloading = if @input.eat("over") { @formula(:duration, :flight) } else { none }
+
+  var flight = Flight { name: name.text, landing, unloading, groups: [] }
+  @input.demand("\{")
+  while @input.has_line_in_block() {
+    flight.groups.push(@group())
+    @input.end_line()
+  }
+
+  @program.flights.push(flight)
+}
+
+fn Compiler.group(edit self) -> Group {
+  count = @formula(:number, :flight)
+  name = @input.word("a kind of traveler")
+  some(:kind(kind)) =
+    @names.get(name.text) else fail name.mistake("no kind of traveler is named \"{name.text}\"")
+  size = if @input.eat("of") { @formula(:number, :flight) } else { none }
+  Group { kind, count, size }
+}
+
+fn Compiler.unused_name(edit self) -> Token {
+  name = @input.word("a name")
+  if reserved.has(name.text) {
+    fail name.mistake("\"{name.text}\" is a word of the language")
+  }
+
+  if @names.has(name.text) {
+    fail name.mistake("something is already named \"{name.text}\"")
+  }
+
+  name
+}
+
+fn Compiler.new_name(edit self, meaning: Meaning) -> Token {
+  name = @unused_name()
+  @names[name.text] = meaning
+  name
+}
+
+fn Compiler.any_expression(edit self, context: Context) -> Typed {
+  Parser { names: @names, context }.parse(edit @input)
+}
+
+fn Compiler.formula(edit self, wanted: Type, context: Context) -> Formula {
+  place = @input.place()
+  typed = @any_expression(context)
+  if typed.value_type != wanted {
+    message = "expected {wanted.phrase}, but this is {typed.value_type.phrase}"
+    fail Mistake { place, message }
+  }
+
+  Formula { expression: take typed.expression, place }
+}

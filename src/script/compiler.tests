@@ -1,0 +1,43 @@
+// What scripts do is tested with the engine. These are the scripts that are refused.
+
+fn complaint(text: Str) -> Text {
+  _ = compile([Source { name: "s", text }]) catch e { return e.message }
+  "accepted"
+}
+
+fn traveler_complaint(steps: Str) -> Text { complaint("traveler t \{\n{steps}\n}") }
+
+test "declarations may be in any order, and in any file" {
+  program = compile([
+    Source { name: "a", text: `flight F at 06:00 over 5m { 2 t; 1 t of 3 }` },
+    Source { name: "b", text: "stop at 07:00\ntraveler t \{ wait 1m }\n" },
+  ])
+
+  expect program.flights[0].groups.size == 2 and program.stop == 25_200_000
+}
+
+test "mistakes in declarations" {
+  expect complaint("wait 5m").starts_with("expected a declaration (")
+  expect complaint(`traveler t { if true { }`) == "this is never closed"
+  expect complaint(`traveler t { } }`) == "this closes nothing"
+  expect complaint(`traveler t { } u`) == `expected the end of the line, but found "u"`
+  expect complaint(`traveler t { }; traveler t { }`) == `something is already named "t"`
+  expect complaint(`traveler size { }`) == `"size" is a word of the language`
+  expect complaint(`flight F at 06:00 { 3 t }`) == `no kind of traveler is named "t"`
+  expect complaint(`flight F at 5m { }`) == "expected a time, but this is a duration"
+  expect complaint("stop at 01:00 - 2h") == "a time or a duration can't be negative here"
+  expect complaint("stop at 01:00; stop at 02:00") == "the run already has a time to stop"
+}
+
+test "mistakes in steps" {
+  expect traveler_complaint("wait 5") == "expected a duration, but this is a number"
+  expect traveler_complaint("wait t") == `"t" isn't a value`
+  expect traveler_complaint("dance 5m") == `"dance" isn't a step`
+  expect traveler_complaint("x = 1") == `"x" isn't a variable, which "let" makes`
+  expect traveler_complaint("let x = 1; x = 1m") == "expected a number, but this is a duration"
+  expect traveler_complaint("let x = x") == `nothing is named "x"`
+  expect traveler_complaint(`if true { let x = 1 }; note x`) == `nothing is named "x"`
+  expect traveler_complaint(`if true { let x = 1 }; let x = 2m`) == "accepted"
+  expect traveler_complaint(`repeat {`.repeat(500) + "}".repeat(500))
+    == "these steps are nested too deeply"
+}

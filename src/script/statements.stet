@@ -1,0 +1,159 @@
+// Compiles the steps of a process.
+part of compiler
+
+// Returns where the process begins.
+fn Compiler.process(edit self, place: Place) -> Size {
+  entry = @here()
+  first_slot = @next_slot
+  @block()
+  @emit(:leave, place)
+  @next_slot = first_slot
+  entry
+}
+
+fn Compiler.block(edit self) {
+  outer_locals = @locals.size
+  @input.demand("\{")
+  while @input.has_line_in_block() {
+    @statement()
+    @input.end_line()
+  }
+
+  for name in @locals.split_off(outer_locals) { _ = @names.swap_remove(name) }
+}
+
+fn Compiler.statement(edit self) {
+  max_depth 200
+
+  keyword = @input.word("a step")
+  place = keyword.place
+  match keyword.text {
+    "let" => @variable(place)
+    "if" => @branch(place)
+    "while" => @while_loop(place)
+    "repeat" => @repeat_loop(place)
+    "wait" => @wait(place)
+    "note" => @note(place)
+    "leave" => @emit(:leave, place)
+    else => @assignment(keyword)
+  }
+}
+
+// let NAME = VALUE
+fn Compiler.variable(edit self, place: Place) {
+  name = @unused_name()
+  @input.demand("=")
+  value = @any_expression(:process)
+  slot = @new_local(name, value.value_type)
+  @emit(:assign(slot, value.expression), place)
+}
+
+// NAME = VALUE
+fn Compiler.assignment(edit self, name: Token) {
+  if not @input.eat("=") { fail name.mistake("\"{name.text}\" isn't a step") }
+
+  some(:variable(slot, value_type)) = @names.get(name.text)
+    else fail name.mistake("\"{name.text}\" isn't a variable, which \"let\" makes")
+  @emit(:assign(slot, @expression(value_type)), name.place)
+}
+
+// if TEST { STEPS } [else if TEST { STEPS }]... [else { STEPS }]
+fn Compiler.branch(edit self, place: Place) {
+  var exits = List<Size>()
+  loop {
+    test_place = @input.place()
+    test = @expression(:test)
+    fork = @reserve(test_place)
+    @block()
+    has_else = @input.eat_continuing("else")
+    if has_else { exits.push(@reserve(place)) }
+    @fill(fork, :jump_unless(test, @here()))
+    if not has_else { break }
+    if @input.eat("if") { continue }
+
+    @block()
+    break
+  }
+
+  for exit in exits { @fill(exit, :jump(@here())) }
+}
+
+// while TEST { STEPS }
+fn Compiler.while_loop(edit self, place: Place) {
+  test = @expression(:test)
+  top = @reserve(place)
+  @block()
+  @emit(:jump(top), place)
+  @fill(top, :jump_unless(test, @here()))
+}
+
+// repeat [COUNT] { STEPS }
+fn Compiler.repeat_loop(edit self, place: Place) {
+  if @input.sees("\{") {
+    top = @here()
+    @block()
+    return @emit(:jump(top), place)
+  }
+
+  slot = @new_slot()
+  @emit(:start_count(slot, @expression(:number)), place)
+  top = @reserve(place)
+  @block()
+  @emit(:jump(top), place)
+  @fill(top, :count_down(slot, @here()))
+}
+
+// wait DURATION, or wait until TIME
+fn Compiler.wait(edit self, place: Place) {
+  if @input.eat("until") { return @emit(:pause_until(@expression(:time)), place) }
+
+  @emit(:pause(@expression(:duration)), place)
+}
+
+// note "WORDS", VALUE, ...
+fn Compiler.note(edit self, place: Place) {
+  var pieces = List<Piece>()
+  while pieces.is_empty() or @input.eat(",") {
+    if @input.peek().kind is :quoted {
+      pieces.push(:words(@input.next().text.trim_chars("\"")))
+    } else {
+      value = @any_expression(:process)
+      pieces.push(:value(value.expression, value.value_type))
+    }
+  }
+
+  @emit(:note(pieces), place)
+}
+
+fn Compiler.expression(edit self, wanted: Type) -> Expression {
+  @formula(wanted, :process).expression
+}
+
+fn Compiler.new_slot(edit self) -> Size {
+  @next_slot += 1
+  @next_slot - 1
+}
+
+fn Compiler.new_local(edit self, name: Token, value_type: Type) -> Size {
+  slot = @new_slot()
+  @names[name.text] = :variable(slot, value_type)
+  @locals.push(name.text)
+  slot
+}
+
+fn Compiler.here(self) -> Size { @program.code.size }
+
+fn Compiler.emit(edit self, take action: Action, place: Place) {
+  @program.code.push(Instruction { action, place })
+}
+
+// Leaves room for an instruction that points to code which hasn't been compiled yet.
+fn Compiler.reserve(edit self, place: Place) -> Size {
+  at = @here()
+  @emit(:jump(at), place)
+  at
+}
+
+fn Compiler.fill(edit self, reserved_at: Size, take action: Action) {
+  @program.code[reserved_at].action = action
+}
