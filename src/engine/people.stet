@@ -1,0 +1,76 @@
+// The people of a run, and how they come and go. A person is known by a position in `people`.
+part of simulation
+
+pub type Role = traveler(kind: Size, flight: Size)
+
+pub type Person {
+  pub readonly name: Text,
+  pub readonly role: Role,
+  member: Size,  // which of the family this is, from 1
+  rng: random.Rng,
+  is_watched: Bool = false,
+  // A party runs one script, as its first member, the leader. The others' lists are empty.
+  party: List<Size> = [],
+  thread: Thread,
+}
+
+// Everyone draws from a stream that depends only on the seed and their name. So a change of
+// staffing plan, or another flight, doesn't change who is on this one.
+fn stream_for(seed: Int, name: Str) -> random.Rng {
+  random.stream(seed, Int(fnv.hash_64(name) >> 1))
+}
+
+// Creates a flight's travelers, and schedules their arrivals.
+fn Simulation.book_flight(edit self, index: Size, seed: Int) {
+  flight = @program.flights[index]
+  var rng = stream_for(seed, flight.name)
+  landing = flight.landing.draw(edit rng, value => value.as_milliseconds())
+  unloading = if flight.unloading is some(formula) {
+    formula.draw(edit rng, value => value.as_milliseconds())
+  } else {
+    0
+  }
+
+  first_seat = @people.size
+  for group in flight.groups {
+    for _ in 0..group.count.draw(edit rng, value => value.as_count(0)) {
+      size = if group.size is some(formula) {
+        formula.draw(edit rng, value => value.as_count(1))
+      } else {
+        1
+      }
+
+      leader = @people.size
+      for member in 1..=size {
+        name = "{flight.name}-{@people.size - first_seat + 1}"
+        role = Role.traveler(group.kind, index)
+        thread = Thread { step: @program.kinds[group.kind].entry }
+        @people.push(Person { name, role, member, rng: stream_for(seed, name), thread })
+      }
+
+      @people[leader].party = List.filled_by(size, offset => leader + offset)
+      arrival = landing + @people[leader].rng.between(0, unloading)
+      @schedule(arrival, :arrive(leader))
+      @last_arrival = max(@last_arrival, arrival)
+      @travelers += size
+    }
+  }
+}
+
+fn Simulation.arrive(edit self, leader: Size) {
+  for member in @people[leader].party { @census.arrive(member, @agenda.now) }
+  @record(leader, :arrived(@people[leader].party.size))
+  @resume(leader)
+}
+
+fn Simulation.leave(edit self, leader: Size) {
+  @record(leader, :left)
+  for member in replace(edit @people[leader].party, []) { @census.depart(member, @agenda.now) }
+}
+
+// Writes an event in the diary of each member of a party.
+fn Simulation.record(edit self, leader: Size, event: Event) {
+  for person in @people[leader].party {
+    if @people[person].is_watched { @journal.push(Entry { time: @agenda.now, person, event }) }
+  }
+}

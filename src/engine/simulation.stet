@@ -1,0 +1,104 @@
+// Runs a Program, by jumping from one event to the next.
+part people, steps
+
+import fnv
+import random
+import /src/agenda { Agenda, Due }
+import /src/census { Census }
+import /src/expression { BadValue, Expression, Scene, Type, Value }
+import /src/journal { Entry, Event }
+import /src/program { Action, Flight, Piece, Program }
+import /src/script/source { Mistake }
+import /src/time
+
+// How long a run goes on after the last arrival, if the scripts don't say when to stop.
+pub const overtime = 24 * time.hour
+
+// Whose diaries to keep.
+pub type Watch = nobody | everybody | person(name: Text)
+
+pub type Ending =
+  | emptied  // the last traveler left
+  | stopped  // the scripts' time to stop came
+  | stuck    // nothing more could happen
+  | out_of_time
+
+// The record of a run.
+pub data Day {
+  start: Int,
+  end: Int,
+  ending: Ending,
+  people: List<Person>,
+  census: Census,
+  journal: List<Entry>,
+}
+
+type Happening = arrive(leader: Size) | resume(leader: Size)
+
+type Simulation {
+  program: read Program,
+  agenda: Agenda<Happening> = Agenda<Happening>.new(),
+  people: List<Person> = [],
+  census: Census = Census.new(),
+  journal: List<Entry> = [],
+  travelers: Size = 0,  // how many the flights bring in all
+  last_arrival: Int = 0,
+  last_activity: Int = 0,  // when someone last took a step
+}
+
+pub fn run(program: Program, seed: Int, watch: Watch) -> Day {
+  var simulation = Simulation { program }
+  for index in 0..program.flights.size { simulation.book_flight(index, seed) }
+  for edit person in simulation.people {
+    person.is_watched = watch is :everybody or (watch is :person(name) and name == person.name)
+  }
+
+  first_event = simulation.agenda.next_due()?.time else 0
+  (ending, end) = simulation.run_to_end()
+  simulation.check_head_count()
+  Simulation { people, census, journal, .. } = take simulation
+  Day { start: min(first_event, end), end, ending, people, census, journal }
+}
+
+fn Simulation.now(self) -> Int { @agenda.now }
+
+fn Simulation.schedule(edit self, at: Int, happening: Happening) {
+  @agenda.add(Due { time: at, is_deadline: false }, happening)
+}
+
+// Returns why the run ended, and when.
+fn Simulation.run_to_end(edit self) -> (Ending, Int) {
+  limit = @program.stop else (@last_arrival + overtime)
+  loop {
+    @finish_instant()
+    next = @agenda.next_due()
+    if @program.stop is none {
+      if @census.departures == @travelers { return (:emptied, @now()) }
+      if next is none { return (:stuck, @last_activity) }
+    }
+
+    if not (next is some(due) and due.time <= limit) {
+      return (if @program.stop is none { :out_of_time } else { :stopped }, limit)
+    }
+
+    @handle_next()
+  }
+}
+
+fn Simulation.finish_instant(edit self) {
+  while @agenda.next_due()?.time == @now() { @handle_next() }
+}
+
+fn Simulation.handle_next(edit self) {
+  match @agenda.advance() else panic("an event is due") {
+    :arrive(leader) => @arrive(leader)
+    :resume(leader) => @resume(leader)
+  }
+}
+
+// The census is proved to add up. This checks that it was told about everyone, by comparing it
+// with the parties that are still following their scripts.
+fn Simulation.check_head_count(self) {
+  in_parties = @people.sum(person => person.party.count(member => @census.is_inside(member)))
+  if in_parties != @census.inside { panic("someone in the hall belongs to no party, or to two") }
+}

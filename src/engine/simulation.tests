@@ -1,0 +1,65 @@
+import ./stories { complaint, play, story }
+
+fn alone(steps: Str) -> Text { "traveler t \{\n{steps}\n}\nflight F at 06:00 \{ 1 t }" }
+
+test "a traveler follows the steps, and leaves after the last" {
+  steps = `
+    let laps = 0
+    repeat 2 { laps = laps + 1; wait laps * 1m }
+    while now < 06:05 { wait 90s }
+    if laps == 1 { note "one" } else if laps == 2 { note "two" }
+    else { note "more" }
+    wait until 05:00
+    wait until 06:10
+    note laps / 3, now, -90s, laps > 1
+    `
+
+  expect story(alone(steps), "F-1") == [
+    "06:00:00 arrives",
+    "06:00:00 spends 1m",
+    "06:01:00 spends 2m",
+    "06:03:00 spends 1m30s",
+    "06:04:30 spends 1m30s",
+    `06:06:00 "two"`,
+    "06:06:00 spends 4m",
+    `06:10:00 "0.667 06:10:00 -1m30s true"`,
+    "06:10:00 leaves the hall",
+  ]
+}
+
+test "a family moves as one party, and each member is counted" {
+  script = `traveler t { wait size * 1m; leave; wait 1h }; flight F at 06:00 { 1 t; 2 t of 3 }`
+  expect story(script, "F-7")
+    == ["06:00:00 arrives in a party of 3", "06:00:00 spends 3m", "06:03:00 leaves the hall"]
+  day = play(script)
+  expect (day.census.arrivals, day.census.departures, day.ending) == (7, 7, :emptied)
+  expect (time.to_minute(day.start), time.to_minute(day.end)) == ("06:00", "06:03")
+}
+
+test "parties get off a flight all through its unloading" {
+  arrivals = play(`traveler t { }; flight F at 06:00 over 10m { 300 t }`).census.stays.values()
+  minutes = Set.of(arrivals.map(stay => stay.arrived / time.minute))
+  expect minutes == Set.of(List.filled_by(10, minute => 360 + minute))
+}
+
+test "a run stops at its time, or else a day after the last arrival" {
+  stopped = play(alone("wait 1h") + "; flight G at 06:30 \{ 2 t }; stop at 07:00")
+  expect (stopped.ending, stopped.census.departures, stopped.census.inside) == (:stopped, 1, 2)
+  endless = play(alone(`repeat { wait 1h }`))
+  expect (endless.ending, time.to_minute(endless.end)) == (:out_of_time, "30:00")
+}
+
+test "a traveler's luck depends on the seed, and not on other flights" {
+  script = alone("wait uniform(0m, 10h)")
+  expect story(script, "F-1") == story(`flight E at 05:00 { 9 t };` + script, "F-1")
+  expect story(script, "F-1") != story(script, "F-1", seed: 2)
+}
+
+test "a step that can't be taken says who took it, and when" {
+  expect complaint(alone("wait 1m; wait 0m - 1m"))
+    == "a time or a duration can't be negative here (F-1, at 06:01:00)"
+  expect complaint(alone(`repeat { wait 0s }`))
+    == "this goes around and around without any time passing (F-1, at 06:00:00)"
+  expect complaint(alone(`repeat 20000 { wait 1s }`)) == "accepted"
+  expect complaint(`traveler t { }; flight F at 06:00 { 1 t of 0 }`) == "this has to be at least 1"
+}

@@ -1,0 +1,142 @@
+// Carries out a process's instructions.
+part of simulation
+
+// A process that goes around its loops this often while the clock stands still is taken to be
+// stuck, since the run would otherwise never end.
+const max_laps = 10_000
+
+// Where a process is in its script.
+type Thread {
+  step: Size,
+  variables: List<Value> = [],
+  laps: Int = 0,  // jumps backward at the time `laps_at`
+  laps_at: Int = 0,
+}
+
+type Flow = carry_on | yield
+
+fn Thread.assign(edit self, slot: Size, value: Value) {
+  @variables.grow_to(slot + 1, value)
+  @variables[slot] = value
+}
+
+fn Thread.jump(edit self, target: Size, now: Int) {
+  if target < @step {
+    @laps = if now == @laps_at { @laps + 1 } else { 1 }
+    @laps_at = now
+    if @laps > max_laps {
+      fail BadValue { message: "this goes around and around without any time passing" }
+    }
+  }
+
+  @step = target
+}
+
+// Runs a process until it has to wait, or ends.
+fn Simulation.resume(edit self, leader: Size) {
+  program = @program
+  @last_activity = @now()
+  loop {
+    step = @people[leader].thread.step
+    @people[leader].thread.step += 1
+    flow = @perform(leader, program.code[step].action) catch BadValue(problem) {
+      fail @blame(leader, step, problem)
+    }
+
+    if flow is :yield { return }
+  }
+}
+
+fn Simulation.blame(self, leader: Size, step: Size, problem: BadValue) -> Mistake {
+  Mistake {
+    place: @program.code[step].place,
+    message: "{problem.message} ({@people[leader].name}, at {time.to_second(@now())})",
+  }
+}
+
+fn Simulation.perform(edit self, leader: Size, action: Action) -> Flow {
+  match action {
+    :assign(slot, expression) => {
+      value = @evaluate(leader, expression)
+      @people[leader].thread.assign(slot, value)
+    }
+    :jump(target) => @people[leader].thread.jump(target, @agenda.now)
+    :jump_unless(test, target) => if not @evaluate(leader, test).as_truth() {
+      @people[leader].thread.step = target
+    }
+    :start_count(slot, times) => {
+      count = @evaluate(leader, times).as_count(0)
+      @people[leader].thread.assign(slot, :amount(F64(count)))
+    }
+    :count_down(slot, exit) => {
+      edit thread = @people[leader].thread
+      left = thread.variables[slot].as_amount()
+      if left > 0.0 { thread.assign(slot, :amount(left - 1.0)) } else { thread.step = exit }
+    }
+    :pause(duration) => return @pause_until(leader, @time_after(leader, duration))
+    :pause_until(moment) => return @pause_until(leader, @time_from_now_on(leader, moment))
+    :note(pieces) => @note(leader, pieces)
+    :leave => {
+      @leave(leader)
+      return :yield
+    }
+  }
+
+  :carry_on
+}
+
+fn Simulation.evaluate(edit self, leader: Size, expression: Expression) -> Value {
+  edit person = @people[leader]
+  scene = Scene {
+    now: @agenda.now,
+    variables: person.thread.variables,
+    size: person.party.size,
+    member: person.member,
+  }
+
+  expression.evaluate(scene, edit person.rng)
+}
+
+fn Simulation.time_after(edit self, leader: Size, duration: Expression) -> Int {
+  later = @now() + @evaluate(leader, duration).as_milliseconds()
+  if later > time.latest { fail BadValue { message: "this is too far in the future" } }
+
+  later
+}
+
+// Returns the present for a time that has already passed.
+fn Simulation.time_from_now_on(edit self, leader: Size, moment: Expression) -> Int {
+  max(@evaluate(leader, moment).as_milliseconds(), @now())
+}
+
+fn Simulation.pause_until(edit self, leader: Size, until: Int) -> Flow {
+  if until == @now() { return :carry_on }
+
+  @record(leader, :paused(until - @now()))
+  @schedule(until, :resume(leader))
+  :yield
+}
+
+// The values are worked out even if nobody reads this diary, since they may draw random numbers.
+fn Simulation.note(edit self, leader: Size, pieces: [Piece]) {
+  var words = List<Text>()
+  for piece in pieces {
+    words.push(match piece {
+      :words(text) => text
+      :value(expression, value_type) => @value_text(@evaluate(leader, expression), value_type)
+    })
+  }
+
+  @record(leader, :noted(words.join(" ")))
+}
+
+fn Simulation.value_text(self, value: Value, value_type: Type) -> Text {
+  match value_type {
+    :number => "{(value.as_amount() * 1000.0).round() / 1000.0 + 0.0}"
+    :duration if value.as_amount() < 0.0 =>
+      "-" + @value_text(:amount(-value.as_amount()), :duration)
+    :duration => time.duration_text(value.as_milliseconds())
+    :time => time.to_second(value.as_milliseconds())
+    :test => "{value.as_truth()}"
+  }
+}
