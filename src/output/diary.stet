@@ -1,0 +1,33 @@
+// One person's diary.
+import printf
+import /src/engine/simulation { Day, Person }
+import /src/program { Program }
+import /src/time
+
+pub const naming = "A traveler's name is a flight and a number, such as BA117-12."
+
+// Returns none if nobody has this name. The run has to have watched them.
+pub fn text(program: Program, day: Day, name: Str) -> Text? {
+  who = try day.people.find_where(person => person.name == name)
+  var out = "{name}: {introduction(program, day.people[who])}\n"
+  for entry in day.journal {
+    if entry.person != who { continue }
+
+    event = printf.replace_control_chars(entry.event.describe())
+    out.add("{time.to_second(entry.time)}  {event}\n")
+  }
+
+  end = time.to_second(day.end)
+  if day.census.is_inside(who) { out.add("{end}  is still in the hall when the run ends\n") }
+  if day.journal.all(entry => entry.person != who) {
+    out.add("{end}  hasn't come yet when the run ends\n")
+  }
+
+  out
+}
+
+fn introduction(program: Program, person: Person) -> Text {
+  match person.role {
+    :traveler(kind, flight) => "{program.kinds[kind].name}, from {program.flights[flight].name}"
+  }
+}
