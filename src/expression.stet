@@ -7,10 +7,13 @@ pub table Type | phrase: Str {
   duration     | "a duration"
   time         | "a time"
   test         | "a test"
+  line         | "a line"
+  desk         | "a desk"
 }
 
-// An amount is a number, or a duration or a time in milliseconds. It's always finite.
-pub type Value = amount(F64) | truth(Bool)
+// An amount is a number, or a duration or a time in milliseconds. It's always finite. A thing is
+// a position in the Program's list for its type.
+pub type Value = amount(F64) | truth(Bool) | thing(Size)
 
 pub type Expression = constant(Value) | variable(Size) | apply(Operation, List<Expression>)
 
@@ -62,6 +65,11 @@ pub fn Value.as_amount(self) -> F64 {
 pub fn Value.as_truth(self) -> Bool {
   :truth(truth) = self else panic("the script's types were checked")
   truth
+}
+
+pub fn Value.as_thing(self) -> Size {
+  :thing(index) = self else panic("the script's types were checked")
+  index
 }
 
 // Rounds a time or a duration to the millisecond.

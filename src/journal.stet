@@ -1,16 +1,31 @@
 // What happens to people, as it's recorded for their diaries.
+import ./program { DeskId, Program }
 import ./time
 
 pub data Entry { time: Int, person: Size, event: Event }
 
-pub type Event = arrived(party_size: Size) | paused(duration: Int) | noted(Text) | left
+// What a process can wait for, apart from time.
+pub type Cause = line(Size)
 
-pub fn Event.describe(self) -> Text {
+pub type Event =
+  | arrived(party_size: Size)
+  | paused(duration: Int)
+  | noted(Text)
+  | left
+  | joined(line: Size, people_ahead: Int)
+  | called(DeskId, waited: Int)
+  | released(DeskId)
+
+pub fn Event.describe(self, program: Program) -> Text {
   match self {
     :arrived(1) => "arrives"
     :arrived(party_size) => "arrives in a party of {party_size}"
     :paused(duration) => "spends {time.duration_text(duration)}"
     :noted(text) => "\"{text}\""
     :left => "leaves the hall"
+    :joined(line, ahead) => "joins line {program.lines[line]}, with {ahead} ahead"
+    :called(desk, waited) =>
+      "is called to {program.desk_name(desk)} after {time.duration_text(waited)}"
+    :released(desk) => "is done at {program.desk_name(desk)}"
   }
 }

@@ -1,11 +1,14 @@
 // A set of scripts after compiling. The steps of every traveler are in one list of instructions,
 // so a process can be put aside as just a position in that list and its variables.
 import random
+import ./desk { Capacity }
 import ./expression { BadValue, Expression, Scene, Type, Value }
 import ./script/source { Mistake, Place }
 
 pub data Program {
   code: List<Instruction> = [],
+  lines: List<Text> = [],
+  banks: List<Bank> = [],
   kinds: List<Kind> = [],
   flights: List<Flight> = [],
   stop: Int? = none,
@@ -13,6 +16,21 @@ pub data Program {
 
 // An expression outside the code, with the place to blame if it has no value.
 pub data Formula { expression: Expression, place: Place }
+
+// Desks that are all alike. Each calls from the first of its lines that has anyone in it.
+pub data Bank { name: Text, count: Size, capacity: Capacity, lines: List<Size>, is_automatic: Bool }
+
+pub data DeskId { bank: Size, number: Size }
+
+pub fn Program.desk_name(self, desk: DeskId) -> Text {
+  bank = @banks[desk.bank]
+  numbered(bank.name, desk.number, bank.count)
+}
+
+// Names one of several things that were declared together, such as booth-2.
+pub fn numbered(name: Str, index: Size, count: Size) -> Text {
+  if count == 1 { name } else { "{name}-{index + 1}" }
+}
 
 // A kind of traveler, whose steps begin at `entry`.
 pub data Kind { name: Text, entry: Size }
@@ -39,6 +57,8 @@ pub type Action =
   | pause_until(time: Expression)
   | note(List<Piece>)
   | leave
+  | claim_desk(line: Expression)
+  | release_desk
 
 pub type Piece = words(Text) | value(Expression, Type)
 

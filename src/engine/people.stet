@@ -6,12 +6,14 @@ pub type Role = traveler(kind: Size, flight: Size)
 pub type Person {
   pub readonly name: Text,
   pub readonly role: Role,
+  pub readonly time_in_lines: Int = 0,
   member: Size,  // which of the family this is, from 1
   rng: random.Rng,
   is_watched: Bool = false,
   // A party runs one script, as its first member, the leader. The others' lists are empty.
   party: List<Size> = [],
   thread: Thread,
+  desk: DeskId? = none,
 }
 
 // Everyone draws from a stream that depends only on the seed and their name. So a change of
@@ -64,6 +66,7 @@ fn Simulation.arrive(edit self, leader: Size) {
 }
 
 fn Simulation.leave(edit self, leader: Size) {
+  if @people[leader].desk is not none { @release_desk(leader) }
   @record(leader, :left)
   for member in replace(edit @people[leader].party, []) { @census.depart(member, @agenda.now) }
 }

@@ -1,15 +1,17 @@
 // Runs a Program, by jumping from one event to the next.
-part people, steps
+part lines, people, steps, waiting
 
 import fnv
 import random
 import /src/agenda { Agenda, Due }
 import /src/census { Census }
 import /src/expression { BadValue, Expression, Scene, Type, Value }
-import /src/journal { Entry, Event }
-import /src/program { Action, Flight, Piece, Program }
+import /src/hall { Hall, Outcome }
+import /src/journal { Cause, Entry, Event }
+import /src/program { Action, DeskId, Piece, Program }
 import /src/script/source { Mistake }
 import /src/time
+import /src/waits { Ticket, Waits }
 
 // How long a run goes on after the last arrival, if the scripts don't say when to stop.
 pub const overtime = 24 * time.hour
@@ -30,6 +32,7 @@ pub data Day {
   ending: Ending,
   people: List<Person>,
   census: Census,
+  hall: Hall,
   journal: List<Entry>,
 }
 
@@ -37,6 +40,8 @@ type Happening = arrive(leader: Size) | resume(leader: Size)
 
 type Simulation {
   program: read Program,
+  hall: Hall,
+  waits: Waits<Wait> = Waits<Wait>.new(),
   agenda: Agenda<Happening> = Agenda<Happening>.new(),
   people: List<Person> = [],
   census: Census = Census.new(),
@@ -47,7 +52,8 @@ type Simulation {
 }
 
 pub fn run(program: Program, seed: Int, watch: Watch) -> Day {
-  var simulation = Simulation { program }
+  var simulation = Simulation { program, hall: Hall.new(program) }
+  simulation.open_automatic_desks()
   for index in 0..program.flights.size { simulation.book_flight(index, seed) }
   for edit person in simulation.people {
     person.is_watched = watch is :everybody or (watch is :person(name) and name == person.name)
@@ -55,9 +61,10 @@ pub fn run(program: Program, seed: Int, watch: Watch) -> Day {
 
   first_event = simulation.agenda.next_due()?.time else 0
   (ending, end) = simulation.run_to_end()
+  simulation.tally_unfinished_waits(end)
   simulation.check_head_count()
-  Simulation { people, census, journal, .. } = take simulation
-  Day { start: min(first_event, end), end, ending, people, census, journal }
+  Simulation { people, census, hall, journal, .. } = take simulation
+  Day { start: min(first_event, end), end, ending, people, census, hall, journal }
 }
 
 fn Simulation.now(self) -> Int { @agenda.now }
@@ -85,8 +92,12 @@ fn Simulation.run_to_end(edit self) -> (Ending, Int) {
   }
 }
 
+// Everyone takes their steps before any desk calls, so that who is called doesn't depend on the
+// order of events within the instant.
 fn Simulation.finish_instant(edit self) {
-  while @agenda.next_due()?.time == @now() { @handle_next() }
+  loop {
+    if @agenda.next_due()?.time == @now() { @handle_next() } else if not @call_parties() { return }
+  }
 }
 
 fn Simulation.handle_next(edit self) {

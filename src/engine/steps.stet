@@ -80,6 +80,11 @@ fn Simulation.perform(edit self, leader: Size, action: Action) -> Flow {
       @leave(leader)
       return :yield
     }
+    :claim_desk(line) => {
+      @join_line(leader, @evaluate(leader, line).as_thing())
+      return :yield
+    }
+    :release_desk => @release_desk(leader)
   }
 
   :carry_on
@@ -138,5 +143,7 @@ fn Simulation.value_text(self, value: Value, value_type: Type) -> Text {
     :duration => time.duration_text(value.as_milliseconds())
     :time => time.to_second(value.as_milliseconds())
     :test => "{value.as_truth()}"
+    :line => @program.lines[value.as_thing()]
+    :desk => @program.banks[value.as_thing()].name
   }
 }

@@ -12,7 +12,7 @@ pub fn play(script: Str, seed: Int = 1) -> Day {
 pub fn story(script: Str, name: Str, seed: Int = 1) -> List<Text> {
   program = compiler.compile([Source { name: "test", text: script }])
   day = simulation.run(program, seed, :person(name))
-  day.journal.map(entry => "{time.to_second(entry.time)} {entry.event.describe()}")
+  day.journal.map(entry => "{time.to_second(entry.time)} {entry.event.describe(program)}")
 }
 
 // Returns the message with which the script is refused, or its run is stopped.

@@ -13,7 +13,7 @@ pub fn text(program: Program, day: Day, name: Str) -> Text? {
   for entry in day.journal {
     if entry.person != who { continue }
 
-    event = printf.replace_control_chars(entry.event.describe())
+    event = printf.replace_control_chars(entry.event.describe(program))
     out.add("{time.to_second(entry.time)}  {event}\n")
   }
 

@@ -2,18 +2,18 @@
 part statements
 
 import /src/expression { Expression, Type }
-import /src/program { Action, Flight, Formula, Group, Instruction, Kind, Piece, Program }
+import /src/program { Action, Bank, Flight, Formula, Group, Instruction, Kind, Piece, Program }
 import ./cursor { Cursor }
 import ./formulas { Context, Meaning, Names, Parser, Typed }
 import ./lexer { Token }
 import ./source { Mistake, Place, Source }
 
 // Declarations are compiled in this order, so that it doesn't matter which file each is in.
-type Declaration = stop | traveler | flight
+type Declaration = stop | line | desk | traveler | flight
 
 const reserved: List<Text> = [
-  "and", "at", "else", "false", "if", "leave", "let", "member", "not", "note", "now", "of", "or",
-  "over", "repeat", "size", "true", "until", "wait", "while",
+  "and", "at", "claim", "else", "false", "if", "leave", "let", "member", "not", "note", "now", "of",
+  "or", "over", "repeat", "size", "true", "until", "wait", "while",
 ]
 
 type Compiler {
@@ -22,6 +22,7 @@ type Compiler {
   program: Program = Program {},
   locals: List<Text> = [],  // the variables that are in scope, innermost last
   next_slot: Size = 0,
+  around: Around = Around {},
 }
 
 pub fn compile(sources: [Source]) -> Program {
@@ -69,6 +70,8 @@ fn Compiler.declaration(edit self, declaration: Declaration) {
   keyword = @input.next()
   match declaration {
     :stop => @stop(keyword)
+    :line => @line()
+    :desk => @desk()
     :traveler => @traveler()
     :flight => @flight()
   }
@@ -82,6 +85,34 @@ fn Compiler.stop(edit self, keyword: Token) {
 
   @input.demand("at")
   @program.stop = @formula(:time, :fixed).fixed(value => value.as_milliseconds())
+}
+
+// line NAME
+fn Compiler.line(edit self) {
+  name = @new_name(:constant(:thing(@program.lines.size), :line))
+  @program.lines.push(name.text)
+}
+
+// desk NAME [count COUNT] serves LINE, ... [capacity COUNT] [automatic]
+fn Compiler.desk(edit self) {
+  name = @new_name(:constant(:thing(@program.banks.size), :desk))
+  count = @optional_count("count", 0)
+  @input.demand("serves")
+  var lines = List<Size>()
+  while lines.is_empty() or @input.eat(",") {
+    lines.push(@formula(:line, :fixed).fixed(value => value.as_thing()))
+  }
+
+  capacity = @optional_count("capacity", 1)
+  is_automatic = @input.eat("automatic")
+  @program.banks.push(Bank { name: name.text, count, capacity, lines, is_automatic })
+}
+
+// Returns the count after a keyword, or 1 if the keyword isn't there.
+fn Compiler.optional_count(edit self, keyword: Str, least: Size) -> Size {
+  if not @input.eat(keyword) { return 1 }
+
+  @formula(:number, :fixed).fixed(value => value.as_count(least))
 }
 
 // traveler NAME { STEPS }

@@ -14,6 +14,7 @@ fn answer(text: Str, context: Context = :process) -> Text {
   match typed.expression.evaluate(scene, edit rng) {
     :amount(amount) => "{typed.value_type} {amount}"
     :truth(truth) => "{typed.value_type} {truth}"
+    :thing(index) => "{typed.value_type} {index}"
   }
 }
 

@@ -1,6 +1,9 @@
 // Compiles the steps of a process.
 part of compiler
 
+// What surrounds the step that's being compiled.
+type Around { is_at_desk: Bool = false }
+
 // Returns where the process begins.
 fn Compiler.process(edit self, place: Place) -> Size {
   entry = @here()
@@ -22,6 +25,12 @@ fn Compiler.block(edit self) {
   for name in @locals.split_off(outer_locals) { _ = @names.swap_remove(name) }
 }
 
+fn Compiler.block_within(edit self, around: Around) {
+  outer = replace(edit @around, around)
+  @block()
+  @around = outer
+}
+
 fn Compiler.statement(edit self) {
   max_depth 200
 
@@ -33,6 +42,7 @@ fn Compiler.statement(edit self) {
     "while" => @while_loop(place)
     "repeat" => @repeat_loop(place)
     "wait" => @wait(place)
+    "claim" => @claim_desk(keyword)
     "note" => @note(place)
     "leave" => @emit(:leave, place)
     else => @assignment(keyword)
@@ -108,6 +118,16 @@ fn Compiler.wait(edit self, place: Place) {
   if @input.eat("until") { return @emit(:pause_until(@expression(:time)), place) }
 
   @emit(:pause(@expression(:duration)), place)
+}
+
+// claim LINE { STEPS }
+fn Compiler.claim_desk(edit self, keyword: Token) {
+  // Two parties that each held a desk and waited for another could wait for each other forever.
+  if @around.is_at_desk { fail keyword.mistake("this can't be done while at a desk") }
+
+  @emit(:claim_desk(@expression(:line)), keyword.place)
+  @block_within(Around { is_at_desk: true })
+  @emit(:release_desk, keyword.place)
 }
 
 // note "WORDS", VALUE, ...

@@ -1,0 +1,56 @@
+// Travelers join lines, are called to desks, and step away from them.
+part of simulation
+
+fn Simulation.open_automatic_desks(edit self) {
+  for index, bank in @program.banks {
+    if not bank.is_automatic { continue }
+    for edit post in @hall.banks[index].posts { post.open(0) }
+  }
+}
+
+fn Simulation.join_line(edit self, leader: Size, line: Size) {
+  ticket = @begin_wait(leader, :line(line))
+  @record(leader, :joined(line, @hall.lines[line].length.level()))
+  @hall.lines[line].queue.push_back(ticket)
+  @hall.lines[line].length.add(@agenda.now, @people[leader].party.size)
+}
+
+// Fills the free places at desks, and returns whether anyone was called. Every desk tries its first
+// line before any tries its second, so that a desk only helps out where it's needed.
+fn Simulation.call_parties(edit self) -> Bool {
+  program = @program
+  var has_called = false
+  choices = program.banks.max_by(bank => bank.lines.size)?.lines.size else 0
+  for choice in 0..choices {
+    for bank, plan in program.banks {
+      line = plan.lines.get(choice) else continue
+      for number in 0..plan.count {
+        if @hall.lines[line].queue.is_empty() { break }
+        while @call_party(line, DeskId { bank, number }) { has_called = true }
+      }
+    }
+  }
+
+  has_called
+}
+
+fn Simulation.call_party(edit self, line: Size, desk: DeskId) -> Bool {
+  now = @agenda.now
+  edit post = @hall.banks[desk.bank].posts[desk.number]
+  if not post.desk.has_room() { return false }
+
+  wait = end_first(edit @hall.lines[line].queue, edit @waits) else return false
+  post.admit(wait.leader, now)
+  @people[wait.leader].desk = desk
+  @hall.lines[line].length.add(now, -@people[wait.leader].party.size)
+  @tally(wait, :met, now)
+  @record(wait.leader, :called(desk, now - wait.since))
+  @schedule(now, :resume(wait.leader))
+  true
+}
+
+fn Simulation.release_desk(edit self, leader: Size) {
+  desk = @people[leader].desk.take() else panic("only a party at a desk releases one")
+  @hall.post(desk).finish(leader, @agenda.now)
+  @record(leader, :released(desk))
+}

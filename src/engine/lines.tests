@@ -1,0 +1,66 @@
+import ./stories { complaint, play, story }
+
+test "a desk takes as many parties as its capacity, in the order they came" {
+  script = `
+    line all
+    desk gate serves all capacity 2 automatic
+    traveler t { claim all { wait size * 1m } }
+    flight F at 06:00 { 1 t of 3; 3 t }
+    `
+
+  expect story(script, "F-6") == [
+    "06:00:00 arrives",
+    "06:00:00 joins line all, with 5 ahead",
+    "06:02:00 is called to gate after 2m",
+    "06:02:00 spends 1m",
+    "06:03:00 is done at gate",
+    "06:03:00 leaves the hall",
+  ]
+
+  expect play(script).hall.lines[0].tally.durations == [0, 0, 0, 0, 60_000, 120_000]
+}
+
+test "a desk only calls from its second line if its first is empty, and it's needed" {
+  script = `
+    line home; line away
+    desk left serves home, away automatic
+    desk right count 1 serves away automatic
+    traveler citizen { claim home { wait 1m } }
+    traveler visitor { claim away { wait 5m } }
+    flight F at 06:00 { 1 visitor }
+    flight G at 06:01 { 1 visitor; 2 citizen }
+    `
+
+  expect story(script, "F-1")[2] == "06:00:00 is called to right after 0s"
+  expect story(script, "G-3")[2] == "06:02:00 is called to left after 1m"
+  expect story(script, "G-1")[2] == "06:03:00 is called to left after 2m"
+}
+
+test "leaving the hall frees the desk" {
+  script = `
+    line all; desk gate count 2 serves all automatic
+    traveler t { claim all { wait 1m; leave } }
+    flight F at 06:00 { 4 t }
+    `
+
+  expect story(script, "F-4")[2] == "06:01:00 is called to gate-2 after 1m"
+}
+
+test "those whom nobody will ever call are still in the hall, and their wait counts" {
+  day = play(`
+    line all; desk booth serves all
+    traveler t { claim all { } }; traveler u { wait 10m }
+    flight F at 06:00 { 1 t of 2; 1 u }
+    `)
+
+  expect (day.ending, day.census.inside) == (:stuck, 2)
+  expect day.hall.lines[0].tally.durations == [600_000, 600_000]
+}
+
+test "mistakes with lines and desks" {
+  expect complaint(`line a; traveler t { claim a { claim a { } } }`)
+    == "this can't be done while at a desk"
+  expect complaint(`line a; desk d serves a; traveler t { claim d { } }`)
+    == "expected a line, but this is a desk"
+  expect complaint("line a; desk d serves a capacity 0") == "this has to be at least 1"
+}

@@ -1,0 +1,69 @@
+// The lines and desks as they stand during a run, and the figures that are kept on them. Each list
+// is in the same order as the Program's.
+import ./desk { Desk }
+import ./gauge { Gauge }
+import ./program { DeskId, Program }
+import ./waits { Ticket }
+
+pub data Hall { lines: List<Line>, banks: List<Bank> }
+
+pub data Line {
+  // Those who gave up are left here until they reach the front, where their tickets are void.
+  queue: Deque<Ticket> = Deque(),
+  length: Gauge = Gauge.new(),  // in people
+  tally: Tally = Tally {},
+}
+
+// Desks that were declared together.
+pub data Bank { posts: List<Post> }
+
+pub data Post {
+  desk: Desk,
+  staffed: Gauge = Gauge.new(),  // 1 while it's open or closing
+  serving: Gauge = Gauge.new(),  // in parties
+  parties_called: Int = 0,
+}
+
+// How one kind of wait went. A party counts once for each of its members.
+pub data Tally { durations: List<Int> = [], met: Int = 0, cut_short: Int = 0 }
+
+pub type Outcome =
+  | met
+  | cut_short  // The run ended first.
+
+pub fn Hall.new(program: Program) -> Hall {
+  Hall {
+    lines: program.lines.map(_ => Line {}),
+    banks: program.banks.map(bank => Bank {
+      posts: List.filled_by(bank.count, _ => Post { desk: Desk.new(bank.capacity) }),
+    }),
+  }
+}
+
+pub fn Hall.post(self, id: DeskId) -> edit Post { @banks[id.bank].posts[id.number] }
+
+pub fn Post.open(edit self, now: Int) {
+  @desk.open()
+  @staffed.add(now, 1)
+}
+
+pub fn Post.admit(edit self, party: Size, now: Int) {
+  proved require @desk.has_room()
+
+  @desk.admit(party)
+  @serving.add(now, 1)
+  @parties_called += 1
+}
+
+pub fn Post.finish(edit self, party: Size, now: Int) {
+  @desk.finish(party)
+  @serving.add(now, -1)
+}
+
+pub fn Tally.add(edit self, outcome: Outcome, duration: Int, people: Size) {
+  @durations.grow_by(people, duration)
+  match outcome {
+    :met => @met += people
+    :cut_short => @cut_short += people
+  }
+}
