@@ -15,10 +15,14 @@ pub data Line {
 }
 
 // Desks that were declared together.
-pub data Bank { posts: List<Post> }
+pub data Bank {
+  posts: List<Post>,
+  officers: Deque<Ticket> = Deque(),  // those who are waiting to open one
+}
 
 pub data Post {
   desk: Desk,
+  officer: Size? = none,
   staffed: Gauge = Gauge.new(),  // 1 while it's open or closing
   serving: Gauge = Gauge.new(),  // in parties
   parties_called: Int = 0,
@@ -42,8 +46,9 @@ pub fn Hall.new(program: Program) -> Hall {
 
 pub fn Hall.post(self, id: DeskId) -> edit Post { @banks[id.bank].posts[id.number] }
 
-pub fn Post.open(edit self, now: Int) {
+pub fn Post.open(edit self, officer: Size?, now: Int) {
   @desk.open()
+  @officer = officer
   @staffed.add(now, 1)
 }
 

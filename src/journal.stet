@@ -5,7 +5,7 @@ import ./time
 pub data Entry { time: Int, person: Size, event: Event }
 
 // What a process can wait for, apart from time.
-pub type Cause = line(Size)
+pub type Cause = line(Size) | desk(bank: Size)
 
 pub type Event =
   | arrived(party_size: Size)
@@ -15,6 +15,20 @@ pub type Event =
   | joined(line: Size, people_ahead: Int)
   | called(DeskId, waited: Int)
   | released(DeskId)
+  | began_waiting(Cause)
+  | came_on_duty
+  | opened(DeskId)
+  | calls(leader: Text, party_size: Size)
+  | closing(DeskId)
+  | closed(DeskId)
+  | went_off_duty
+
+pub fn Cause.describe(self, program: Program) -> Text {
+  match self {
+    :line(line) => "line {program.lines[line]}"
+    :desk(bank) => "a free {program.banks[bank].name} desk"
+  }
+}
 
 pub fn Event.describe(self, program: Program) -> Text {
   match self {
@@ -27,5 +41,13 @@ pub fn Event.describe(self, program: Program) -> Text {
     :called(desk, waited) =>
       "is called to {program.desk_name(desk)} after {time.duration_text(waited)}"
     :released(desk) => "is done at {program.desk_name(desk)}"
+    :began_waiting(cause) => "waits for {cause.describe(program)}"
+    :came_on_duty => "comes on duty"
+    :opened(desk) => "opens {program.desk_name(desk)}"
+    :calls(leader, 1) => "calls {leader}"
+    :calls(leader, party_size) => "calls {leader}, in a party of {party_size}"
+    :closing(desk) => "stops calling, and stays to finish at {program.desk_name(desk)}"
+    :closed(desk) => "closes {program.desk_name(desk)}"
+    :went_off_duty => "goes off duty"
   }
 }

@@ -1,4 +1,4 @@
-// A set of scripts after compiling. The steps of every traveler are in one list of instructions,
+// A set of scripts after compiling. The steps of every process are in one list of instructions,
 // so a process can be put aside as just a position in that list and its variables.
 import random
 import ./desk { Capacity }
@@ -11,6 +11,7 @@ pub data Program {
   banks: List<Bank> = [],
   kinds: List<Kind> = [],
   flights: List<Flight> = [],
+  teams: List<Team> = [],
   stop: Int? = none,
 }
 
@@ -45,6 +46,9 @@ pub data Flight {
 // `count` parties of one kind. Each draws its own size, which is 1 if there's no formula.
 pub data Group { kind: Size, count: Formula, size: Formula? }
 
+// Officers who follow the same steps.
+pub data Team { name: Text, count: Size, start: Formula, entry: Size }
+
 pub data Instruction { action: Action, place: Place }
 
 pub type Action =
@@ -59,6 +63,8 @@ pub type Action =
   | leave
   | claim_desk(line: Expression)
   | release_desk
+  | open_desk(bank: Expression)
+  | close_desk
 
 pub type Piece = words(Text) | value(Expression, Type)
 

@@ -4,7 +4,7 @@ part of simulation
 fn Simulation.open_automatic_desks(edit self) {
   for index, bank in @program.banks {
     if not bank.is_automatic { continue }
-    for edit post in @hall.banks[index].posts { post.open(0) }
+    for edit post in @hall.banks[index].posts { post.open(none, 0) }
   }
 }
 
@@ -45,6 +45,10 @@ fn Simulation.call_party(edit self, line: Size, desk: DeskId) -> Bool {
   @hall.lines[line].length.add(now, -@people[wait.leader].party.size)
   @tally(wait, :met, now)
   @record(wait.leader, :called(desk, now - wait.since))
+  if @hall.post(desk).officer is some(officer) and @people[officer].is_watched {
+    @record(officer, :calls(@people[wait.leader].name, @people[wait.leader].party.size))
+  }
+
   @schedule(now, :resume(wait.leader))
   true
 }
@@ -53,4 +57,5 @@ fn Simulation.release_desk(edit self, leader: Size) {
   desk = @people[leader].desk.take() else panic("only a party at a desk releases one")
   @hall.post(desk).finish(leader, @agenda.now)
   @record(leader, :released(desk))
+  @free_officer_if_closed(desk)
 }

@@ -1,7 +1,7 @@
 // The people of a run, and how they come and go. A person is known by a position in `people`.
 part of simulation
 
-pub type Role = traveler(kind: Size, flight: Size)
+pub type Role = traveler(kind: Size, flight: Size) | officer
 
 pub type Person {
   pub readonly name: Text,
@@ -10,7 +10,8 @@ pub type Person {
   member: Size,  // which of the family this is, from 1
   rng: random.Rng,
   is_watched: Bool = false,
-  // A party runs one script, as its first member, the leader. The others' lists are empty.
+  // A party runs one script, as its first member, the leader. The others' lists are empty. An
+  // officer is a party of one.
   party: List<Size> = [],
   thread: Thread,
   desk: DeskId? = none,
@@ -65,10 +66,12 @@ fn Simulation.arrive(edit self, leader: Size) {
   @resume(leader)
 }
 
-fn Simulation.leave(edit self, leader: Size) {
+fn Simulation.leave(edit self, leader: Size) -> Flow {
+  if @people[leader].role is :officer { return @go_off_duty(leader) }
   if @people[leader].desk is not none { @release_desk(leader) }
   @record(leader, :left)
   for member in replace(edit @people[leader].party, []) { @census.depart(member, @agenda.now) }
+  :yield
 }
 
 // Writes an event in the diary of each member of a party.

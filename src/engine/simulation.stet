@@ -1,5 +1,5 @@
 // Runs a Program, by jumping from one event to the next.
-part lines, people, steps, waiting
+part lines, officers, people, steps, waiting
 
 import fnv
 import random
@@ -8,7 +8,7 @@ import /src/census { Census }
 import /src/expression { BadValue, Expression, Scene, Type, Value }
 import /src/hall { Hall, Outcome }
 import /src/journal { Cause, Entry, Event }
-import /src/program { Action, DeskId, Piece, Program }
+import /src/program { Action, DeskId, Piece, Program, Team, numbered }
 import /src/script/source { Mistake }
 import /src/time
 import /src/waits { Ticket, Waits }
@@ -36,7 +36,7 @@ pub data Day {
   journal: List<Entry>,
 }
 
-type Happening = arrive(leader: Size) | resume(leader: Size)
+type Happening = arrive(leader: Size) | report_for_duty(officer: Size) | resume(leader: Size)
 
 type Simulation {
   program: read Program,
@@ -54,6 +54,7 @@ type Simulation {
 pub fn run(program: Program, seed: Int, watch: Watch) -> Day {
   var simulation = Simulation { program, hall: Hall.new(program) }
   simulation.open_automatic_desks()
+  for team in program.teams { simulation.book_team(team, seed) }
   for index in 0..program.flights.size { simulation.book_flight(index, seed) }
   for edit person in simulation.people {
     person.is_watched = watch is :everybody or (watch is :person(name) and name == person.name)
@@ -96,13 +97,21 @@ fn Simulation.run_to_end(edit self) -> (Ending, Int) {
 // order of events within the instant.
 fn Simulation.finish_instant(edit self) {
   loop {
-    if @agenda.next_due()?.time == @now() { @handle_next() } else if not @call_parties() { return }
+    if @agenda.next_due()?.time == @now() {
+      @handle_next()
+    } else if not (@seat_officers() or @call_parties()) {
+      return
+    }
   }
 }
 
 fn Simulation.handle_next(edit self) {
   match @agenda.advance() else panic("an event is due") {
     :arrive(leader) => @arrive(leader)
+    :report_for_duty(officer) => {
+      @record(officer, :came_on_duty)
+      @resume(officer)
+    }
     :resume(leader) => @resume(leader)
   }
 }

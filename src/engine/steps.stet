@@ -76,15 +76,17 @@ fn Simulation.perform(edit self, leader: Size, action: Action) -> Flow {
     :pause(duration) => return @pause_until(leader, @time_after(leader, duration))
     :pause_until(moment) => return @pause_until(leader, @time_from_now_on(leader, moment))
     :note(pieces) => @note(leader, pieces)
-    :leave => {
-      @leave(leader)
-      return :yield
-    }
+    :leave => return @leave(leader)
     :claim_desk(line) => {
       @join_line(leader, @evaluate(leader, line).as_thing())
       return :yield
     }
     :release_desk => @release_desk(leader)
+    :open_desk(bank) => {
+      @ask_for_desk(leader, @evaluate(leader, bank).as_thing())
+      return :yield
+    }
+    :close_desk => return @close_desk(leader)
   }
 
   :carry_on

@@ -17,6 +17,7 @@ fn Simulation.tally(edit self, wait: Wait, outcome: Outcome, ended_at: Int) {
       @hall.lines[line].tally.add(outcome, duration, party.size)
       for member in copy party { @people[member].time_in_lines += duration }
     }
+    :desk(_) => {}  // The report is about travelers' waits.
   }
 }
 

@@ -4,7 +4,7 @@ import /src/engine/simulation { Day, Person }
 import /src/program { Program }
 import /src/time
 
-pub const naming = "A traveler's name is a flight and a number, such as BA117-12."
+pub const naming = "A traveler's name is a flight and a number, such as BA117-12, and an officer's is as declared, or like early-2 in a team."
 
 // Returns none if nobody has this name. The run has to have watched them.
 pub fn text(program: Program, day: Day, name: Str) -> Text? {
@@ -29,5 +29,6 @@ pub fn text(program: Program, day: Day, name: Str) -> Text? {
 fn introduction(program: Program, person: Person) -> Text {
   match person.role {
     :traveler(kind, flight) => "{program.kinds[kind].name}, from {program.flights[flight].name}"
+    :officer => "officer"
   }
 }

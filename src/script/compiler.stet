@@ -2,18 +2,20 @@
 part statements
 
 import /src/expression { Expression, Type }
-import /src/program { Action, Bank, Flight, Formula, Group, Instruction, Kind, Piece, Program }
+import /src/program {
+  Action, Bank, Flight, Formula, Group, Instruction, Kind, Piece, Program, Team,
+}
 import ./cursor { Cursor }
 import ./formulas { Context, Meaning, Names, Parser, Typed }
 import ./lexer { Token }
 import ./source { Mistake, Place, Source }
 
 // Declarations are compiled in this order, so that it doesn't matter which file each is in.
-type Declaration = stop | line | desk | traveler | flight
+type Declaration = stop | line | desk | traveler | officer | flight
 
 const reserved: List<Text> = [
   "and", "at", "claim", "else", "false", "if", "leave", "let", "member", "not", "note", "now", "of",
-  "or", "over", "repeat", "size", "true", "until", "wait", "while",
+  "open", "or", "over", "repeat", "size", "true", "until", "wait", "while",
 ]
 
 type Compiler {
@@ -22,6 +24,7 @@ type Compiler {
   program: Program = Program {},
   locals: List<Text> = [],  // the variables that are in scope, innermost last
   next_slot: Size = 0,
+  actor: Actor = :traveler,
   around: Around = Around {},
 }
 
@@ -73,6 +76,7 @@ fn Compiler.declaration(edit self, declaration: Declaration) {
     :line => @line()
     :desk => @desk()
     :traveler => @traveler()
+    :officer => @officer()
     :flight => @flight()
   }
 
@@ -118,16 +122,26 @@ fn Compiler.optional_count(edit self, keyword: Str, least: Size) -> Size {
 // traveler NAME { STEPS }
 fn Compiler.traveler(edit self) {
   name = @new_name(:kind(@program.kinds.size))
-  entry = @process(name.place)
+  entry = @process(:traveler, name.place)
   @program.kinds.push(Kind { name: name.text, entry })
+}
+
+// officer NAME [count COUNT] at TIME { STEPS }
+fn Compiler.officer(edit self) {
+  name = @new_name(:officer)
+  count = @optional_count("count", 0)
+  @input.demand("at")
+  start = @formula(:time, :timetable)
+  entry = @process(:officer, name.place)
+  @program.teams.push(Team { name: name.text, count, start, entry })
 }
 
 // flight NAME at TIME [over DURATION] { COUNT KIND [of SIZE] ... }
 fn Compiler.flight(edit self) {
   name = @new_name(:flight)
   @input.demand("at")
-  landing = @formula(:time, :flight)
-  unloading = if @input.eat("over") { @formula(:duration, :flight) } else { none }
+  landing = @formula(:time, :timetable)
+  unloading = if @input.eat("over") { @formula(:duration, :timetable) } else { none }
 
   var flight = Flight { name: name.text, landing, unloading, groups: [] }
   @input.demand("\{")
@@ -140,11 +154,11 @@ fn Compiler.flight(edit self) {
 }
 
 fn Compiler.group(edit self) -> Group {
-  count = @formula(:number, :flight)
+  count = @formula(:number, :timetable)
   name = @input.word("a kind of traveler")
   some(:kind(kind)) =
     @names.get(name.text) else fail name.mistake("no kind of traveler is named \"{name.text}\"")
-  size = if @input.eat("of") { @formula(:number, :flight) } else { none }
+  size = if @input.eat("of") { @formula(:number, :timetable) } else { none }
   Group { kind, count, size }
 }
 

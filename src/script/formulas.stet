@@ -7,22 +7,22 @@ import ./source { Mistake }
 pub data Typed { expression: Expression, value_type: Type }
 
 // What a name in a script stands for.
-pub type Meaning = constant(Value, Type) | variable(Size, Type) | kind(Size) | flight
+pub type Meaning = constant(Value, Type) | variable(Size, Type) | kind(Size) | flight | officer
 
 pub type Names = Map<Text, Meaning>
 
 // Where an expression stands, which decides what it may depend on.
 pub table Context | phrase: Str {
   fixed           | "in a value that's fixed before the run"
-  flight          | "in a flight"
+  timetable       | "in a flight, or the time that a shift starts"
   process         | "in a traveler's or an officer's steps"
 }
 
 table allows(context: Context, input: Input) -> Bool {
-  :process | _        => true
-  _        | :nothing => true
-  :flight  | :chance  => true
-  _        | _        => false
+  :process   | _        => true
+  _          | :nothing => true
+  :timetable | :chance  => true
+  _          | _        => false
 }
 
 // An operator with a higher power binds more tightly.
@@ -147,7 +147,7 @@ fn Parser.parse_named(self, edit input: Cursor) -> Typed {
   match @names.get(name.text) else fail name.mistake("nothing is named \"{name.text}\"") {
     :constant(value, value_type) => Typed { expression: :constant(value), value_type }
     :variable(slot, value_type) => Typed { expression: :variable(slot), value_type }
-    :kind(_) | :flight => fail name.mistake("\"{name.text}\" isn't a value")
+    :kind(_) | :flight | :officer => fail name.mistake("\"{name.text}\" isn't a value")
   }
 }
 

@@ -45,8 +45,9 @@ test answer {
 }
 
 test "an expression depends only on what its context has" {
-  expect answer("chance(1)", :flight) == "test true"
-  expect answer("size", :flight) == `"size" can't be used in a flight`
+  expect answer("chance(1)", :timetable) == "test true"
+  expect answer("size", :timetable)
+    == `"size" can't be used in a flight, or the time that a shift starts`
   expect answer("pick(1)", :fixed) == `"pick" can't be used in a value that's fixed before the run`
 }
 

@@ -1,11 +1,18 @@
 // Compiles the steps of a process.
 part of compiler
 
+// Whose steps are being compiled.
+table Actor | phrase: Str {
+  traveler  | "a traveler"
+  officer   | "an officer"
+}
+
 // What surrounds the step that's being compiled.
 type Around { is_at_desk: Bool = false }
 
 // Returns where the process begins.
-fn Compiler.process(edit self, place: Place) -> Size {
+fn Compiler.process(edit self, actor: Actor, place: Place) -> Size {
+  @actor = actor
   entry = @here()
   first_slot = @next_slot
   @block()
@@ -43,6 +50,7 @@ fn Compiler.statement(edit self) {
     "repeat" => @repeat_loop(place)
     "wait" => @wait(place)
     "claim" => @claim_desk(keyword)
+    "open" => @open_desk(keyword)
     "note" => @note(place)
     "leave" => @emit(:leave, place)
     else => @assignment(keyword)
@@ -122,12 +130,29 @@ fn Compiler.wait(edit self, place: Place) {
 
 // claim LINE { STEPS }
 fn Compiler.claim_desk(edit self, keyword: Token) {
-  // Two parties that each held a desk and waited for another could wait for each other forever.
-  if @around.is_at_desk { fail keyword.mistake("this can't be done while at a desk") }
-
+  @check_actor(:traveler, keyword)
+  @check_not_at_desk(keyword)
   @emit(:claim_desk(@expression(:line)), keyword.place)
   @block_within(Around { is_at_desk: true })
   @emit(:release_desk, keyword.place)
+}
+
+// open DESK { STEPS }
+fn Compiler.open_desk(edit self, keyword: Token) {
+  @check_actor(:officer, keyword)
+  @check_not_at_desk(keyword)
+  @emit(:open_desk(@expression(:desk)), keyword.place)
+  @block_within(Around { is_at_desk: true })
+  @emit(:close_desk, keyword.place)
+}
+
+fn Compiler.check_actor(edit self, needed: Actor, step: Token) {
+  if @actor != needed { fail step.mistake("only {needed.phrase} can do this") }
+}
+
+// Two people who each held a desk and waited for another could wait for each other forever.
+fn Compiler.check_not_at_desk(edit self, step: Token) {
+  if @around.is_at_desk { fail step.mistake("this can't be done while at a desk") }
 }
 
 // note "WORDS", VALUE, ...

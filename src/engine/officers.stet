@@ -1,0 +1,78 @@
+// Officers come on duty, and open and close desks.
+part of simulation
+
+// Creates a team's officers, and schedules the start of their shifts.
+fn Simulation.book_team(edit self, team: Team, seed: Int) {
+  for index in 0..team.count {
+    name = numbered(team.name, index, team.count)
+    var rng = stream_for(seed, name)
+    start = team.start.draw(edit rng, value => value.as_milliseconds())
+    officer = @people.size
+    thread = Thread { step: team.entry }
+    @people.push(Person { name, role: :officer, member: index + 1, rng, party: [officer], thread })
+    @schedule(start, :report_for_duty(officer))
+  }
+}
+
+fn Simulation.ask_for_desk(edit self, officer: Size, bank: Size) {
+  plan = @program.banks[bank]
+  if plan.is_automatic {
+    fail BadValue { message: "{plan.name} is automatic, and always open" }
+  }
+
+  ticket = @begin_wait(officer, :desk(bank))
+  @hall.banks[bank].officers.push_back(ticket)
+  if @hall.banks[bank].posts.all(post => post.desk.state is not :closed) {
+    @record(officer, :began_waiting(:desk(bank)))
+  }
+}
+
+// Gives closed desks to the officers who want one, and returns whether any opened.
+fn Simulation.seat_officers(edit self) -> Bool {
+  now = @agenda.now
+  var has_opened = false
+  for bank in 0..@hall.banks.size {
+    while not @hall.banks[bank].officers.is_empty() {
+      number = @hall.banks[bank].posts.find_where(post => post.desk.state is :closed) else break
+      wait = end_first(edit @hall.banks[bank].officers, edit @waits) else break
+      desk = DeskId { bank, number }
+      @hall.post(desk).open(wait.leader, now)
+      @people[wait.leader].desk = desk
+      @record(wait.leader, :opened(desk))
+      @schedule(now, :resume(wait.leader))
+      has_opened = true
+    }
+  }
+
+  has_opened
+}
+
+// The officer stays until the desk has finished its parties.
+fn Simulation.close_desk(edit self, officer: Size) -> Flow {
+  desk = @people[officer].desk else panic("only an officer at a desk closes one")
+  @hall.post(desk).desk.close()
+  if @hall.post(desk).desk.state is :closing { @record(officer, :closing(desk)) }
+  @free_officer_if_closed(desk)
+  :yield
+}
+
+fn Simulation.free_officer_if_closed(edit self, desk: DeskId) {
+  edit post = @hall.post(desk)
+  if post.desk.state is not :closed { return }
+
+  officer = post.officer.take() else panic("only an officer closes a desk")
+  post.staffed.add(@agenda.now, -1)
+  @people[officer].desk = none
+  @record(officer, :closed(desk))
+  @schedule(@agenda.now, :resume(officer))
+}
+
+fn Simulation.go_off_duty(edit self, officer: Size) -> Flow {
+  if @people[officer].desk is not none {
+    @people[officer].thread.step -= 1  // Come back to this step once the desk is closed.
+    return @close_desk(officer)
+  }
+
+  @record(officer, :went_off_duty)
+  :yield
+}
