@@ -11,6 +11,7 @@ pub data Line {
   // Those who gave up are left here until they reach the front, where their tickets are void.
   queue: Deque<Ticket> = Deque(),
   length: Gauge = Gauge.new(),  // in people
+  moved_at: Int = 0,            // when a desk last called from it
   tally: Tally = Tally {},
 }
 
@@ -29,10 +30,12 @@ pub data Post {
 }
 
 // How one kind of wait went. A party counts once for each of its members.
-pub data Tally { durations: List<Int> = [], met: Int = 0, cut_short: Int = 0 }
+pub data Tally { durations: List<Int> = [], met: Int = 0, gave_up: Int = 0, cut_short: Int = 0 }
 
 pub type Outcome =
   | met
+  | timed_out
+  | stalled
   | cut_short  // The run ended first.
 
 pub fn Hall.new(program: Program) -> Hall {
@@ -69,6 +72,7 @@ pub fn Tally.add(edit self, outcome: Outcome, duration: Int, people: Size) {
   @durations.grow_by(people, duration)
   match outcome {
     :met => @met += people
+    :timed_out | :stalled => @gave_up += people
     :cut_short => @cut_short += people
   }
 }

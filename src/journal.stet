@@ -16,6 +16,7 @@ pub type Event =
   | called(DeskId, waited: Int)
   | released(DeskId)
   | began_waiting(Cause)
+  | gave_up(Cause, is_stalled: Bool, waited: Int)
   | came_on_duty
   | opened(DeskId)
   | calls(leader: Text, party_size: Size)
@@ -41,7 +42,12 @@ pub fn Event.describe(self, program: Program) -> Text {
     :called(desk, waited) =>
       "is called to {program.desk_name(desk)} after {time.duration_text(waited)}"
     :released(desk) => "is done at {program.desk_name(desk)}"
+    :began_waiting(:desk(bank)) => "asks for a free {program.banks[bank].name} desk"
     :began_waiting(cause) => "waits for {cause.describe(program)}"
+    :gave_up(cause, is_stalled, waited) => {
+      why = if is_stalled { ", as it has stalled" } else { "" }
+      "gives up on {cause.describe(program)} after {time.duration_text(waited)}{why}"
+    }
     :came_on_duty => "comes on duty"
     :opened(desk) => "opens {program.desk_name(desk)}"
     :calls(leader, 1) => "calls {leader}"

@@ -61,10 +61,16 @@ pub type Action =
   | pause_until(time: Expression)
   | note(List<Piece>)
   | leave
-  | claim_desk(line: Expression)
+  | claim_desk(line: Expression, Patience)
   | release_desk
-  | open_desk(bank: Expression)
+  | open_desk(bank: Expression, Patience)
   | close_desk
+
+// When to give up on a wait, and the step to go on from if so. `stall` is how long to put up with a
+// line that doesn't move.
+pub data Patience { limit: Limit, stall: Expression?, otherwise: Size }
+
+pub type Limit = unlimited | within(duration: Expression) | by(time: Expression)
 
 pub type Piece = words(Text) | value(Expression, Type)
 

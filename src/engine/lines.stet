@@ -8,8 +8,8 @@ fn Simulation.open_automatic_desks(edit self) {
   }
 }
 
-fn Simulation.join_line(edit self, leader: Size, line: Size) {
-  ticket = @begin_wait(leader, :line(line))
+fn Simulation.join_line(edit self, leader: Size, line: Size, patience: Patience) {
+  ticket = @begin_wait(leader, :line(line), patience)
   @record(leader, :joined(line, @hall.lines[line].length.level()))
   @hall.lines[line].queue.push_back(ticket)
   @hall.lines[line].length.add(@agenda.now, @people[leader].party.size)
@@ -43,6 +43,7 @@ fn Simulation.call_party(edit self, line: Size, desk: DeskId) -> Bool {
   post.admit(wait.leader, now)
   @people[wait.leader].desk = desk
   @hall.lines[line].length.add(now, -@people[wait.leader].party.size)
+  @hall.lines[line].moved_at = now
   @tally(wait, :met, now)
   @record(wait.leader, :called(desk, now - wait.since))
   if @hall.post(desk).officer is some(officer) and @people[officer].is_watched {

@@ -14,17 +14,15 @@ fn Simulation.book_team(edit self, team: Team, seed: Int) {
   }
 }
 
-fn Simulation.ask_for_desk(edit self, officer: Size, bank: Size) {
+fn Simulation.ask_for_desk(edit self, officer: Size, bank: Size, patience: Patience) {
   plan = @program.banks[bank]
   if plan.is_automatic {
     fail BadValue { message: "{plan.name} is automatic, and always open" }
   }
 
-  ticket = @begin_wait(officer, :desk(bank))
+  ticket = @begin_wait(officer, :desk(bank), patience)
   @hall.banks[bank].officers.push_back(ticket)
-  if @hall.banks[bank].posts.all(post => post.desk.state is not :closed) {
-    @record(officer, :began_waiting(:desk(bank)))
-  }
+  @record(officer, :began_waiting(:desk(bank)))
 }
 
 // Gives closed desks to the officers who want one, and returns whether any opened.

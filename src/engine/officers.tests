@@ -19,12 +19,14 @@ test "a closing desk finishes its party, and the line waits out the break" {
 
   expect story(script, "Ana") == [
     "06:00:00 comes on duty",
+    "06:00:00 asks for a free booth desk",
     "06:00:00 opens booth",
     "06:00:00 spends 1m",
     "06:00:00 calls F-1",
     "06:01:00 stops calling, and stays to finish at booth",
     "06:04:00 closes booth",
     "06:04:00 spends 10m",
+    "06:14:00 asks for a free booth desk",
     "06:14:00 opens booth",
     "06:14:00 spends 5m",
     "06:14:00 calls F-2",
@@ -44,7 +46,7 @@ test "a relief officer takes over once the desk has finished" {
   script =
     morning + `officer team count 2 at 06:00 { wait (member - 1) * 1s; open booth { wait 5m } }`
   expect story(script, "team-2")[2..6] == [
-    "06:00:01 waits for a free booth desk",
+    "06:00:01 asks for a free booth desk",
     "06:08:00 opens booth",
     "06:08:00 spends 5m",
     "06:08:00 calls F-3",

@@ -8,7 +8,7 @@ import /src/census { Census }
 import /src/expression { BadValue, Expression, Scene, Type, Value }
 import /src/hall { Hall, Outcome }
 import /src/journal { Cause, Entry, Event }
-import /src/program { Action, DeskId, Piece, Program, Team, numbered }
+import /src/program { Action, DeskId, Patience, Piece, Program, Team, numbered }
 import /src/script/source { Mistake }
 import /src/time
 import /src/waits { Ticket, Waits }
@@ -36,7 +36,12 @@ pub data Day {
   journal: List<Entry>,
 }
 
-type Happening = arrive(leader: Size) | report_for_duty(officer: Size) | resume(leader: Size)
+type Happening =
+  | arrive(leader: Size)
+  | report_for_duty(officer: Size)
+  | resume(leader: Size)
+  | time_out(Ticket)
+  | check_for_stall(Ticket, tolerance: Int)
 
 type Simulation {
   program: read Program,
@@ -94,13 +99,14 @@ fn Simulation.run_to_end(edit self) -> (Ending, Int) {
 }
 
 // Everyone takes their steps before any desk calls, so that who is called doesn't depend on the
-// order of events within the instant.
+// order of events within the instant. A deadline only passes when nothing else can happen.
 fn Simulation.finish_instant(edit self) {
   loop {
-    if @agenda.next_due()?.time == @now() {
+    if @agenda.next_due() == Due { time: @now(), is_deadline: false } {
       @handle_next()
     } else if not (@seat_officers() or @call_parties()) {
-      return
+      if @agenda.next_due()?.time != @now() { return }
+      @handle_next()
     }
   }
 }
@@ -113,6 +119,8 @@ fn Simulation.handle_next(edit self) {
       @resume(officer)
     }
     :resume(leader) => @resume(leader)
+    :time_out(ticket) => @give_up(ticket, :timed_out)
+    :check_for_stall(ticket, tolerance) => @check_for_stall(ticket, tolerance)
   }
 }
 

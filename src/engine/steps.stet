@@ -77,13 +77,13 @@ fn Simulation.perform(edit self, leader: Size, action: Action) -> Flow {
     :pause_until(moment) => return @pause_until(leader, @time_from_now_on(leader, moment))
     :note(pieces) => @note(leader, pieces)
     :leave => return @leave(leader)
-    :claim_desk(line) => {
-      @join_line(leader, @evaluate(leader, line).as_thing())
+    :claim_desk(line, patience) => {
+      @join_line(leader, @evaluate(leader, line).as_thing(), patience)
       return :yield
     }
     :release_desk => @release_desk(leader)
-    :open_desk(bank) => {
-      @ask_for_desk(leader, @evaluate(leader, bank).as_thing())
+    :open_desk(bank, patience) => {
+      @ask_for_desk(leader, @evaluate(leader, bank).as_thing(), patience)
       return :yield
     }
     :close_desk => return @close_desk(leader)

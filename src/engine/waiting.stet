@@ -1,11 +1,59 @@
-// What every wait for something in the hall has in common.
+// What every wait for something in the hall has in common, and how one is given up.
 part of simulation
 
-pub type Wait { leader: Size, cause: Cause, since: Int }
+pub type Wait {
+  leader: Size,
+  cause: Cause,
+  since: Int,
+  otherwise: Size,  // the step to go on from after giving up
+}
 
-// Puts a process aside until the ticket is handed in.
-fn Simulation.begin_wait(edit self, leader: Size, cause: Cause) -> Ticket {
-  @waits.begin(Wait { leader, cause, since: @agenda.now })
+// Puts a process aside until the ticket is handed in, by its cause or by one of its deadlines.
+fn Simulation.begin_wait(edit self, leader: Size, cause: Cause, patience: Patience) -> Ticket {
+  ticket = @waits.begin(Wait { leader, cause, since: @agenda.now, otherwise: patience.otherwise })
+  match patience.limit {
+    :unlimited => {}
+    :within(duration) => @set_deadline(@time_after(leader, duration), :time_out(ticket))
+    :by(moment) => @set_deadline(@time_from_now_on(leader, moment), :time_out(ticket))
+  }
+
+  if patience.stall is some(duration) {
+    first_check = @time_after(leader, duration)
+    @set_deadline(first_check, :check_for_stall(ticket, first_check - @now()))
+  }
+
+  ticket
+}
+
+fn Simulation.set_deadline(edit self, at: Int, happening: Happening) {
+  @agenda.add(Due { time: at, is_deadline: true }, happening)
+}
+
+// Does nothing if the wait has already ended.
+fn Simulation.give_up(edit self, ticket: Ticket, outcome: Outcome) {
+  wait = @waits.end(ticket) else return
+  now = @agenda.now
+  if wait.cause is :line(line) {
+    @hall.lines[line].length.add(now, -@people[wait.leader].party.size)
+  }
+
+  @tally(wait, outcome, now)
+  @record(wait.leader, :gave_up(wait.cause, outcome is :stalled, now - wait.since))
+  @people[wait.leader].thread.step = wait.otherwise
+  @resume(wait.leader)
+}
+
+// Resetting everyone's deadline each time that a line moves would be slow. So a deadline is left
+// where it is, and is put back when it comes if the line has moved since.
+fn Simulation.check_for_stall(edit self, ticket: Ticket, tolerance: Int) {
+  wait = @waits.get(ticket) else return
+  :line(line) = wait.cause else panic("only a line can stall")
+  deadline = @hall.lines[line].moved_at + tolerance
+  if deadline > @now() {
+    @set_deadline(deadline, :check_for_stall(ticket, tolerance))
+  } else {
+    @give_up(ticket, :stalled)
+  }
 }
 
 // Counts a wait that has ended.

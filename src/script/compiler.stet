@@ -1,9 +1,9 @@
 // Compiles scripts to a Program, in one pass over each declaration.
-part statements
+part statements, waiting
 
 import /src/expression { Expression, Type }
 import /src/program {
-  Action, Bank, Flight, Formula, Group, Instruction, Kind, Piece, Program, Team,
+  Action, Bank, Flight, Formula, Group, Instruction, Kind, Limit, Patience, Piece, Program, Team,
 }
 import ./cursor { Cursor }
 import ./formulas { Context, Meaning, Names, Parser, Typed }
@@ -14,8 +14,9 @@ import ./source { Mistake, Place, Source }
 type Declaration = stop | line | desk | traveler | officer | flight
 
 const reserved: List<Text> = [
-  "and", "at", "claim", "else", "false", "if", "leave", "let", "member", "not", "note", "now", "of",
-  "open", "or", "over", "repeat", "size", "true", "until", "wait", "while",
+  "and", "at", "by", "claim", "else", "false", "if", "leave", "let", "member", "not", "note", "now",
+  "of", "open", "or", "over", "repeat", "retry", "size", "true", "unless", "until", "wait", "while",
+  "within",
 ]
 
 type Compiler {

@@ -8,7 +8,10 @@ table Actor | phrase: Str {
 }
 
 // What surrounds the step that's being compiled.
-type Around { is_at_desk: Bool = false }
+type Around {
+  is_at_desk: Bool = false,
+  retry: Size? = none,  // the wait to go back to, unless that would jump out of a desk's block
+}
 
 // Returns where the process begins.
 fn Compiler.process(edit self, actor: Actor, place: Place) -> Size {
@@ -51,6 +54,7 @@ fn Compiler.statement(edit self) {
     "wait" => @wait(place)
     "claim" => @claim_desk(keyword)
     "open" => @open_desk(keyword)
+    "retry" => @retry(keyword)
     "note" => @note(place)
     "leave" => @emit(:leave, place)
     else => @assignment(keyword)
@@ -126,24 +130,6 @@ fn Compiler.wait(edit self, place: Place) {
   if @input.eat("until") { return @emit(:pause_until(@expression(:time)), place) }
 
   @emit(:pause(@expression(:duration)), place)
-}
-
-// claim LINE { STEPS }
-fn Compiler.claim_desk(edit self, keyword: Token) {
-  @check_actor(:traveler, keyword)
-  @check_not_at_desk(keyword)
-  @emit(:claim_desk(@expression(:line)), keyword.place)
-  @block_within(Around { is_at_desk: true })
-  @emit(:release_desk, keyword.place)
-}
-
-// open DESK { STEPS }
-fn Compiler.open_desk(edit self, keyword: Token) {
-  @check_actor(:officer, keyword)
-  @check_not_at_desk(keyword)
-  @emit(:open_desk(@expression(:desk)), keyword.place)
-  @block_within(Around { is_at_desk: true })
-  @emit(:close_desk, keyword.place)
 }
 
 fn Compiler.check_actor(edit self, needed: Actor, step: Token) {

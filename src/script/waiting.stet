@@ -1,0 +1,68 @@
+// Compiles the steps that wait for something, and may give up on it.
+part of compiler
+
+// claim LINE [LIMIT] [unless stalled DURATION] { STEPS } [else { STEPS }]
+fn Compiler.claim_desk(edit self, keyword: Token) {
+  @check_actor(:traveler, keyword)
+  @check_not_at_desk(keyword)
+  start = @reserve(keyword.place)
+  line = @expression(:line)
+  limit = @limit()
+  var stall: Expression? = none
+  if @input.eat("unless") {
+    @input.demand("stalled")
+    stall = @expression(:duration)
+  }
+
+  @block_within(Around { ..@around, is_at_desk: true, retry: none })
+  @emit(:release_desk, keyword.place)
+  @fill(start, :claim_desk(line, @patience(start, limit, stall)))
+}
+
+// open DESK [LIMIT] { STEPS } [else { STEPS }]
+fn Compiler.open_desk(edit self, keyword: Token) {
+  @check_actor(:officer, keyword)
+  @check_not_at_desk(keyword)
+  start = @reserve(keyword.place)
+  bank = @expression(:desk)
+  limit = @limit()
+  @block_within(Around { ..@around, is_at_desk: true, retry: none })
+  @emit(:close_desk, keyword.place)
+  @fill(start, :open_desk(bank, @patience(start, limit)))
+}
+
+// within DURATION, or by TIME, or nothing
+fn Compiler.limit(edit self) -> Limit {
+  if @input.eat("within") { return :within(@expression(:duration)) }
+  if @input.eat("by") { return :by(@expression(:time)) }
+
+  :unlimited
+}
+
+// Compiles the `else` block, if there is one, of the wait whose instruction is at `start`.
+fn Compiler.patience(
+  edit self,
+  start: Size,
+  take limit: Limit,
+  take stall: Expression? = none,
+) -> Patience {
+  if not @input.eat_continuing("else") { return Patience { limit, stall, otherwise: @here() } }
+
+  place = @program.code[start].place
+  if limit is :unlimited and stall is none {
+    fail Mistake {
+      place,
+      message: "this has an \"else\", but no \"within\" or \"by\" to give up at",
+    }
+  }
+
+  skip = @reserve(place)
+  @block_within(Around { ..@around, retry: start })
+  @fill(skip, :jump(@here()))
+  Patience { limit, stall, otherwise: skip + 1 }
+}
+
+fn Compiler.retry(edit self, keyword: Token) {
+  start = @around.retry else fail keyword.mistake("\"retry\" belongs in the \"else\" of a wait")
+  @emit(:jump(start), keyword.place)
+}
