@@ -1,5 +1,6 @@
 // Expressions whose names and types have been checked, and how they're worked out.
 import random
+import ./hall { Hall }
 import ./time
 
 pub table Type | phrase: Str {
@@ -9,6 +10,7 @@ pub table Type | phrase: Str {
   test         | "a test"
   line         | "a line"
   desk         | "a desk"
+  area         | "an area"
 }
 
 // An amount is a number, or a duration or a time in milliseconds. It's always finite. A thing is
@@ -18,7 +20,7 @@ pub type Value = amount(F64) | truth(Bool) | thing(Size)
 pub type Expression = constant(Value) | variable(Size) | apply(Operation, List<Expression>)
 
 // What an operation depends on, apart from its operands.
-pub type Input = nothing | chance | clock | person
+pub type Input = nothing | chance | clock | person | hall
 
 pub type Form = operator | function | word
 
@@ -46,13 +48,24 @@ pub table Operation | form: Form | input: Input {
   triangular        | :function  | :chance
   exponential       | :function  | :chance
   about             | :function  | :chance
+  waiting           | :function  | :hall
+  staffed           | :function  | :hall
+  crowd             | :function  | :hall
+  shortest          | :function  | :hall
+  shortest_except   | :operator  | :hall
   now               | :word      | :clock
   size              | :word      | :person
   member            | :word      | :person
 }
 
 // All that an expression can see. The defaults suit one that's outside any traveler or officer.
-pub data Scene { now: Int = 0, variables: [Value] = [], size: Int = 1, member: Int = 1 }
+pub data Scene {
+  now: Int = 0,
+  variables: [Value] = [],
+  size: Int = 1,
+  member: Int = 1,
+  hall: read Hall? = none,
+}
 
 // An expression has no value, or has one that can't be used.
 pub data BadValue { message: Text }
@@ -133,11 +146,24 @@ fn apply(operation: Operation, values: [Value], scene: Scene, edit rng: random.R
     )
     :exponential => :amount(exponential(values[0].as_amount(), edit rng))
     :about => :amount(log_normal(values[0].as_amount(), values[1].as_amount(), edit rng))
+    :waiting => :amount(F64(scene.live_hall().lines[values[0].as_thing()].length.level()))
+    :staffed => :amount(F64(scene.live_hall().banks[values[0].as_thing()].open_desks()))
+    :crowd => :amount(F64(scene.live_hall().areas[values[0].as_thing()].level()))
+    :shortest => shortest(scene.live_hall(), values, none)
+    :shortest_except => shortest(scene.live_hall(), values[..values.size - 1], values.last())
     :now => :amount(F64(scene.now))
     :size => :amount(F64(scene.size))
     :member => :amount(F64(scene.member))
     :both | :either | :pick => panic("these choose which of their operands to evaluate")
   }
+}
+
+fn Scene.live_hall(self) -> read Hall { @hall else panic("only a process can ask about the hall") }
+
+// A tie goes to the line that's listed first.
+fn shortest(hall: Hall, lines: [Value], avoided: Value?) -> Value {
+  lines.min_by(line => (line == avoided, hall.prospect(line.as_thing())))
+    else panic("a call has an operand")
 }
 
 fn divide(dividend: F64, divisor: F64) -> F64 {

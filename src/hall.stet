@@ -5,9 +5,10 @@ import ./gauge { Gauge }
 import ./program { DeskId, Program }
 import ./waits { Ticket }
 
-pub data Hall { lines: List<Line>, banks: List<Bank> }
+pub data Hall { lines: List<Line>, banks: List<Bank>, areas: List<Gauge> }
 
 pub data Line {
+  banks: List<Size>,  // those that serve it
   // Those who gave up are left here until they reach the front, where their tickets are void.
   queue: Deque<Ticket> = Deque(),
   length: Gauge = Gauge.new(),  // in people
@@ -40,7 +41,8 @@ pub type Outcome =
 
 pub fn Hall.new(program: Program) -> Hall {
   Hall {
-    lines: program.lines.map(_ => Line {}),
+    lines: List.filled_by(program.lines.size, line => Line { banks: program.banks_serving(line) }),
+    areas: program.areas.map(_ => Gauge.new()),
     banks: program.banks.map(bank => Bank {
       posts: List.filled_by(bank.count, _ => Post { desk: Desk.new(bank.capacity) }),
     }),
@@ -48,6 +50,24 @@ pub fn Hall.new(program: Program) -> Hall {
 }
 
 pub fn Hall.post(self, id: DeskId) -> edit Post { @banks[id.bank].posts[id.number] }
+
+// Ranks a line as a newcomer would, with the best lowest. Any line with an open desk beats one
+// without, and of two empty lines, the better is the one with a desk standing free.
+pub fn Hall.prospect(self, line: Size) -> (Bool, i128) {
+  var is_unstaffed = true, free_places: i128 = 0
+  for bank in @lines[line].banks {
+    for post in @banks[bank].posts {
+      if post.desk.state is not :open { continue }
+
+      is_unstaffed = false
+      free_places += post.desk.capacity - post.desk.parties.size
+    }
+  }
+
+  (is_unstaffed, i128(@lines[line].length.level()) - free_places)
+}
+
+pub fn Bank.open_desks(self) -> Int { @posts.count(post => post.desk.state is :open) }
 
 pub fn Post.open(edit self, officer: Size?, now: Int) {
   @desk.open()

@@ -7,6 +7,7 @@ import ./script/source { Mistake, Place }
 
 pub data Program {
   code: List<Instruction> = [],
+  areas: List<Text> = [],
   lines: List<Text> = [],
   banks: List<Bank> = [],
   kinds: List<Kind> = [],
@@ -20,6 +21,10 @@ pub data Formula { expression: Expression, place: Place }
 
 // Desks that are all alike. Each calls from the first of its lines that has anyone in it.
 pub data Bank { name: Text, count: Size, capacity: Capacity, lines: List<Size>, is_automatic: Bool }
+
+pub fn Program.banks_serving(self, line: Size) -> List<Size> {
+  List.filled_by(@banks.size, bank => Size(bank)).filter(bank => @banks[bank].lines.has(line))
+}
 
 pub data DeskId { bank: Size, number: Size }
 
@@ -60,6 +65,7 @@ pub type Action =
   | pause(duration: Expression)
   | pause_until(time: Expression)
   | note(List<Piece>)
+  | enter(area: Expression)
   | leave
   | claim_desk(line: Expression, Patience)
   | release_desk

@@ -64,3 +64,58 @@ test "mistakes with lines and desks" {
     == "expected a line, but this is a desk"
   expect complaint("line a; desk d serves a capacity 0") == "this has to be at least 1"
 }
+
+const lanes = `
+  line a; line b; line shut
+  desk one serves a automatic; desk two serves b automatic; desk three serves shut
+
+  `
+
+test "travelers take the shortest line that has an open desk" {
+  script = lanes + `
+    traveler t { claim shortest(shut, a, b) { wait 5m } }
+    flight F at 06:00 { 1 t }
+    flight G at 06:01 { 1 t; 1 t of 3; 2 t }
+    `
+
+  expect story(script, "G-1")[1] == "06:01:00 joins line b, with 0 ahead"
+  expect story(script, "G-2")[1] == "06:01:00 joins line a, with 0 ahead"
+  expect story(script, "G-6")[1] == "06:01:00 joins line b, with 2 ahead"
+}
+
+test "a traveler switches from a line that has stalled" {
+  script = lanes + `
+    traveler slow { claim a { wait 1h } }
+    traveler t {
+      let mine = a
+      claim mine unless stalled 4m { note "served from", mine } else {
+        mine = shortest(a, b except mine)
+        retry
+      }
+    }
+    flight F at 06:00 { 1 slow; 1 t }
+    `
+
+  expect story(script, "F-2")[3..6] == [
+    "06:04:00 joins line b, with 0 ahead",
+    "06:04:00 is called to two after 0s",
+    `06:04:00 "served from b"`,
+  ]
+}
+
+test "a script can see the lines, the desks and the crowds" {
+  script = lanes + `
+    area stairs; area passports
+    traveler t { enter stairs; wait 1m; enter passports; claim a { wait 1m } }
+    flight F at 06:00 { 3 t of 2 }
+    officer Ana at 06:00:30 {
+      repeat 3 {
+        note crowd(stairs), crowd(passports), waiting(a), staffed(one), staffed(three)
+        wait 1m
+      }
+    }
+    `
+
+  expect story(script, "Ana").filter(line => line.contains("\""))
+    == [`06:00:30 "6 0 0 1 0"`, `06:01:30 "0 6 4 1 0"`, `06:02:30 "0 4 2 1 0"`]
+}

@@ -14,6 +14,7 @@ pub type Person {
   // officer is a party of one.
   party: List<Size> = [],
   thread: Thread,
+  area: Size? = none,
   desk: DeskId? = none,
 }
 
@@ -69,9 +70,25 @@ fn Simulation.arrive(edit self, leader: Size) {
 fn Simulation.leave(edit self, leader: Size) -> Flow {
   if @people[leader].role is :officer { return @go_off_duty(leader) }
   if @people[leader].desk is not none { @release_desk(leader) }
+  @move_party(leader, none)
   @record(leader, :left)
   for member in replace(edit @people[leader].party, []) { @census.depart(member, @agenda.now) }
   :yield
+}
+
+// A traveler is in at most one area, and is in none on arriving.
+fn Simulation.move_party(edit self, leader: Size, to: Size?) {
+  from = @people[leader].area
+  if from == to { return }
+
+  size = @people[leader].party.size
+  if from is some(area) { @hall.areas[area].add(@agenda.now, -size) }
+  if to is some(area) {
+    @hall.areas[area].add(@agenda.now, size)
+    @record(leader, :entered(area))
+  }
+
+  @people[leader].area = to
 }
 
 // Writes an event in the diary of each member of a party.

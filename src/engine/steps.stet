@@ -76,6 +76,7 @@ fn Simulation.perform(edit self, leader: Size, action: Action) -> Flow {
     :pause(duration) => return @pause_until(leader, @time_after(leader, duration))
     :pause_until(moment) => return @pause_until(leader, @time_from_now_on(leader, moment))
     :note(pieces) => @note(leader, pieces)
+    :enter(area) => @move_party(leader, @evaluate(leader, area).as_thing())
     :leave => return @leave(leader)
     :claim_desk(line, patience) => {
       @join_line(leader, @evaluate(leader, line).as_thing(), patience)
@@ -99,6 +100,7 @@ fn Simulation.evaluate(edit self, leader: Size, expression: Expression) -> Value
     variables: person.thread.variables,
     size: person.party.size,
     member: person.member,
+    hall: @hall,
   }
 
   expression.evaluate(scene, edit person.rng)
@@ -145,6 +147,7 @@ fn Simulation.value_text(self, value: Value, value_type: Type) -> Text {
     :duration => time.duration_text(value.as_milliseconds())
     :time => time.to_second(value.as_milliseconds())
     :test => "{value.as_truth()}"
+    :area => @program.areas[value.as_thing()]
     :line => @program.lines[value.as_thing()]
     :desk => @program.banks[value.as_thing()].name
   }

@@ -11,12 +11,12 @@ import ./lexer { Token }
 import ./source { Mistake, Place, Source }
 
 // Declarations are compiled in this order, so that it doesn't matter which file each is in.
-type Declaration = stop | line | desk | traveler | officer | flight
+type Declaration = stop | area | line | desk | traveler | officer | flight
 
 const reserved: List<Text> = [
-  "and", "at", "by", "claim", "else", "false", "if", "leave", "let", "member", "not", "note", "now",
-  "of", "open", "or", "over", "repeat", "retry", "size", "true", "unless", "until", "wait", "while",
-  "within",
+  "and", "at", "by", "claim", "else", "enter", "except", "false", "if", "leave", "let", "member",
+  "not", "note", "now", "of", "open", "or", "over", "repeat", "retry", "size", "true", "unless",
+  "until", "wait", "while", "within",
 ]
 
 type Compiler {
@@ -74,6 +74,7 @@ fn Compiler.declaration(edit self, declaration: Declaration) {
   keyword = @input.next()
   match declaration {
     :stop => @stop(keyword)
+    :area => @area()
     :line => @line()
     :desk => @desk()
     :traveler => @traveler()
@@ -90,6 +91,12 @@ fn Compiler.stop(edit self, keyword: Token) {
 
   @input.demand("at")
   @program.stop = @formula(:time, :fixed).fixed(value => value.as_milliseconds())
+}
+
+// area NAME
+fn Compiler.area(edit self) {
+  name = @new_name(:constant(:thing(@program.areas.size), :area))
+  @program.areas.push(name.text)
 }
 
 // line NAME

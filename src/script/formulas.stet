@@ -79,6 +79,10 @@ fn result_type(operation: Operation, operands: [Type]) -> Type? {
     :round if first is :number and count == 1 => :number
     :chance if first is :number and count == 1 => :test
     :pick => first
+    :waiting if first is :line and count == 1 => :number
+    :staffed if first is :desk and count == 1 => :number
+    :crowd if first is :area and count == 1 => :number
+    :shortest | :shortest_except if first is :line => :line
     else => none
   }
 }
@@ -160,8 +164,10 @@ fn Parser.parse_call(self, edit input: Cursor, name: Token) -> Typed {
 
   var operands: List<Typed> = [@parse_above(edit input, 0)]
   while input.eat(",") { operands.push(@parse_above(edit input, 0)) }
+  has_exception = operation is :shortest and input.eat("except")
+  if has_exception { operands.push(@parse_above(edit input, 0)) }
   input.demand(")")
-  @apply(operation, name, operands)
+  @apply(if has_exception { :shortest_except } else { operation }, name, operands)
 }
 
 fn Parser.apply(self, operation: Operation, token: Token, take operands: List<Typed>) -> Typed {

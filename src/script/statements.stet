@@ -52,6 +52,7 @@ fn Compiler.statement(edit self) {
     "while" => @while_loop(place)
     "repeat" => @repeat_loop(place)
     "wait" => @wait(place)
+    "enter" => @enter(keyword)
     "claim" => @claim_desk(keyword)
     "open" => @open_desk(keyword)
     "retry" => @retry(keyword)
@@ -130,6 +131,12 @@ fn Compiler.wait(edit self, place: Place) {
   if @input.eat("until") { return @emit(:pause_until(@expression(:time)), place) }
 
   @emit(:pause(@expression(:duration)), place)
+}
+
+// enter AREA
+fn Compiler.enter(edit self, keyword: Token) {
+  @check_actor(:traveler, keyword)
+  @emit(:enter(@expression(:area)), keyword.place)
 }
 
 fn Compiler.check_actor(edit self, needed: Actor, step: Token) {
