@@ -5,7 +5,12 @@ import ./gauge { Gauge }
 import ./program { DeskId, Program }
 import ./waits { Ticket }
 
-pub data Hall { lines: List<Line>, banks: List<Bank>, areas: List<Gauge> }
+pub data Hall {
+  lines: List<Line>,
+  banks: List<Bank>,
+  areas: List<Gauge>,
+  family_waits: Tally = Tally {},
+}
 
 pub data Line {
   banks: List<Size>,  // those that serve it

@@ -5,7 +5,7 @@ import ./time
 pub data Entry { time: Int, person: Size, event: Event }
 
 // What a process can wait for, apart from time.
-pub type Cause = line(Size) | desk(bank: Size)
+pub type Cause = line(Size) | desk(bank: Size) | family(reunion: Size)
 
 pub type Event =
   | arrived(party_size: Size)
@@ -17,7 +17,10 @@ pub type Event =
   | called(DeskId, waited: Int)
   | released(DeskId)
   | began_waiting(Cause)
+  | finished_waiting(Cause, waited: Int)
   | gave_up(Cause, is_stalled: Bool, waited: Int)
+  | split_up
+  | regrouped(party_size: Size)
   | came_on_duty
   | opened(DeskId)
   | calls(leader: Text, party_size: Size)
@@ -29,6 +32,7 @@ pub fn Cause.describe(self, program: Program) -> Text {
   match self {
     :line(line) => "line {program.lines[line]}"
     :desk(bank) => "a free {program.banks[bank].name} desk"
+    :family(_) => "the family"
   }
 }
 
@@ -46,10 +50,15 @@ pub fn Event.describe(self, program: Program) -> Text {
     :released(desk) => "is done at {program.desk_name(desk)}"
     :began_waiting(:desk(bank)) => "asks for a free {program.banks[bank].name} desk"
     :began_waiting(cause) => "waits for {cause.describe(program)}"
+    :finished_waiting(cause, waited) =>
+      "is done waiting for {cause.describe(program)} after {time.duration_text(waited)}"
     :gave_up(cause, is_stalled, waited) => {
       why = if is_stalled { ", as it has stalled" } else { "" }
       "gives up on {cause.describe(program)} after {time.duration_text(waited)}{why}"
     }
+    :split_up => "splits off from the family"
+    :regrouped(1) => "goes on alone"
+    :regrouped(party_size) => "goes on in a party of {party_size}"
     :came_on_duty => "comes on duty"
     :opened(desk) => "opens {program.desk_name(desk)}"
     :calls(leader, 1) => "calls {leader}"

@@ -71,6 +71,8 @@ pub type Action =
   | release_desk
   | open_desk(bank: Expression, Patience)
   | close_desk
+  | split
+  | regroup(Patience)
 
 // When to give up on a wait, and the step to go on from if so. `stall` is how long to put up with a
 // line that doesn't move.

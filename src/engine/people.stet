@@ -16,6 +16,7 @@ pub type Person {
   thread: Thread,
   area: Size? = none,
   desk: DeskId? = none,
+  reunion: Size? = none,  // while inside a `split` block
 }
 
 // Everyone draws from a stream that depends only on the seed and their name. So a change of
@@ -73,6 +74,7 @@ fn Simulation.leave(edit self, leader: Size) -> Flow {
   @move_party(leader, none)
   @record(leader, :left)
   for member in replace(edit @people[leader].party, []) { @census.depart(member, @agenda.now) }
+  @stop_being_away(leader)
   :yield
 }
 

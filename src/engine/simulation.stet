@@ -1,5 +1,5 @@
 // Runs a Program, by jumping from one event to the next.
-part lines, officers, people, steps, waiting
+part families, lines, officers, people, steps, waiting
 
 import fnv
 import random
@@ -49,6 +49,7 @@ type Simulation {
   waits: Waits<Wait> = Waits<Wait>.new(),
   agenda: Agenda<Happening> = Agenda<Happening>.new(),
   people: List<Person> = [],
+  reunions: List<Reunion> = [],
   census: Census = Census.new(),
   journal: List<Entry> = [],
   travelers: Size = 0,  // how many the flights bring in all

@@ -88,6 +88,8 @@ fn Simulation.perform(edit self, leader: Size, action: Action) -> Flow {
       return :yield
     }
     :close_desk => return @close_desk(leader)
+    :split => return @split(leader)
+    :regroup(patience) => return @regroup(leader, patience)
   }
 
   :carry_on

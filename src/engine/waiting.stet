@@ -32,15 +32,28 @@ fn Simulation.set_deadline(edit self, at: Int, happening: Happening) {
 // Does nothing if the wait has already ended.
 fn Simulation.give_up(edit self, ticket: Ticket, outcome: Outcome) {
   wait = @waits.end(ticket) else return
-  now = @agenda.now
   if wait.cause is :line(line) {
-    @hall.lines[line].length.add(now, -@people[wait.leader].party.size)
+    @hall.lines[line].length.add(@agenda.now, -@people[wait.leader].party.size)
   }
 
-  @tally(wait, outcome, now)
-  @record(wait.leader, :gave_up(wait.cause, outcome is :stalled, now - wait.since))
-  @people[wait.leader].thread.step = wait.otherwise
-  @resume(wait.leader)
+  @conclude(wait, outcome)
+  leader = if wait.cause is :family(reunion) { @gather(reunion, outcome) } else { wait.leader }
+  @people[leader].thread.step = wait.otherwise
+  @resume(leader)
+}
+
+// Counts a wait that has just ended, and writes it in the diaries.
+fn Simulation.conclude(edit self, wait: Wait, outcome: Outcome) {
+  waited = @now() - wait.since
+  @tally(wait, outcome, @now())
+  @record(
+    wait.leader,
+    if outcome is :met {
+      :finished_waiting(wait.cause, waited)
+    } else {
+      :gave_up(wait.cause, outcome is :stalled, waited)
+    },
+  )
 }
 
 // Resetting everyone's deadline each time that a line moves would be slow. So a deadline is left
@@ -65,6 +78,7 @@ fn Simulation.tally(edit self, wait: Wait, outcome: Outcome, ended_at: Int) {
       @hall.lines[line].tally.add(outcome, duration, party.size)
       for member in copy party { @people[member].time_in_lines += duration }
     }
+    :family(_) => @hall.family_waits.add(outcome, duration, party.size)
     :desk(_) => {}  // The report is about travelers' waits.
   }
 }

@@ -76,5 +76,5 @@ test "an else needs a limit, and a retry needs an else" {
   expect complaint(behind_three(`claim all { } else { }`)).starts_with(`this has an "else", but`)
   expect complaint(
     behind_three(each("retry", `claim all by 07:00 { } else { claim all { retry } }`))
-  ) == `"retry" belongs in the "else" of a wait`
+  ) == `"retry" belongs in the "else" of a wait, other than "regroup"`
 }

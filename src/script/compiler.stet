@@ -15,8 +15,8 @@ type Declaration = stop | area | line | desk | traveler | officer | flight
 
 const reserved: List<Text> = [
   "and", "at", "by", "claim", "else", "enter", "except", "false", "if", "leave", "let", "member",
-  "not", "note", "now", "of", "open", "or", "over", "repeat", "retry", "size", "true", "unless",
-  "until", "wait", "while", "within",
+  "not", "note", "now", "of", "open", "or", "over", "regroup", "repeat", "retry", "size", "split",
+  "true", "unless", "until", "wait", "while", "within",
 ]
 
 type Compiler {

@@ -10,7 +10,8 @@ table Actor | phrase: Str {
 // What surrounds the step that's being compiled.
 type Around {
   is_at_desk: Bool = false,
-  retry: Size? = none,  // the wait to go back to, unless that would jump out of a desk's block
+  retry: Size? = none,       // the wait to go back to, unless that would jump out of a block
+  split_slot: Size? = none,  // the first variable that was made inside the `split` block
 }
 
 // Returns where the process begins.
@@ -55,6 +56,7 @@ fn Compiler.statement(edit self) {
     "enter" => @enter(keyword)
     "claim" => @claim_desk(keyword)
     "open" => @open_desk(keyword)
+    "split" => @split(keyword)
     "retry" => @retry(keyword)
     "note" => @note(place)
     "leave" => @emit(:leave, place)
@@ -77,6 +79,12 @@ fn Compiler.assignment(edit self, name: Token) {
 
   some(:variable(slot, value_type)) = @names.get(name.text)
     else fail name.mistake("\"{name.text}\" isn't a variable, which \"let\" makes")
+  if @around.split_slot is some(first_own) and slot < first_own {
+    fail name.mistake(
+      "\"{name.text}\" belongs to the whole family, so can't change while it's split"
+    )
+  }
+
   @emit(:assign(slot, @expression(value_type)), name.place)
 }
 

@@ -31,6 +31,20 @@ fn Compiler.open_desk(edit self, keyword: Token) {
   @fill(start, :open_desk(bank, @patience(start, limit)))
 }
 
+// split { STEPS } regroup [LIMIT] [else { STEPS }]
+fn Compiler.split(edit self, keyword: Token) {
+  @check_actor(:traveler, keyword)
+  @check_not_at_desk(keyword)
+  if @around.split_slot is not none { fail keyword.mistake("the family has already split up") }
+
+  @emit(:split, keyword.place)
+  @block_within(Around { split_slot: @next_slot })
+  if not @input.eat_continuing("regroup") { fail @input.expected("\"regroup\"") }
+
+  start = @reserve(@input.place())
+  @fill(start, :regroup(@patience(start, @limit(), can_retry: false)))
+}
+
 // within DURATION, or by TIME, or nothing
 fn Compiler.limit(edit self) -> Limit {
   if @input.eat("within") { return :within(@expression(:duration)) }
@@ -45,6 +59,7 @@ fn Compiler.patience(
   start: Size,
   take limit: Limit,
   take stall: Expression? = none,
+  can_retry: Bool = true,
 ) -> Patience {
   if not @input.eat_continuing("else") { return Patience { limit, stall, otherwise: @here() } }
 
@@ -57,12 +72,13 @@ fn Compiler.patience(
   }
 
   skip = @reserve(place)
-  @block_within(Around { ..@around, retry: start })
+  @block_within(Around { ..@around, retry: if can_retry { start } else { none } })
   @fill(skip, :jump(@here()))
   Patience { limit, stall, otherwise: skip + 1 }
 }
 
 fn Compiler.retry(edit self, keyword: Token) {
-  start = @around.retry else fail keyword.mistake("\"retry\" belongs in the \"else\" of a wait")
+  start = @around.retry
+    else fail keyword.mistake(`"retry" belongs in the "else" of a wait, other than "regroup"`)
   @emit(:jump(start), keyword.place)
 }

@@ -1,0 +1,67 @@
+// Families split up, and regroup.
+part of simulation
+
+// The members of a party that has split up. They only ever wait for those who are `away`, so
+// nobody waits for someone who has gone on ahead, or has left the hall.
+type Reunion {
+  away: Size,                           // how many are still inside the `split` block
+  gathered: List<(Size, Ticket)> = [],  // who is waiting at its end, earliest first
+}
+
+// Makes each member a party of one, with a copy of the script's variables.
+fn Simulation.split(edit self, leader: Size) -> Flow {
+  members = copy @people[leader].party
+  if members.size == 1 { return :carry_on }
+
+  @record(leader, :split_up)
+  thread = copy @people[leader].thread
+  area = @people[leader].area
+  for member in members {
+    edit person = @people[member]
+    person.party = [member]
+    person.thread = thread
+    person.area = area
+    person.reunion = @reunions.size
+    @schedule(@agenda.now, :resume(member))
+  }
+
+  @reunions.push(Reunion { away: members.size })
+  :yield
+}
+
+fn Simulation.regroup(edit self, member: Size, patience: Patience) -> Flow {
+  reunion = @people[member].reunion else return :carry_on  // A lone traveler never split.
+  ticket = @begin_wait(member, :family(reunion), patience)
+  @reunions[reunion].gathered.push((member, ticket))
+  @record(member, :began_waiting(:family(reunion)))
+  @stop_being_away(member)
+  :yield
+}
+
+fn Simulation.stop_being_away(edit self, member: Size) {
+  reunion = @people[member].reunion.take() else return
+  @reunions[reunion].away -= 1
+  if @reunions[reunion].away == 0 and not @reunions[reunion].gathered.is_empty() {
+    leader = @gather(reunion, :met)
+    @schedule(@agenda.now, :resume(leader))
+  }
+}
+
+// Makes one party of all who are waiting, where the first of them stands, and returns its leader.
+// Their threads are alike, since a `split` block can't change the variables from outside it.
+fn Simulation.gather(edit self, reunion: Size, outcome: Outcome) -> Size {
+  gathered = replace(edit @reunions[reunion].gathered, [])
+  area = @people[gathered[0].0].area
+  for (member, ticket) in gathered {
+    // One has already ended if it was that member's deadline that passed.
+    if @waits.end(ticket) is some(wait) { @conclude(wait, outcome) }
+    @move_party(member, area)
+    @people[member].party = []
+  }
+
+  party = gathered.map(((member, _)) => member).sorted()
+  leader = party[0]
+  @people[leader].party = party
+  @record(leader, :regrouped(@people[leader].party.size))
+  leader
+}
