@@ -9,6 +9,7 @@ pub data Hall {
   lines: List<Line>,
   banks: List<Bank>,
   areas: List<Gauge>,
+  bag_waits: Tally = Tally {},
   family_waits: Tally = Tally {},
 }
 

@@ -5,7 +5,7 @@ import ./time
 pub data Entry { time: Int, person: Size, event: Event }
 
 // What a process can wait for, apart from time.
-pub type Cause = line(Size) | desk(bank: Size) | family(reunion: Size)
+pub type Cause = line(Size) | desk(bank: Size) | bags | family(reunion: Size)
 
 pub type Event =
   | arrived(party_size: Size)
@@ -32,6 +32,7 @@ pub fn Cause.describe(self, program: Program) -> Text {
   match self {
     :line(line) => "line {program.lines[line]}"
     :desk(bank) => "a free {program.banks[bank].name} desk"
+    :bags => "the bags"
     :family(_) => "the family"
   }
 }

@@ -45,6 +45,7 @@ pub data Flight {
   name: Text,
   landing: Formula,
   unloading: Formula?,  // how long the parties take to get off
+  bags: Formula?,       // how long after the landing a traveler's bags come out
   groups: List<Group>,
 }
 
@@ -71,6 +72,7 @@ pub type Action =
   | release_desk
   | open_desk(bank: Expression, Patience)
   | close_desk
+  | collect_bags(Patience)
   | split
   | regroup(Patience)
 

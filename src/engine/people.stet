@@ -9,6 +9,7 @@ pub type Person {
   pub readonly time_in_lines: Int = 0,
   member: Size,  // which of the family this is, from 1
   rng: random.Rng,
+  bags_at: Int = 0,
   is_watched: Bool = false,
   // A party runs one script, as its first member, the leader. The others' lists are empty. An
   // officer is a party of one.
@@ -30,27 +31,21 @@ fn Simulation.book_flight(edit self, index: Size, seed: Int) {
   flight = @program.flights[index]
   var rng = stream_for(seed, flight.name)
   landing = flight.landing.draw(edit rng, value => value.as_milliseconds())
-  unloading = if flight.unloading is some(formula) {
-    formula.draw(edit rng, value => value.as_milliseconds())
-  } else {
-    0
-  }
-
+  unloading = draw_delay(flight.unloading, edit rng)
   first_seat = @people.size
   for group in flight.groups {
     for _ in 0..group.count.draw(edit rng, value => value.as_count(0)) {
-      size = if group.size is some(formula) {
-        formula.draw(edit rng, value => value.as_count(1))
-      } else {
-        1
-      }
+      var size = 1
+      if group.size is some(formula) { size = formula.draw(edit rng, value => value.as_count(1)) }
 
       leader = @people.size
       for member in 1..=size {
         name = "{flight.name}-{@people.size - first_seat + 1}"
+        var luck = stream_for(seed, name)
+        bags_at = landing + draw_delay(flight.bags, edit luck)
         role = Role.traveler(group.kind, index)
         thread = Thread { step: @program.kinds[group.kind].entry }
-        @people.push(Person { name, role, member, rng: stream_for(seed, name), thread })
+        @people.push(Person { name, role, member, rng: luck, bags_at, thread })
       }
 
       @people[leader].party = List.filled_by(size, offset => leader + offset)
@@ -60,6 +55,11 @@ fn Simulation.book_flight(edit self, index: Size, seed: Int) {
       @travelers += size
     }
   }
+}
+
+// A flight that doesn't mention a delay has none.
+fn draw_delay(formula: Formula?, edit rng: random.Rng) -> Int {
+  if formula is some(delay) { delay.draw(edit rng, value => value.as_milliseconds()) } else { 0 }
 }
 
 fn Simulation.arrive(edit self, leader: Size) {

@@ -1,5 +1,5 @@
 // Runs a Program, by jumping from one event to the next.
-part families, lines, officers, people, steps, waiting
+part bags, families, lines, officers, people, steps, waiting
 
 import fnv
 import random
@@ -8,7 +8,7 @@ import /src/census { Census }
 import /src/expression { BadValue, Expression, Scene, Type, Value }
 import /src/hall { Hall, Outcome }
 import /src/journal { Cause, Entry, Event }
-import /src/program { Action, DeskId, Patience, Piece, Program, Team, numbered }
+import /src/program { Action, DeskId, Formula, Patience, Piece, Program, Team, numbered }
 import /src/script/source { Mistake }
 import /src/time
 import /src/waits { Ticket, Waits }
@@ -40,6 +40,7 @@ type Happening =
   | arrive(leader: Size)
   | report_for_duty(officer: Size)
   | resume(leader: Size)
+  | bags_out(Ticket)
   | time_out(Ticket)
   | check_for_stall(Ticket, tolerance: Int)
 
@@ -120,6 +121,7 @@ fn Simulation.handle_next(edit self) {
       @resume(officer)
     }
     :resume(leader) => @resume(leader)
+    :bags_out(ticket) => @satisfy(ticket)
     :time_out(ticket) => @give_up(ticket, :timed_out)
     :check_for_stall(ticket, tolerance) => @check_for_stall(ticket, tolerance)
   }

@@ -88,6 +88,10 @@ fn Simulation.perform(edit self, leader: Size, action: Action) -> Flow {
       return :yield
     }
     :close_desk => return @close_desk(leader)
+    :collect_bags(patience) => {
+      @wait_for_bags(leader, patience)
+      return :yield
+    }
     :split => return @split(leader)
     :regroup(patience) => return @regroup(leader, patience)
   }

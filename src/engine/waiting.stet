@@ -30,6 +30,13 @@ fn Simulation.set_deadline(edit self, at: Int, happening: Happening) {
 }
 
 // Does nothing if the wait has already ended.
+fn Simulation.satisfy(edit self, ticket: Ticket) {
+  wait = @waits.end(ticket) else return
+  @conclude(wait, :met)
+  @resume(wait.leader)
+}
+
+// Does nothing if the wait has already ended.
 fn Simulation.give_up(edit self, ticket: Ticket, outcome: Outcome) {
   wait = @waits.end(ticket) else return
   if wait.cause is :line(line) {
@@ -79,6 +86,7 @@ fn Simulation.tally(edit self, wait: Wait, outcome: Outcome, ended_at: Int) {
       for member in copy party { @people[member].time_in_lines += duration }
     }
     :family(_) => @hall.family_waits.add(outcome, duration, party.size)
+    :bags => @hall.bag_waits.add(outcome, duration, party.size)
     :desk(_) => {}  // The report is about travelers' waits.
   }
 }

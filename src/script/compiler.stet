@@ -14,9 +14,9 @@ import ./source { Mistake, Place, Source }
 type Declaration = stop | area | line | desk | traveler | officer | flight
 
 const reserved: List<Text> = [
-  "and", "at", "by", "claim", "else", "enter", "except", "false", "if", "leave", "let", "member",
-  "not", "note", "now", "of", "open", "or", "over", "regroup", "repeat", "retry", "size", "split",
-  "true", "unless", "until", "wait", "while", "within",
+  "and", "at", "by", "claim", "collect", "else", "enter", "except", "false", "if", "leave", "let",
+  "member", "not", "note", "now", "of", "open", "or", "over", "regroup", "repeat", "retry", "size",
+  "split", "true", "unless", "until", "wait", "while", "within",
 ]
 
 type Compiler {
@@ -144,14 +144,19 @@ fn Compiler.officer(edit self) {
   @program.teams.push(Team { name: name.text, count, start, entry })
 }
 
-// flight NAME at TIME [over DURATION] { COUNT KIND [of SIZE] ... }
+// flight NAME at TIME [over DURATION] [bags after DURATION] { COUNT KIND [of SIZE] ... }
 fn Compiler.flight(edit self) {
   name = @new_name(:flight)
   @input.demand("at")
   landing = @formula(:time, :timetable)
   unloading = if @input.eat("over") { @formula(:duration, :timetable) } else { none }
+  var bags: Formula? = none
+  if @input.eat("bags") {
+    @input.demand("after")
+    bags = @formula(:duration, :timetable)
+  }
 
-  var flight = Flight { name: name.text, landing, unloading, groups: [] }
+  var flight = Flight { name: name.text, landing, unloading, bags, groups: [] }
   @input.demand("\{")
   while @input.has_line_in_block() {
     flight.groups.push(@group())

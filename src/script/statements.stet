@@ -56,6 +56,7 @@ fn Compiler.statement(edit self) {
     "enter" => @enter(keyword)
     "claim" => @claim_desk(keyword)
     "open" => @open_desk(keyword)
+    "collect" => @collect_bags(keyword)
     "split" => @split(keyword)
     "retry" => @retry(keyword)
     "note" => @note(place)

@@ -31,6 +31,14 @@ fn Compiler.open_desk(edit self, keyword: Token) {
   @fill(start, :open_desk(bank, @patience(start, limit)))
 }
 
+// collect bags [LIMIT] [else { STEPS }]
+fn Compiler.collect_bags(edit self, keyword: Token) {
+  @check_actor(:traveler, keyword)
+  @input.demand("bags")
+  start = @reserve(keyword.place)
+  @fill(start, :collect_bags(@patience(start, @limit())))
+}
+
 // split { STEPS } regroup [LIMIT] [else { STEPS }]
 fn Compiler.split(edit self, keyword: Token) {
   @check_actor(:traveler, keyword)
