@@ -103,6 +103,16 @@ pub fn Value.as_count(self, least: Size) -> Size {
   rounded.to_int(least, 1 << 53) else fail BadValue { message: "this is too large to count" }
 }
 
+// Returns whether two people could get different values at the same moment.
+pub fn Expression.is_personal(self) -> Bool {
+  match self {
+    :constant(_) => false
+    :variable(_) => true
+    :apply(operation, operands) =>
+      operation.input is :person | :chance or operands.any(operand => operand.is_personal())
+  }
+}
+
 pub fn Expression.evaluate(self, scene: Scene, edit rng: random.Rng) -> Value {
   match self {
     :constant(value) => value

@@ -11,6 +11,7 @@ pub data Hall {
   areas: List<Gauge>,
   bag_waits: Tally = Tally {},
   family_waits: Tally = Tally {},
+  other_waits: Tally = Tally {},  // for a test to hold
 }
 
 pub data Line {

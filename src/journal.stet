@@ -5,7 +5,7 @@ import ./time
 pub data Entry { time: Int, person: Size, event: Event }
 
 // What a process can wait for, apart from time.
-pub type Cause = line(Size) | desk(bank: Size) | bags | family(reunion: Size)
+pub type Cause = line(Size) | desk(bank: Size) | bags | family(reunion: Size) | condition
 
 pub type Event =
   | arrived(party_size: Size)
@@ -33,6 +33,7 @@ pub fn Cause.describe(self, program: Program) -> Text {
     :line(line) => "line {program.lines[line]}"
     :desk(bank) => "a free {program.banks[bank].name} desk"
     :bags => "the bags"
+    :condition => "the right moment"
     :family(_) => "the family"
   }
 }

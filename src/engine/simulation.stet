@@ -1,5 +1,5 @@
 // Runs a Program, by jumping from one event to the next.
-part bags, families, lines, officers, people, steps, waiting
+part bags, conditions, families, lines, officers, people, steps, waiting
 
 import fnv
 import random
@@ -50,6 +50,7 @@ type Simulation {
   waits: Waits<Wait> = Waits<Wait>.new(),
   agenda: Agenda<Happening> = Agenda<Happening>.new(),
   people: List<Person> = [],
+  vigils: List<Vigil> = [],
   reunions: List<Reunion> = [],
   census: Census = Census.new(),
   journal: List<Entry> = [],
@@ -106,7 +107,7 @@ fn Simulation.finish_instant(edit self) {
   loop {
     if @agenda.next_due() == Due { time: @now(), is_deadline: false } {
       @handle_next()
-    } else if not (@seat_officers() or @call_parties()) {
+    } else if not (@seat_officers() or @call_parties() or @wake_watcher()) {
       if @agenda.next_due()?.time != @now() { return }
       @handle_next()
     }

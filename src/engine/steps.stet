@@ -92,6 +92,10 @@ fn Simulation.perform(edit self, leader: Size, action: Action) -> Flow {
       @wait_for_bags(leader, patience)
       return :yield
     }
+    :await(test, patience) => {
+      @wait_for_condition(leader, test, patience)
+      return :yield
+    }
     :split => return @split(leader)
     :regroup(patience) => return @regroup(leader, patience)
   }

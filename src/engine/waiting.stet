@@ -87,7 +87,9 @@ fn Simulation.tally(edit self, wait: Wait, outcome: Outcome, ended_at: Int) {
     }
     :family(_) => @hall.family_waits.add(outcome, duration, party.size)
     :bags => @hall.bag_waits.add(outcome, duration, party.size)
-    :desk(_) => {}  // The report is about travelers' waits.
+    :condition if @people[wait.leader].role is not :officer =>
+      @hall.other_waits.add(outcome, duration, party.size)
+    :condition | :desk(_) => {}  // The report is about travelers' waits.
   }
 }
 

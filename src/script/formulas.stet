@@ -16,13 +16,17 @@ pub table Context | phrase: Str {
   fixed           | "in a value that's fixed before the run"
   timetable       | "in a flight, or the time that a shift starts"
   process         | "in a traveler's or an officer's steps"
+  condition       | "in a test that's waited for"
 }
 
+// A test that's waited for is only tried when something happens, so it would miss a time, and it
+// would draw a different number of times under each staffing plan.
 table allows(context: Context, input: Input) -> Bool {
-  :process   | _        => true
-  _          | :nothing => true
-  :timetable | :chance  => true
-  _          | _        => false
+  :process   | _                => true
+  _          | :nothing         => true
+  :timetable | :chance          => true
+  :condition | :person or :hall => true
+  _          | _                => false
 }
 
 // An operator with a higher power binds more tightly.

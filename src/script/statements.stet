@@ -135,13 +135,6 @@ fn Compiler.repeat_loop(edit self, place: Place) {
   @fill(top, :count_down(slot, @here()))
 }
 
-// wait DURATION, or wait until TIME
-fn Compiler.wait(edit self, place: Place) {
-  if @input.eat("until") { return @emit(:pause_until(@expression(:time)), place) }
-
-  @emit(:pause(@expression(:duration)), place)
-}
-
 // enter AREA
 fn Compiler.enter(edit self, keyword: Token) {
   @check_actor(:traveler, keyword)

@@ -1,6 +1,21 @@
 // Compiles the steps that wait for something, and may give up on it.
 part of compiler
 
+// wait DURATION, or wait until TIME, or wait until TEST [LIMIT] [else { STEPS }]
+fn Compiler.wait(edit self, place: Place) {
+  if not @input.eat("until") { return @emit(:pause(@expression(:duration)), place) }
+
+  // Its type says which kind of wait this is. A test is read again, under its stricter rules.
+  first_token = @input.at
+  is_test = @any_expression(:process).value_type is :test
+  @input.at = first_token
+  if not is_test { return @emit(:pause_until(@expression(:time)), place) }
+
+  start = @reserve(place)
+  test = @formula(:test, :condition).expression
+  @fill(start, :await(test, @patience(start, @limit())))
+}
+
 // claim LINE [LIMIT] [unless stalled DURATION] { STEPS } [else { STEPS }]
 fn Compiler.claim_desk(edit self, keyword: Token) {
   @check_actor(:traveler, keyword)
