@@ -63,6 +63,8 @@ pub type Action =
   | jump_unless(Expression, target: Size)
   | start_count(slot: Size, times: Expression)
   | count_down(slot: Size, exit: Size)
+  | call(entry: Size)
+  | end_routine
   | pause(duration: Expression)
   | pause_until(time: Expression)
   | note(List<Piece>)

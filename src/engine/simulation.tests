@@ -63,3 +63,15 @@ test "a step that can't be taken says who took it, and when" {
   expect complaint(alone(`repeat 20000 { wait 1s }`)) == "accepted"
   expect complaint(`traveler t { }; flight F at 06:00 { 1 t of 0 }`) == "this has to be at least 1"
 }
+
+test "routines take values, call each other, and leave their callers' variables alone" {
+  script = `
+    routine tell(what: number) { let twice = 2 * what; note twice }
+    routine stroll(first: number, pace: duration) { do tell(first); wait pace; do tell(first + 1) }
+    traveler t { let mine = 7; split { do stroll(10 * member, member * 1m) } regroup; note mine }
+    flight F at 06:00 { 1 t of 2 }
+    `
+
+  expect story(script, "F-2").filter(line => line.contains("\""))
+    == [`06:00:00 "40"`, `06:02:00 "42"`, `06:02:00 "7"`]
+}

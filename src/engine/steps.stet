@@ -9,7 +9,8 @@ const max_laps = 10_000
 type Thread {
   step: Size,
   variables: List<Value> = [],
-  laps: Int = 0,  // jumps backward at the time `laps_at`
+  returns: List<Size> = [],  // where to go on from after each routine that it's in
+  laps: Int = 0,             // jumps backward at the time `laps_at`
   laps_at: Int = 0,
 }
 
@@ -72,6 +73,14 @@ fn Simulation.perform(edit self, leader: Size, action: Action) -> Flow {
       edit thread = @people[leader].thread
       left = thread.variables[slot].as_amount()
       if left > 0.0 { thread.assign(slot, :amount(left - 1.0)) } else { thread.step = exit }
+    }
+    :call(entry) => {
+      edit thread = @people[leader].thread
+      thread.returns.push(replace(edit thread.step, entry))
+    }
+    :end_routine => {
+      edit thread = @people[leader].thread
+      thread.step = thread.returns.pop() else panic("a routine is only entered by a call")
     }
     :pause(duration) => return @pause_until(leader, @time_after(leader, duration))
     :pause_until(moment) => return @pause_until(leader, @time_from_now_on(leader, moment))

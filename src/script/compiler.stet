@@ -1,5 +1,5 @@
 // Compiles scripts to a Program, in one pass over each declaration.
-part statements, waiting
+part routines, statements, waiting
 
 import /src/expression { Expression, Type }
 import /src/program {
@@ -11,12 +11,12 @@ import ./lexer { Token }
 import ./source { Mistake, Place, Source }
 
 // Declarations are compiled in this order, so that it doesn't matter which file each is in.
-type Declaration = stop | area | line | desk | traveler | officer | flight
+type Declaration = stop | area | line | desk | routine | traveler | officer | flight
 
 const reserved: List<Text> = [
-  "and", "at", "by", "claim", "collect", "else", "enter", "except", "false", "if", "leave", "let",
-  "member", "not", "note", "now", "of", "open", "or", "over", "regroup", "repeat", "retry", "size",
-  "split", "true", "unless", "until", "wait", "while", "within",
+  "and", "at", "by", "claim", "collect", "do", "else", "enter", "except", "false", "if", "leave",
+  "let", "member", "not", "note", "now", "of", "open", "or", "over", "regroup", "repeat", "retry",
+  "size", "split", "true", "unless", "until", "wait", "while", "within",
 ]
 
 type Compiler {
@@ -25,7 +25,8 @@ type Compiler {
   program: Program = Program {},
   locals: List<Text> = [],  // the variables that are in scope, innermost last
   next_slot: Size = 0,
-  actor: Actor = :traveler,
+  routines: List<Routine> = [],
+  demands: Demands = Demands {},
   around: Around = Around {},
 }
 
@@ -77,6 +78,7 @@ fn Compiler.declaration(edit self, declaration: Declaration) {
     :area => @area()
     :line => @line()
     :desk => @desk()
+    :routine => @routine()
     :traveler => @traveler()
     :officer => @officer()
     :flight => @flight()

@@ -41,3 +41,27 @@ test "mistakes in steps" {
   expect traveler_complaint(`repeat {`.repeat(500) + "}".repeat(500))
     == "these steps are nested too deeply"
 }
+
+test "a routine is checked where it's called" {
+  routines = `
+    line all
+    routine queue { claim all { } }
+    routine scatter { split { } regroup }
+    routine indirectly { do queue }
+    routine pause(length: duration) { wait length }
+
+    `
+
+  (script, message) = each(
+    (`officer A at 06:00 { do pause(1m) }; traveler t { do pause(2m) }`, "accepted"),
+    (`officer A at 06:00 { do indirectly }`, "only a traveler can do this"),
+    (`traveler t { claim all { do indirectly } }`, "this can't be done while at a desk"),
+    (`traveler t { split { do scatter } regroup }`, "the family has already split up"),
+    (`traveler t { do pause(1) }`, "expected a duration, but this is a number"),
+    (`traveler t { do pause }`, `expected "(", but found "}"`),
+    (`traveler t { wait length }`, `nothing is named "length"`),
+    (`routine r { do r }`, `no routine is named "r", or it comes after the one that uses it`),
+  )
+
+  expect complaint(routines + script) == message
+}

@@ -7,7 +7,13 @@ import ./source { Mistake }
 pub data Typed { expression: Expression, value_type: Type }
 
 // What a name in a script stands for.
-pub type Meaning = constant(Value, Type) | variable(Size, Type) | kind(Size) | flight | officer
+pub type Meaning =
+  | constant(Value, Type)
+  | variable(Size, Type)
+  | kind(Size)
+  | routine(Size)
+  | flight
+  | officer
 
 pub type Names = Map<Text, Meaning>
 
@@ -155,7 +161,8 @@ fn Parser.parse_named(self, edit input: Cursor) -> Typed {
   match @names.get(name.text) else fail name.mistake("nothing is named \"{name.text}\"") {
     :constant(value, value_type) => Typed { expression: :constant(value), value_type }
     :variable(slot, value_type) => Typed { expression: :variable(slot), value_type }
-    :kind(_) | :flight | :officer => fail name.mistake("\"{name.text}\" isn't a value")
+    :kind(_) | :routine(_) | :flight | :officer =>
+      fail name.mistake("\"{name.text}\" isn't a value")
   }
 }
 

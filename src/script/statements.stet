@@ -14,9 +14,12 @@ type Around {
   split_slot: Size? = none,  // the first variable that was made inside the `split` block
 }
 
+// What the steps so far need of whoever takes them. A routine's are checked wherever it's called.
+type Demands { actor: Actor? = none, no_desk: Bool = false, whole_family: Bool = false }
+
 // Returns where the process begins.
 fn Compiler.process(edit self, actor: Actor, place: Place) -> Size {
-  @actor = actor
+  @demands = Demands { actor }
   entry = @here()
   first_slot = @next_slot
   @block()
@@ -33,7 +36,11 @@ fn Compiler.block(edit self) {
     @input.end_line()
   }
 
-  for name in @locals.split_off(outer_locals) { _ = @names.swap_remove(name) }
+  @forget_locals(outer_locals)
+}
+
+fn Compiler.forget_locals(edit self, kept: Size) {
+  for name in @locals.split_off(kept) { _ = @names.swap_remove(name) }
 }
 
 fn Compiler.block_within(edit self, around: Around) {
@@ -52,6 +59,7 @@ fn Compiler.statement(edit self) {
     "if" => @branch(place)
     "while" => @while_loop(place)
     "repeat" => @repeat_loop(place)
+    "do" => @call()
     "wait" => @wait(place)
     "enter" => @enter(keyword)
     "claim" => @claim_desk(keyword)
@@ -137,17 +145,29 @@ fn Compiler.repeat_loop(edit self, place: Place) {
 
 // enter AREA
 fn Compiler.enter(edit self, keyword: Token) {
-  @check_actor(:traveler, keyword)
+  @need_actor(:traveler, keyword)
   @emit(:enter(@expression(:area)), keyword.place)
 }
 
-fn Compiler.check_actor(edit self, needed: Actor, step: Token) {
-  if @actor != needed { fail step.mistake("only {needed.phrase} can do this") }
+fn Compiler.need_actor(edit self, needed: Actor, step: Token) {
+  if @demands.actor is some(actor) and actor != needed {
+    fail step.mistake("only {needed.phrase} can do this")
+  }
+
+  @demands.actor = needed
 }
 
 // Two people who each held a desk and waited for another could wait for each other forever.
-fn Compiler.check_not_at_desk(edit self, step: Token) {
+fn Compiler.need_no_desk(edit self, step: Token) {
   if @around.is_at_desk { fail step.mistake("this can't be done while at a desk") }
+
+  @demands.no_desk = true
+}
+
+fn Compiler.need_whole_family(edit self, step: Token) {
+  if @around.split_slot is not none { fail step.mistake("the family has already split up") }
+
+  @demands.whole_family = true
 }
 
 // note "WORDS", VALUE, ...

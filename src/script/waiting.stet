@@ -18,8 +18,8 @@ fn Compiler.wait(edit self, place: Place) {
 
 // claim LINE [LIMIT] [unless stalled DURATION] { STEPS } [else { STEPS }]
 fn Compiler.claim_desk(edit self, keyword: Token) {
-  @check_actor(:traveler, keyword)
-  @check_not_at_desk(keyword)
+  @need_actor(:traveler, keyword)
+  @need_no_desk(keyword)
   start = @reserve(keyword.place)
   line = @expression(:line)
   limit = @limit()
@@ -36,8 +36,8 @@ fn Compiler.claim_desk(edit self, keyword: Token) {
 
 // open DESK [LIMIT] { STEPS } [else { STEPS }]
 fn Compiler.open_desk(edit self, keyword: Token) {
-  @check_actor(:officer, keyword)
-  @check_not_at_desk(keyword)
+  @need_actor(:officer, keyword)
+  @need_no_desk(keyword)
   start = @reserve(keyword.place)
   bank = @expression(:desk)
   limit = @limit()
@@ -48,7 +48,7 @@ fn Compiler.open_desk(edit self, keyword: Token) {
 
 // collect bags [LIMIT] [else { STEPS }]
 fn Compiler.collect_bags(edit self, keyword: Token) {
-  @check_actor(:traveler, keyword)
+  @need_actor(:traveler, keyword)
   @input.demand("bags")
   start = @reserve(keyword.place)
   @fill(start, :collect_bags(@patience(start, @limit())))
@@ -56,10 +56,9 @@ fn Compiler.collect_bags(edit self, keyword: Token) {
 
 // split { STEPS } regroup [LIMIT] [else { STEPS }]
 fn Compiler.split(edit self, keyword: Token) {
-  @check_actor(:traveler, keyword)
-  @check_not_at_desk(keyword)
-  if @around.split_slot is not none { fail keyword.mistake("the family has already split up") }
-
+  @need_actor(:traveler, keyword)
+  @need_no_desk(keyword)
+  @need_whole_family(keyword)
   @emit(:split, keyword.place)
   @block_within(Around { split_slot: @next_slot })
   if not @input.eat_continuing("regroup") { fail @input.expected("\"regroup\"") }
