@@ -12,7 +12,8 @@ import ./script/source { Mistake, Source }
 // Simulates an airport customs hall, from scripts of its flights, travelers and officers.
 data Options {
   command: Command,
-  seed: Seed = 1,  // the same seed always gives the same day
+  seed: Seed = 1,   // the same seed always gives the same day
+  set: List<Text>,  // change one of the scripts' settings
 }
 
 type Command =
@@ -22,16 +23,19 @@ type Command =
 type Scripts = List<cli.File> where it.size > 0
 type Seed = u32
 
-Options is cli.Cli { command as "COMMAND" }
+Options is cli.Cli { command as "COMMAND", set as "--set NAME=VALUE" }
 
 // Each case holds the message for the user.
 type Failure = bad_script(Text) | bad_request(Text)
 
-fn read_sources(files: [cli.File]) -> List<Source> {
-  files.map(file => {
+// The command line's settings come last, so they win over those in any file.
+fn read_sources(files: [cli.File], settings: [Text]) -> List<Source> {
+  scripts = files.map(file => {
     text = io.read_text(file.path()) catch e { fail Failure.bad_request("{e}") }
     Source { name: file.text(), text }
   })
+
+  scripts + settings.map(setting => Source { name: "--set", text: "set {setting}" })
 }
 
 // Compiles the sources for `work`, and shows where any mistake is, whenever it's found.
@@ -43,10 +47,10 @@ fn with_program<T: Owned>(sources: [Source], work: fn(Program) -> T fails Mistak
 
 fn answer(options: Options) -> Text {
   match options.command {
-    :run(scripts) => with_program(read_sources(scripts), program => {
+    :run(scripts) => with_program(read_sources(scripts, options.set), program => {
       report.text(program, simulation.run(program, options.seed, :nobody))
     })
-    :diary(who, scripts) => with_program(read_sources(scripts), program => {
+    :diary(who, scripts) => with_program(read_sources(scripts, options.set), program => {
       diary.text(program, simulation.run(program, options.seed, :person(who)), who)
     }) else fail Failure.bad_request("nobody is named \"{who}\". {diary.naming}")
   }

@@ -5,6 +5,7 @@ const files: List<(Text, Text)> = [
   ("people", `traveler t { note "hello"; wait uniform(1m, 1h) }`),
   ("flights", "flight F at 06:00 \{ 2 t }\nflight G at 08:00 \{ 1 t }"),
   ("early", "stop at 06:00:30"),
+  ("late", "setting end = 07:00; set end = 07:30; stop at end"),
   ("typo", "traveler u \{\n  wait 5\n}"),
   ("negative", "traveler u \{ wait -1m }\nflight H at 07:00 \{ 1 u }"),
 ]
@@ -38,6 +39,18 @@ test "the seed decides the day" with scenarios {
     first = run_command("diary F-1 flights people")
     expect run_command("diary F-1 people flights --seed 1") == first
     expect run_command("diary F-1 people flights --seed 2").stdout != first.stdout
+  })
+}
+
+test "--set wins over the scripts" with scenarios {
+  with_tool(() => {
+    expect run_command("run flights people late").stdout.starts_with("From 06:00 to 07:30")
+    expect run_command("run flights people late --set end=09:15").stdout
+      .starts_with("From 06:00 to 09:15")
+    expect run_command("run late --set ned=09:15") == CommandResult {
+      exit_code: 1,
+      stderr: "--set:1:5: no setting is named \"ned\"\n  set ned=09:15\n      ^\n",
+    }
   })
 }
 

@@ -11,7 +11,7 @@ import ./lexer { Token }
 import ./source { Mistake, Place, Source }
 
 // Declarations are compiled in this order, so that it doesn't matter which file each is in.
-type Declaration = stop | area | line | desk | routine | traveler | officer | flight
+type Declaration = set | setting | stop | area | line | desk | routine | traveler | officer | flight
 
 const reserved: List<Text> = [
   "and", "at", "by", "claim", "collect", "do", "else", "enter", "except", "false", "if", "leave",
@@ -19,12 +19,16 @@ const reserved: List<Text> = [
   "size", "split", "true", "unless", "until", "wait", "while", "within",
 ]
 
+// A `set`, with the position of its value's first token.
+type Override { name: Token, value_at: Size }
+
 type Compiler {
   input: Cursor,
   names: Names = Names(),
   program: Program = Program {},
   locals: List<Text> = [],  // the variables that are in scope, innermost last
   next_slot: Size = 0,
+  overrides: List<Override> = [],  // those whose setting hasn't been compiled yet
   routines: List<Routine> = [],
   demands: Demands = Demands {},
   around: Around = Around {},
@@ -40,6 +44,10 @@ pub fn compile(sources: [Source]) -> Program {
     compiler.declaration(declaration) catch TooDeep(_) {
       fail Mistake { place: compiler.input.place(), message: "these steps are nested too deeply" }
     }
+  }
+
+  if compiler.overrides.first() is some(unused) {
+    fail unused.name.mistake("no setting is named \"{unused.name.text}\"")
   }
 
   take compiler.program
@@ -74,6 +82,8 @@ fn find_declarations(tokens: [Token]) -> List<(Declaration, Size)> {
 fn Compiler.declaration(edit self, declaration: Declaration) {
   keyword = @input.next()
   match declaration {
+    :set => return @set()
+    :setting => @setting()
     :stop => @stop(keyword)
     :area => @area()
     :line => @line()
@@ -85,6 +95,34 @@ fn Compiler.declaration(edit self, declaration: Declaration) {
   }
 
   @input.end_line()
+}
+
+// set NAME = VALUE
+//
+// The value is read later, along with the setting that gives its type.
+fn Compiler.set(edit self) {
+  name = @input.word("a setting")
+  @input.demand("=")
+  @overrides.push(Override { name, value_at: @input.at })
+}
+
+// setting NAME = VALUE
+fn Compiler.setting(edit self) {
+  name = @unused_name()
+  @input.demand("=")
+  place = @input.place()
+  Typed { expression, value_type } = @any_expression(:fixed)
+  var formula = Formula { expression, place }
+  end = @input.at
+  for override in @overrides.filter(each => each.name.text == name.text) {
+    @input.at = override.value_at
+    formula = @formula(value_type, :fixed)
+    @input.end_line()
+  }
+
+  @input.at = end
+  @overrides.retain(each => each.name.text != name.text)
+  @names[name.text] = :constant(formula.fixed(value => value), value_type)
 }
 
 // stop at TIME

@@ -65,3 +65,22 @@ test "a routine is checked where it's called" {
 
   expect complaint(routines + script) == message
 }
+
+test "the last set wins, and other settings follow from it" {
+  program = compile([
+    Source {
+      name: "a",
+      text: "set hours = 2\nsetting hours = 1\nsetting end = 01:00 + hours * 1h",
+    },
+    Source { name: "b", text: "stop at end; set hours = 1 + 2" },
+  ])
+
+  expect program.stop == 4 * 3_600_000
+}
+
+test "mistakes in settings" {
+  expect complaint("set n = 2") == `no setting is named "n"`
+  expect complaint("setting n = 1; set n = 2m") == "expected a number, but this is a duration"
+  expect complaint("setting n = 1; set n = 2 3") == `expected the end of the line, but found "3"`
+  expect complaint("setting n = 1 / 0") == "this divides by zero"
+}
