@@ -1,8 +1,7 @@
 // The event clock: what is due to happen, and in which order.
 
-// Deadlines come after everything else in their instant, so that a wait which ends just as its
-// time runs out still counts as a success.
-pub data Due { time: Int, is_deadline: Bool }
+// Within an instant, a lower rank comes first.
+pub data Due { time: Int, rank: Int = 0 }
 
 type Entry<T> { due: Due, serial: Int, event: T }
 
@@ -16,7 +15,7 @@ pub type Agenda<T> { pub readonly now: Int, entries: Heap<Entry<T>>, next_serial
 
 fn comes_before<T>(a: Entry<T>, b: Entry<T>) -> Bool {
   if a.due.time != b.due.time { return a.due.time < b.due.time }
-  if a.due.is_deadline != b.due.is_deadline { return b.due.is_deadline }
+  if a.due.rank != b.due.rank { return a.due.rank < b.due.rank }
 
   a.serial < b.serial
 }

@@ -1,10 +1,8 @@
 type Soon = Int where 0 <= it <= 3
 
-test "events come out by time, then deadlines last, then as they were added" (
-  dues: List<(Soon, Bool)>,
-) {
+test "events come out by time, then by rank, then as they were added" (dues: List<(Soon, Soon)>) {
   var agenda = Agenda<Int>.new()
-  for index, (time, is_deadline) in dues { agenda.add(Due { time, is_deadline }, index) }
+  for index, (time, rank) in dues { agenda.add(Due { time, rank }, index) }
 
   for index in List.filled_by(dues.size, i => i).sorted_by(i => dues[i]) {
     expect agenda.advance() == index and agenda.now == dues[index].0

@@ -79,7 +79,7 @@ pub fn run(program: Program, seed: Int, watch: Watch) -> Day {
 fn Simulation.now(self) -> Int { @agenda.now }
 
 fn Simulation.schedule(edit self, at: Int, happening: Happening) {
-  @agenda.add(Due { time: at, is_deadline: false }, happening)
+  @agenda.add(Due { time: at }, happening)
 }
 
 // Returns why the run ended, and when.
@@ -105,7 +105,7 @@ fn Simulation.run_to_end(edit self) -> (Ending, Int) {
 // order of events within the instant. A deadline only passes when nothing else can happen.
 fn Simulation.finish_instant(edit self) {
   loop {
-    if @agenda.next_due() == Due { time: @now(), is_deadline: false } {
+    if @agenda.next_due() == Due { time: @now() } {
       @handle_next()
     } else if not (@seat_officers() or @call_parties() or @wake_watcher()) {
       if @agenda.next_due()?.time != @now() { return }

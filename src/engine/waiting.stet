@@ -13,20 +13,23 @@ fn Simulation.begin_wait(edit self, leader: Size, cause: Cause, patience: Patien
   ticket = @waits.begin(Wait { leader, cause, since: @agenda.now, otherwise: patience.otherwise })
   match patience.limit {
     :unlimited => {}
-    :within(duration) => @set_deadline(@time_after(leader, duration), :time_out(ticket))
-    :by(moment) => @set_deadline(@time_from_now_on(leader, moment), :time_out(ticket))
+    :within(duration) => @set_deadline(ticket, @time_after(leader, duration), :time_out(ticket))
+    :by(moment) => @set_deadline(ticket, @time_from_now_on(leader, moment), :time_out(ticket))
   }
 
   if patience.stall is some(duration) {
     first_check = @time_after(leader, duration)
-    @set_deadline(first_check, :check_for_stall(ticket, first_check - @now()))
+    @set_deadline(ticket, first_check, :check_for_stall(ticket, first_check - @now()))
   }
 
   ticket
 }
 
-fn Simulation.set_deadline(edit self, at: Int, happening: Happening) {
-  @agenda.add(Due { time: at, is_deadline: true }, happening)
+// Deadlines come after everything else in their instant, so that a wait which ends just as its
+// time runs out is a success. The oldest wait's is first, so those who switch lines together keep
+// their order.
+fn Simulation.set_deadline(edit self, ticket: Ticket, at: Int, happening: Happening) {
+  @agenda.add(Due { time: at, rank: 1 + ticket }, happening)
 }
 
 // Does nothing if the wait has already ended.
@@ -70,7 +73,7 @@ fn Simulation.check_for_stall(edit self, ticket: Ticket, tolerance: Int) {
   :line(line) = wait.cause else panic("only a line can stall")
   deadline = @hall.lines[line].moved_at + tolerance
   if deadline > @now() {
-    @set_deadline(deadline, :check_for_stall(ticket, tolerance))
+    @set_deadline(ticket, deadline, :check_for_stall(ticket, tolerance))
   } else {
     @give_up(ticket, :stalled)
   }

@@ -78,3 +78,17 @@ test "an else needs a limit, and a retry needs an else" {
     behind_three(each("retry", `claim all by 07:00 { } else { claim all { retry } }`))
   ) == `"retry" belongs in the "else" of a wait, other than "regroup"`
 }
+
+test "of two who give up in one instant, the one who has waited longer goes first" {
+  script = `
+    line slow; line other; desk gate serves slow automatic
+    traveler first { claim slow { wait 2m } }
+    traveler second { claim slow { wait 1h } }
+    traveler t { claim slow unless stalled 4m { } else { claim other { } } }
+    flight F at 06:00 { 1 first; 1 second; 1 t }
+    flight G at 06:02 { 1 t }
+    `
+
+  expect story(script, "F-3")[3] == "06:06:00 joins line other, with 0 ahead"
+  expect story(script, "G-1")[3] == "06:06:00 joins line other, with 1 ahead"
+}
