@@ -1,9 +1,27 @@
 // The report on one day.
 import /src/engine/simulation { Day, Ending }
-import /src/program { Program }
+import /src/hall { Tally }
+import /src/program { DeskId, Program }
 import /src/time
+import ./figures { Visit }
+import ./layout { Row, ratio, table_text }
 
-pub fn text(_program: Program, day: Day) -> Text { summary(day) }
+const longest_stays_shown = 5
+const spread_heading: Row = ["mean", "median", "90%", "worst"]
+
+pub fn text(program: Program, day: Day) -> Text {
+  visits = figures.visits(day)
+  sections = [
+    summary(day),
+    by_kind("Time in the hall", program, visits, visit => visit.in_hall),
+    by_kind("Time in lines", program, visits, visit => visit.in_lines),
+    waits(program, day),
+    desks(program, day),
+    longest_stays(program, day, visits),
+  ]
+
+  "{sections.join("").trim_end()}\n"
+}
 
 table reason(ending: Ending) -> Str {
   :emptied     => "when the last traveler left"
@@ -14,9 +32,82 @@ table reason(ending: Ending) -> Str {
 
 fn summary(day: Day) -> Text {
   census = day.census
-  """
-    From {time.to_minute(day.start)} to {time.to_minute(day.end)}, {reason(day.ending)}.
-    {census.arrivals} arrived = {census.departures} left + {census.inside} still in the hall
+  var out = "From {time.to_minute(day.start)} to {time.to_minute(day.end)}, {reason(day.ending)}.\n"
+  out.add("{census.arrivals} arrived = {census.departures} left")
+  out.add(" + {census.inside} still in the hall\n")
+  if census.inside > 0 {
+    out.add("The times of those who are still there only run to the end.\n")
+  }
 
-    """
+  out + "\n"
+}
+
+fn spread_cells(take durations: List<Int>) -> Row {
+  spread = figures.spread(durations) else return spread_heading.map(_ => "-")
+  [spread.mean, spread.median, spread.ninetieth, spread.worst].map(time.duration_text)
+}
+
+fn by_kind(title: Str, program: Program, visits: [Visit], measure: fn(Visit) -> Int) -> Text {
+  var durations = program.kinds.map(_ => List<Int>()), rows = List<Row>()
+  for visit in visits { durations[visit.kind].push(measure(visit)) }
+  for index, kind in program.kinds {
+    if durations[index].is_empty() { continue }
+    rows.push([kind.name, "{durations[index].size}"] + spread_cells(durations[index]))
+  }
+
+  if rows.size > 1 {
+    rows.push(["everyone", "{visits.size}"] + spread_cells(visits.map(measure)))
+  }
+
+  table_text(["{title}", "people"] + spread_heading, rows)
+}
+
+fn waits(program: Program, day: Day) -> Text {
+  var rows = List<Row>()
+  for index, line in day.hall.lines {
+    rows.push(wait_row("line {program.lines[index]}", line.tally))
+  }
+
+  for (label, tally) in [
+    ("bags", day.hall.bag_waits),
+    ("family", day.hall.family_waits),
+    ("held", day.hall.other_waits),
+  ] {
+    if not tally.durations.is_empty() { rows.push(wait_row(label, tally)) }
+  }
+
+  table_text(["Waits", "done", "gave up", "unfinished"] + spread_heading, rows)
+}
+
+fn wait_row(label: Str, tally: Tally) -> Row {
+  ["{label}", "{tally.met}", "{tally.gave_up}", "{tally.cut_short}"] + spread_cells(tally.durations)
+}
+
+fn desks(program: Program, day: Day) -> Text {
+  var rows = List<Row>()
+  for bank, state in day.hall.banks {
+    for number, post in state.posts {
+      open = post.staffed.total(day.start, day.end)
+      busy = ratio(100 * post.serving.total(day.start, day.end), open * post.desk.capacity, 0)
+      name = program.desk_name(DeskId { bank, number })
+      rows.push([name, "{post.parties_called}", time.duration_text(Int(open)), busy])
+    }
+  }
+
+  table_text(["Desks", "parties", "open", "% busy"], rows)
+}
+
+// These are the diaries that are most worth reading. A family's members are next to each other,
+// and only the first of those who stayed equally long is shown.
+fn longest_stays(program: Program, day: Day, take visits: List<Visit>) -> Text {
+  visits.dedup_by(visit => (visit.kind, visit.in_hall))
+  visits.sort_by_int(visit => -visit.in_hall)
+  rows = visits.first_items(longest_stays_shown).map(visit => {
+    still = if visit.has_left { "" } else { ", still there" }
+    label = "{day.people[visit.person].name} ({program.kinds[visit.kind].name}{still})"
+    row: Row = [label, time.duration_text(visit.in_hall), time.duration_text(visit.in_lines)]
+    row
+  })
+
+  table_text(["Longest stays", "in the hall", "in lines"], rows)
 }

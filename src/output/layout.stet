@@ -1,0 +1,19 @@
+// Lays figures out as text.
+import unicode
+
+pub type Row = List<Text>
+
+// Returns a table with its labels on the left and its figures on the right, followed by a blank
+// line. A table with no rows is left out.
+pub fn table_text(heading: Row, rows: [Row]) -> Text {
+  if rows.is_empty() { return "" }
+
+  indented = rows.map(row => ["  {row[0]}"] + row[1..])
+  alignments = List.filled_by(heading.size, at => if at == 0 { unicode.Align.left } else { :right })
+  unicode.format_table([heading] + indented, alignments) + "\n"
+}
+
+// Formats a quotient with this many decimal places, or as a dash if it has no value.
+pub fn ratio(part: i128, whole: i128, places: u8) -> Text {
+  if whole == 0 { "-" } else { (F64(part) / F64(whole)).to_fixed(places) }
+}

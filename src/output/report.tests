@@ -1,0 +1,58 @@
+import /src/engine/simulation
+import /src/script/compiler
+import /src/script/source { Source }
+
+fn report_on(script: Str) -> Text {
+  program = compiler.compile([Source { name: "test", text: script }])
+  text(program, simulation.run(program, 1, :nobody))
+}
+
+// The families reach the line at 06:02, and the first two are called at 06:02 and 06:06. The desk
+// stops calling at 06:07 and shuts at 06:10. The loner gives up at 06:08.
+const small_day = `
+  area passports; line all; line unused; desk booth count 2 serves all
+  traveler family { collect bags; enter passports; claim all { wait 4m } }
+  traveler loner { wait 3m; claim all within 5m { } }
+  officer Ana at 06:00 { open booth { wait 7m } }
+  flight F at 06:00 bags after 2m { 3 family of 2; 1 loner }
+  stop at 06:20
+  `
+
+test "every figure of a day that was worked out by hand" {
+  expect report_on(small_day) == `
+    From 06:00 to 06:20, when the scripts say to stop.
+    7 arrived = 5 left + 2 still in the hall
+    The times of those who are still there only run to the end.
+
+    Time in the hall  people    mean  median  90%  worst
+      family               6     12m     10m  20m    20m
+      loner                1      8m      8m   8m     8m
+      everyone             7  11m26s     10m  20m    20m
+
+    Time in lines  people   mean  median  90%  worst
+      family            6  7m20s      4m  18m    18m
+      loner             1     5m      5m   5m     5m
+      everyone          7     7m      4m  18m    18m
+
+    Waits          done  gave up  unfinished  mean  median  90%  worst
+      line all        4        1           2    7m      4m  18m    18m
+      line unused     0        0           0     -       -    -      -
+      bags            6        0           0    2m      2m   2m     2m
+
+    Desks      parties  open  % busy
+      booth-1        2   10m      80
+      booth-2        0    0s       -
+
+    Longest stays                in the hall  in lines
+      F-5 (family, still there)          20m       18m
+      F-3 (family)                       10m        4m
+      F-7 (loner)                         8m        5m
+      F-1 (family)                        6m        0s
+
+    `
+}
+
+test "a day with nobody in it" {
+  expect report_on("")
+    == "From 00:00 to 00:00, when the last traveler left.\n0 arrived = 0 left + 0 still in the hall\n"
+}
