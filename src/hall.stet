@@ -9,6 +9,8 @@ pub data Hall {
   lines: List<Line>,
   banks: List<Bank>,
   areas: List<Gauge>,
+  crowd: Gauge = Gauge.new(),  // everyone in the hall
+  in_lines: Gauge = Gauge.new(),
   bag_waits: Tally = Tally {},
   family_waits: Tally = Tally {},
   other_waits: Tally = Tally {},  // for a test to hold
@@ -57,6 +59,16 @@ pub fn Hall.new(program: Program) -> Hall {
 }
 
 pub fn Hall.post(self, id: DeskId) -> edit Post { @banks[id.bank].posts[id.number] }
+
+pub fn Hall.change_length(edit self, line: Size, now: Int, people: Int) {
+  @lines[line].length.add(now, people)
+  @in_lines.add(now, people)
+}
+
+pub fn Hall.change_area(edit self, from: Size?, to: Size?, now: Int, people: Int) {
+  if from is some(area) { @areas[area].add(now, -people) }
+  if to is some(area) { @areas[area].add(now, people) }
+}
 
 // Ranks a line as a newcomer would, with the best lowest. Any line with an open desk beats one
 // without, and of two empty lines, the better is the one with a desk standing free.

@@ -11,7 +11,7 @@ pub type Event =
   | arrived(party_size: Size)
   | paused(duration: Int)
   | noted(Text)
-  | entered(area: Size)
+  | entered(area: Size?)
   | left
   | joined(line: Size, people_ahead: Int)
   | called(DeskId, waited: Int)
@@ -44,7 +44,8 @@ pub fn Event.describe(self, program: Program) -> Text {
     :arrived(party_size) => "arrives in a party of {party_size}"
     :paused(duration) => "spends {time.duration_text(duration)}"
     :noted(text) => "\"{text}\""
-    :entered(area) => "enters {program.areas[area]}"
+    :entered(some(area)) => "enters {program.areas[area]}"
+    :entered(none) => "goes back to the open hall"
     :left => "leaves the hall"
     :joined(line, ahead) => "joins line {program.lines[line]}, with {ahead} ahead"
     :called(desk, waited) =>

@@ -75,6 +75,7 @@ type Audit {
   party_sizes: Map<Size, Int> = Map(),
   waiting: Map<Size, Cause> = Map(),
   lines: List<List<Size>> = [[], [], []],
+  areas: Map<Size, Size?> = Map(),
   open: Set<DeskId> = Set(),
   loads: Map<DeskId, Int> = Map(),
 }
@@ -106,7 +107,10 @@ fn Audit.read(edit self, entry: Entry) {
     }
     :split_up => @party_sizes[person] = 1
     :regrouped(size) => @party_sizes[person] = size
-    :left => expect @inside.swap_remove(person) and not @waiting.has(person)
+    :left => {
+      expect @inside.swap_remove(person) and not @waiting.has(person)
+      _ = @areas.swap_remove(person)
+    }
     :joined(line, ahead) => {
       expect ahead <= @lines[line].size
       @begin(person, :line(line))
@@ -129,11 +133,18 @@ fn Audit.read(edit self, entry: Entry) {
       expect (@loads.get(desk) else 0) == 0
     }
     :paused(_) | :went_off_duty => expect not @waiting.has(person)
-    :noted(_) | :entered(_) | :came_on_duty | :calls(_, _) => {}
+    :entered(area) => @areas[person] = area
+    :noted(_) | :came_on_duty | :calls(_, _) => {}
   }
 }
 
 fn Audit.check_end_of_instant(self, day: Day, now: Int) {
+  expect day.hall.crowd.peak(now, now).level == @inside.size
+  expect day.hall.in_lines.peak(now, now).level == @lines.sum(line => line.size)
+  for area, gauge in day.hall.areas {
+    expect gauge.peak(now, now).level == @areas.count((_, place) => place == area)
+  }
+
   for bank, plan in @program.banks {
     for number in 0..plan.count {
       if @has_room(DeskId { bank, number }) {

@@ -60,6 +60,9 @@ test "a family gathers where the first of them waits" {
   script = family_of(2, `enter belt; split { if member == 1 { enter toilets; wait 1m } } regroup`)
   expect story(script, "F-1").has("06:01:00 enters belt")
   expect play(script).hall.areas.all(area => area.level() == 0)
+
+  in_no_area = family_of(2, `split { if member == 1 { enter toilets; wait 1m } } regroup`)
+  expect story(in_no_area, "F-1").has("06:01:00 goes back to the open hall")
 }
 
 test "a lone traveler just takes the steps" {

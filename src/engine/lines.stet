@@ -12,7 +12,7 @@ fn Simulation.join_line(edit self, leader: Size, line: Size, patience: Patience)
   ticket = @begin_wait(leader, :line(line), patience)
   @record(leader, :joined(line, @hall.lines[line].length.level()))
   @hall.lines[line].queue.push_back(ticket)
-  @hall.lines[line].length.add(@agenda.now, @people[leader].party.size)
+  @hall.change_length(line, @agenda.now, @people[leader].party.size)
 }
 
 // Fills the free places at desks, and returns whether anyone was called. Every desk tries its first
@@ -42,7 +42,7 @@ fn Simulation.call_party(edit self, line: Size, desk: DeskId) -> Bool {
   wait = end_first(edit @hall.lines[line].queue, edit @waits) else return false
   post.admit(wait.leader, now)
   @people[wait.leader].desk = desk
-  @hall.lines[line].length.add(now, -@people[wait.leader].party.size)
+  @hall.change_length(line, now, -@people[wait.leader].party.size)
   @hall.lines[line].moved_at = now
   @tally(wait, :met, now)
   @record(wait.leader, :called(desk, now - wait.since))

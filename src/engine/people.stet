@@ -64,6 +64,7 @@ fn draw_delay(formula: Formula?, edit rng: random.Rng) -> Int {
 
 fn Simulation.arrive(edit self, leader: Size) {
   for member in @people[leader].party { @census.arrive(member, @agenda.now) }
+  @hall.crowd.add(@agenda.now, @people[leader].party.size)
   @record(leader, :arrived(@people[leader].party.size))
   @resume(leader)
 }
@@ -71,8 +72,9 @@ fn Simulation.arrive(edit self, leader: Size) {
 fn Simulation.leave(edit self, leader: Size) -> Flow {
   if @people[leader].role is :officer { return @go_off_duty(leader) }
   if @people[leader].desk is not none { @release_desk(leader) }
-  @move_party(leader, none)
+  @hall.change_area(@people[leader].area, none, @agenda.now, @people[leader].party.size)
   @record(leader, :left)
+  @hall.crowd.add(@agenda.now, -@people[leader].party.size)
   for member in replace(edit @people[leader].party, []) { @census.depart(member, @agenda.now) }
   @stop_being_away(leader)
   :yield
@@ -80,17 +82,11 @@ fn Simulation.leave(edit self, leader: Size) -> Flow {
 
 // A traveler is in at most one area, and is in none on arriving.
 fn Simulation.move_party(edit self, leader: Size, to: Size?) {
-  from = @people[leader].area
+  from = replace(edit @people[leader].area, to)
   if from == to { return }
 
-  size = @people[leader].party.size
-  if from is some(area) { @hall.areas[area].add(@agenda.now, -size) }
-  if to is some(area) {
-    @hall.areas[area].add(@agenda.now, size)
-    @record(leader, :entered(area))
-  }
-
-  @people[leader].area = to
+  @hall.change_area(from, to, @agenda.now, @people[leader].party.size)
+  @record(leader, :entered(to))
 }
 
 // Writes an event in the diary of each member of a party.

@@ -43,7 +43,7 @@ fn Simulation.satisfy(edit self, ticket: Ticket) {
 fn Simulation.give_up(edit self, ticket: Ticket, outcome: Outcome) {
   wait = @waits.end(ticket) else return
   if wait.cause is :line(line) {
-    @hall.lines[line].length.add(@agenda.now, -@people[wait.leader].party.size)
+    @hall.change_length(line, @agenda.now, -@people[wait.leader].party.size)
   }
 
   @conclude(wait, outcome)

@@ -3,6 +3,7 @@ import /src/engine/simulation { Day, Ending }
 import /src/hall { Tally }
 import /src/program { DeskId, Program }
 import /src/time
+import ./crowding
 import ./figures { Visit }
 import ./layout { Row, ratio, table_text }
 
@@ -17,6 +18,8 @@ pub fn text(program: Program, day: Day) -> Text {
     by_kind("Time in lines", program, visits, visit => visit.in_lines),
     waits(program, day),
     desks(program, day),
+    crowding.places(program, day),
+    crowding.timeline(program, day),
     longest_stays(program, day, visits),
   ]
 

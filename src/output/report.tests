@@ -43,6 +43,34 @@ test "every figure of a day that was worked out by hand" {
       booth-1        2   10m      80
       booth-2        0    0s       -
 
+    Crowding          mean  peak     at
+      the whole hall   4.0     7  06:00
+      passports        3.0     6  06:02
+      line all         2.5     5  06:03
+      line unused      0.0     0      -
+
+    Timeline  officers  in the hall  in lines  █ in lines  ░ elsewhere
+      06:00        1.0            7         0  ░░░░░░░░░░░░░░░░░░░░░░░░░░░░░░░░░░░░░░░░
+      06:01        1.0            7         0  ░░░░░░░░░░░░░░░░░░░░░░░░░░░░░░░░░░░░░░░░
+      06:02        1.0            7         4  ███████████████████████░░░░░░░░░░░░░░░░░
+      06:03        1.0            7         5  █████████████████████████████░░░░░░░░░░░
+      06:04        1.0            7         5  █████████████████████████████░░░░░░░░░░░
+      06:05        1.0            7         5  █████████████████████████████░░░░░░░░░░░
+      06:06        1.0            5         3  ██████████████████░░░░░░░░░░░
+      06:07        1.0            5         3  ██████████████████░░░░░░░░░░░
+      06:08        1.0            4         2  ████████████░░░░░░░░░░░
+      06:09        1.0            4         2  ████████████░░░░░░░░░░░
+      06:10        0.0            2         2  ████████████
+      06:11        0.0            2         2  ████████████
+      06:12        0.0            2         2  ████████████
+      06:13        0.0            2         2  ████████████
+      06:14        0.0            2         2  ████████████
+      06:15        0.0            2         2  ████████████
+      06:16        0.0            2         2  ████████████
+      06:17        0.0            2         2  ████████████
+      06:18        0.0            2         2  ████████████
+      06:19        0.0            2         2  ████████████
+
     Longest stays                in the hall  in lines
       F-5 (family, still there)          20m       18m
       F-3 (family)                       10m        4m
