@@ -3,6 +3,7 @@ import cli
 import io
 import system
 import ./engine/simulation
+import ./output/comparison { Trial }
 import ./output/diary
 import ./output/report
 import ./program { Program }
@@ -19,11 +20,19 @@ data Options {
 type Command =
   | run(scripts: Scripts)               // report one day's waiting times and crowding
   | diary(who: Text, scripts: Scripts)  // print all that happens to one person, such as BA117-12
+  | compare(scripts: Scripts, Compare)  // try staffing plans on the same travelers, over many days
 
+data Compare {
+  plans: Scripts,   // a script to add to the others. Give this once for each plan
+  days: Days = 20,  // how many days to try, with one seed after another
+}
+
+type Days = u32 where it >= 1
 type Scripts = List<cli.File> where it.size > 0
 type Seed = u32
 
 Options is cli.Cli { command as "COMMAND", set as "--set NAME=VALUE" }
+Compare is cli.Cli { plans as "-p --plan FILE" }
 
 // Each case holds the message for the user.
 type Failure = bad_script(Text) | bad_request(Text)
@@ -53,7 +62,22 @@ fn answer(options: Options) -> Text {
     :diary(who, scripts) => with_program(read_sources(scripts, options.set), program => {
       diary.text(program, simulation.run(program, options.seed, :person(who)), who)
     }) else fail Failure.bad_request("nobody is named \"{who}\". {diary.naming}")
+    :compare(scripts, request) => compare(scripts, request, options)
   }
+}
+
+fn compare(scripts: [cli.File], request: Compare, options: Options) -> Text {
+  trials = request.plans.map(plan => {
+    days = with_program(read_sources(scripts + [plan], options.set), program => {
+      List.filled_by(request.days, index => {
+        comparison.score(program, simulation.run(program, Int(options.seed) + index, :nobody))
+      })
+    })
+
+    Trial { plan: plan.text(), days }
+  })
+
+  comparison.text(trials, options.seed, request.days)
 }
 
 fn main() -> u8 {

@@ -6,6 +6,11 @@ const files: List<(Text, Text)> = [
   ("flights", "flight F at 06:00 \{ 2 t }\nflight G at 08:00 \{ 1 t }"),
   ("early", "stop at 06:00:30"),
   ("late", "setting end = 07:00; set end = 07:30; stop at end"),
+  ("queue", `line all; traveler t { claim all within 7m { wait 4m } }; flight F at 06:00 { 3 t }`),
+  ("gates", "desk gate count 3 serves all automatic"),
+  ("booth", `desk booth serves all; officer Ana at 06:00 { open booth { wait 1h } }`),
+  ("lucky", `traveler t { wait pick(1m, 3m) }; flight F at 06:00 { 1 t }`),
+  ("empty", ""),
   ("typo", "traveler u \{\n  wait 5\n}"),
   ("negative", "traveler u \{ wait -1m }\nflight H at 07:00 \{ 1 u }"),
 ]
@@ -51,6 +56,40 @@ test "--set wins over the scripts" with scenarios {
       exit_code: 1,
       stderr: "--set:1:5: no setting is named \"ned\"\n  set ned=09:15\n      ^\n",
     }
+  })
+}
+
+test "compare sets plans side by side" with scenarios {
+  with_tool(() => {
+    expect run_command("compare queue --plan gates -p booth --days 3 --seed 5").stdout == `
+      Mean of 3 days                  gates        booth
+        mean time in lines               0s        3m40s
+        90% of people within             0s           7m
+          on the worst day      0s (seed 5)  7m (seed 5)
+        mean time in the hall            4m        6m20s
+        peak crowd                      3.0          3.0
+        gave up on a line               0.0          1.0
+        still in the hall               0.0          0.0
+        officer hours at desks          0.0          0.1
+
+      `
+
+    expect run_command("compare queue").exit_code == 2
+    expect run_command("compare queue -p gates --days 0").exit_code == 2
+    expect run_command("compare queue -p gates -p typo").stderr.starts_with("typo:2:8")
+  })
+}
+
+test "compare averages the days that run gives for the same seeds" with scenarios {
+  with_tool(() => {
+    long_days = [3, 4, 5, 6].count(seed => {
+      run_command("run lucky --seed {seed}").stdout.starts_with("From 06:00 to 06:03")
+    })
+
+    expect 0 < long_days < 4
+    mean = ["1m30s", "2m", "2m30s"][long_days - 1]
+    rows = run_command("compare lucky -p empty --seed 3 --days 4").stdout
+    expect rows.lines()[4].words().last() == mean
   })
 }
 

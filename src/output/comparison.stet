@@ -1,0 +1,71 @@
+// Sets staffing plans side by side, over many days.
+import /src/engine/simulation { Day }
+import /src/program { Program }
+import /src/time
+import ./figures { Spread }
+import ./layout { Row, ratio, table_text }
+
+// What is kept of each day.
+pub type Score {
+  in_lines: Spread?,  // none if nobody came
+  in_hall: Spread?,
+  peak_crowd: Int,
+  gave_up: Int,
+  still_inside: Int,
+  officer_time: i128,
+}
+
+pub data Trial { plan: Text, days: List<Score> }
+
+pub fn score(program: Program, day: Day) -> Score {
+  visits = figures.visits(day)
+  Score {
+    in_lines: figures.spread(visits.map(visit => visit.in_lines)),
+    in_hall: figures.spread(visits.map(visit => visit.in_hall)),
+    peak_crowd: day.hall.crowd.peak(day.start, day.end + 1).level,
+    gave_up: day.hall.lines.sum(line => line.tally.gave_up),
+    still_inside: day.census.inside,
+    officer_time: figures.officer_time(program, day, day.start, day.end),
+  }
+}
+
+pub fn text(trials: [Trial], first_seed: Int, days: Int) -> Text {
+  rows = [
+    row("mean time in lines", trials, scores => mean_time(scores, day => day.in_lines?.mean)),
+    row(
+      "90% of people within",
+      trials,
+      scores => mean_time(scores, day => day.in_lines?.ninetieth),
+    ),
+    row("  on the worst day", trials, scores => worst_day(scores, first_seed)),
+    row("mean time in the hall", trials, scores => mean_time(scores, day => day.in_hall?.mean)),
+    row("peak crowd", trials, scores => mean(scores, day => day.peak_crowd)),
+    row("gave up on a line", trials, scores => mean(scores, day => day.gave_up)),
+    row("still in the hall", trials, scores => mean(scores, day => day.still_inside)),
+    row("officer hours at desks", trials, scores => {
+      ratio(scores.sum(day => day.officer_time), i128(scores.size) * time.hour, 1)
+    }),
+  ]
+
+  heading = ["Mean of {days.with_noun("day", "days")}"] + trials.map(trial => trial.plan)
+  "{table_text(heading, rows).trim_end()}\n"
+}
+
+fn row(label: Str, trials: [Trial], cell: fn([Score]) -> Text) -> Row {
+  ["{label}"] + trials.map(trial => cell(trial.days))
+}
+
+fn mean(days: [Score], measure: fn(Score) -> Int) -> Text {
+  ratio(days.sum(day => i128(measure(day))), days.size, 1)
+}
+
+fn mean_time(days: [Score], measure: fn(Score) -> Int?) -> Text {
+  time.duration_text(figures.spread(days.filter_map(measure))?.mean else return "-")
+}
+
+// The seed lets the reader run that day by itself.
+fn worst_day(days: [Score], first_seed: Int) -> Text {
+  worst = days.filter_map(day => day.in_lines?.ninetieth).max() else return "-"
+  index = days.find_where(day => day.in_lines?.ninetieth == worst) else panic("it came from a day")
+  "{time.duration_text(worst)} (seed {first_seed + index})"
+}
