@@ -93,6 +93,21 @@ test "compare averages the days that run gives for the same seeds" with scenario
   })
 }
 
+const examples = embed "../examples/"
+
+test "the examples run, with either plan, and empty the hall" with scenarios {
+  scenarios.run(
+    main,
+    autostart: false,
+    files: examples.map(((name, bytes)) => (name[..], bytes[..])),
+    () => {
+      plan = each("fixed.hall", "on_call.hall")
+      result = run_command("run terminal.hall morning.hall {plan} --set load=10%")
+      expect result.exit_code == 0 and result.stdout.contains(" left + 0 still in the hall")
+    },
+  )
+}
+
 test "a mistake in a script exits with 1, and shows its line" with scenarios {
   with_tool(() => {
     expect run_command("run people typo") == CommandResult {
