@@ -103,13 +103,13 @@ pub fn Value.as_count(self, least: Size) -> Size {
   rounded.to_int(least, 1 << 53) else fail BadValue { message: "this is too large to count" }
 }
 
-// Returns whether two people could get different values at the same moment.
-pub fn Expression.is_personal(self) -> Bool {
+// Returns the parts that depend on who is asking.
+pub fn Expression.personal_parts(self) -> List<Expression> {
   match self {
-    :constant(_) => false
-    :variable(_) => true
-    :apply(operation, operands) =>
-      operation.input is :person | :chance or operands.any(operand => operand.is_personal())
+    :constant(_) => []
+    :apply(operation, operands) if operation.input is not :person =>
+      operands.flat_map(operand => operand.personal_parts())
+    :variable(_) | :apply(_, _) => [self]
   }
 }
 

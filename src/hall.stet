@@ -103,6 +103,7 @@ pub fn Post.admit(edit self, party: Size, now: Int) {
 }
 
 pub fn Post.finish(edit self, party: Size, now: Int) {
+  // allow(slow-guard): the desk has to search the same few parties anyway
   @desk.finish(party)
   @serving.add(now, -1)
 }

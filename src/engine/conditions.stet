@@ -5,7 +5,8 @@ part of simulation
 // tried, so a whole flight that's held at a door costs no more than one officer does.
 type Vigil {
   step: Size,
-  owner: Size?,  // the only one here, if the test depends on who asks
+  // what they all have for the variables, `size` and `member` in the test
+  particulars: List<Value>,
   queue: Deque<Ticket>,
 }
 
@@ -13,11 +14,12 @@ fn Simulation.wait_for_condition(edit self, leader: Size, test: Expression, pati
   step = @people[leader].thread.step - 1
   ticket = @begin_wait(leader, :condition, patience)
   @record(leader, :began_waiting(:condition))
-  owner = if test.is_personal() { leader } else { none }
-  if edit @vigils.first_where(each => each.step == step and each.owner == owner) is some(vigil) {
-    vigil.queue.push_back(ticket)
+  particulars = test.personal_parts().map(part => @evaluate(leader, part))
+  found = @vigils.find_where(vigil => vigil.step == step and vigil.particulars == particulars)
+  if found is some(index) {
+    @vigils[index].queue.push_back(ticket)
   } else {
-    @vigils.push(Vigil { step, owner, queue: Deque.of([ticket]) })
+    @vigils.push(Vigil { step, particulars, queue: Deque.of([ticket]) })
   }
 }
 

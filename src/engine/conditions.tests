@@ -52,3 +52,14 @@ test "a test that's waited for can't use the clock or chance, and its mistakes a
   expect complaint(`area a; traveler t { wait until 1 / crowd(a) > 0 }; flight F at 06:00 { 1 t }`)
     == "this divides by zero (F-1, at 06:00:00)"
 }
+
+test "two who wait at the same step each use their own variables" {
+  script = `
+    area room
+    traveler t { enter room; wait 1h }; flight F at 06:10 { 1 t }; flight G at 06:20 { 1 t }
+    officer team count 2 at 06:00 { let enough = 3 - member; wait until crowd(room) >= enough }
+    `
+
+  expect story(script, "team-1").last() == "06:20:00 goes off duty"
+  expect story(script, "team-2").last() == "06:10:00 goes off duty"
+}

@@ -1,0 +1,44 @@
+#!/bin/sh
+# Runs days that are far larger than a real hall's through the built program.
+set -eu
+
+# Fails unless the report has a line that matches.
+expect_line() {
+  grep -qE -- "$1" report || { echo "expected '$1' in: $(cat report)"; exit 1; }
+}
+
+# Queueing theory gives the answer for random arrivals, one a minute, at two desks that take an
+# exponential 90s each: they're 75% busy, and the mean wait is 115.7s. This allows 5% for chance.
+cat > theory.hall <<'END'
+line all
+desk gate count 2 serves all automatic
+traveler t { claim all { wait exponential(90s) } }
+flight F at 00:00 over 1000000m { 1000000 t }
+END
+"$PROGRAM" run theory.hall > report
+expect_line '^1000000 arrived = 1000000 left \+ 0 still'
+expect_line '^  line all +1000000 +0 +0 +(1m5[0-9]s|2m|2m01s) '
+[ "$(awk '/^  gate-/ { busy += $4 } END { print (149 <= busy && busy <= 151) }' report)" = 1 ]
+
+"$PROGRAM" diary F-1000000 theory.hall > report
+expect_line 'leaves the hall$'
+
+# Tens of thousands wait at once for room to go in, and then in lines that they keep switching.
+cat > crush.hall <<'END'
+area room; line a; line b
+desk left count 20 serves a automatic
+desk right count 20 serves b automatic
+traveler t {
+  wait until crowd(room) + size <= 5000
+  enter room
+  let mine = shortest(a, b)
+  claim mine within 20m unless stalled 1m { wait about(1m, 20s) } else {
+    mine = shortest(a, b except mine)
+    retry
+  }
+}
+flight F at 06:00 over 1h { 30000 t of pick(1, 2, 3) }
+END
+timeout 60 "$PROGRAM" run crush.hall > report
+expect_line ' left \+ 0 still in the hall$'
+expect_line '^  room +[0-9.]+ +5000 '
