@@ -10,6 +10,7 @@ const files: List<(Text, Text)> = [
   ("gates", "desk gate count 3 serves all automatic"),
   ("booth", `desk booth serves all; officer Ana at 06:00 { open booth { wait 1h } }`),
   ("lucky", `traveler t { wait pick(1m, 3m) }; flight F at 06:00 { 1 t }`),
+  ("families", "flight H at 09:00 \{ 3 t of 3 }"),
   ("empty", ""),
   ("typo", "traveler u \{\n  wait 5\n}"),
   ("negative", "traveler u \{ wait -1m }\nflight H at 07:00 \{ 1 u }"),
@@ -36,6 +37,15 @@ test "a diary says if the run ended before its traveler left, or came" with scen
     expect lines[4..] == ["06:00:30  is still in the hall when the run ends"]
     expect run_command("diary G-1 flights people early")
       == CommandResult { stdout: "G-1: t, from G\n06:00:30  hasn't come yet when the run ends\n" }
+  })
+}
+
+test "a diary names the rest of the family" with scenarios {
+  with_tool(() => {
+    expect run_command("diary H-5 people families").stdout
+      .starts_with("H-5: t, from H, with H-4, H-6\n")
+    expect run_command("diary H-9 people families").stdout
+      .starts_with("H-9: t, from H, with H-7, H-8\n")
   })
 }
 

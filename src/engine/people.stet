@@ -7,7 +7,7 @@ pub type Person {
   pub readonly name: Text,
   pub readonly role: Role,
   pub readonly time_in_lines: Int = 0,
-  member: Size,  // which of the family this is, from 1
+  pub readonly member: Size,  // which of the family this is, from 1
   rng: random.Rng,
   bags_at: Int = 0,
   is_watched: Bool = false,

@@ -9,7 +9,7 @@ pub const naming = "A traveler's name is a flight and a number, such as BA117-12
 // Returns none if nobody has this name. The run has to have watched them.
 pub fn text(program: Program, day: Day, name: Str) -> Text? {
   who = try day.people.find_where(person => person.name == name)
-  var out = "{name}: {introduction(program, day.people[who])}\n"
+  var out = "{name}: {introduction(program, day.people, who)}\n"
   for entry in day.journal {
     if entry.person != who { continue }
 
@@ -26,9 +26,22 @@ pub fn text(program: Program, day: Day, name: Str) -> Text? {
   out
 }
 
-fn introduction(program: Program, person: Person) -> Text {
-  match person.role {
-    :traveler(kind, flight) => "{program.kinds[kind].name}, from {program.flights[flight].name}"
-    :officer => "officer"
+fn introduction(program: Program, people: [Person], who: Size) -> Text {
+  :traveler(kind, flight) = people[who].role else return "officer"
+  var out = "{program.kinds[kind].name}, from {program.flights[flight].name}"
+  names = companions(people, who).map(other => people[other].name)
+  if not names.is_empty() { out.add(", with {names.join(", ")}") }
+  out
+}
+
+// A family's members are next to each other, in order.
+fn companions(people: [Person], traveler: Size) -> List<Int> {
+  first = traveler - (people[traveler].member - 1)
+  var others = List<Int>()
+  for other in first..people.size {
+    if other > first and people[other].member == 1 { break }
+    if other != traveler { others.push(other) }
   }
+
+  others
 }
