@@ -4,7 +4,7 @@ pub data Reading { time: Int, level: Int }
 
 // It keeps one reading for each instant, the last. So someone who joins a line and is called in the
 // same instant doesn't count as having lengthened it.
-pub type Gauge { readings: List<Reading> }
+pub type Gauge { readings: List<Reading> } where readings.size > 0
 
 pub fn Gauge.new() -> Gauge { Gauge { readings: [Reading { time: 0, level: 0 }] } }
 
@@ -16,8 +16,11 @@ pub fn Gauge.add(edit self, now: Int, change: Int) {
   require now >= @latest().time
 
   reading = Reading { time: now, level: @level() + change }
-  if now == @latest().time { _ = @readings.pop() }
-  @readings.push(reading)
+  if now == @latest().time {
+    @readings[@readings.size - 1] = reading
+  } else {
+    @readings.push(reading)
+  }
 }
 
 // Returns the readings that apply from `from` until just before `to`, and always at least one.

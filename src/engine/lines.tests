@@ -119,3 +119,14 @@ test "a script can see the lines, the desks and the crowds" {
   expect story(script, "Ana").filter(line => line.contains("\""))
     == [`06:00:30 "6 0 0 1 0"`, `06:01:30 "0 6 4 1 0"`, `06:02:30 "0 4 2 1 0"`]
 }
+
+test "a note can name places, and an officer's diary gives a party's size" {
+  script = lanes + `
+    area stairs
+    traveler t { claim shut { } }; flight F at 06:00 { 1 t of 3 }
+    officer Ana at 06:00 { note stairs, three; open three { wait 1m } }
+    `
+
+  expect story(script, "Ana")[1] == `06:00:00 "stairs three"`
+  expect story(script, "Ana").has("06:00:00 calls F-1, in a party of 3")
+}

@@ -60,6 +60,7 @@ test "a step that can't be taken says who took it, and when" {
     == "a time or a duration can't be negative here (F-1, at 06:01:00)"
   expect complaint(alone(`repeat { wait 0s }`))
     == "this goes around and around without any time passing (F-1, at 06:00:00)"
+  expect complaint(alone("wait 2501999792h")) == "this is too far in the future (F-1, at 06:00:00)"
   expect complaint(alone(`repeat 20000 { wait 1s }`)) == "accepted"
   expect complaint(`traveler t { }; flight F at 06:00 { 1 t of 0 }`) == "this has to be at least 1"
 }
