@@ -2,9 +2,11 @@
 
 ## Open questions
 - **What is a "party"?** The spec doesn't say. Here it's a lone traveler, or a family that's moving
-  together. A desk's capacity counts parties. Every other figure counts people.
+  together. A desk's capacity and its row in the report count parties. All else counts people.
 - **Who wins when a wait and its timeout end in the same instant?** Here the wait does, so a party
   whose desk comes free just as its patience runs out is served.
+- **When does a run end if the hall never empties?** Here it's at `stop at`. Without that, it's when
+  nothing more can happen, or 24 hours after the last arrival. The report says which.
 
 ## Rules that must always hold
 1. A desk never serves more parties than its capacity.
@@ -14,3 +16,29 @@
 5. The clock never runs backward, and never jumps over an event.
 6. The same scripts and seed give the same day, whoever's diary is being read.
 7. A line is first come, first served, and nobody stands in it while one of its desks is free.
+
+## Other rules
+LANGUAGE.md gives the language. These are the rest.
+
+- Within an instant, people take their steps, officers get desks, desks call parties, and tests that
+  are waited for are tried. Only when none of those can happen does a deadline pass, oldest first.
+- So a desk that closes just as it comes free calls nobody, and `within 0s` gets a desk that's free.
+- Every desk calls from its first line before any calls from its second. The desk that was declared
+  first calls first.
+- Those whose tests hold are woken one at a time, oldest first, and the rest are then tried again.
+- A stall is timed from joining the line or its last call, whichever is later. Whoever gives up loses
+  their place, even if they `retry` the same line.
+- `shortest` counts each free place at a line's desks as one person fewer. A tie goes to the line
+  that's listed first.
+- A family regroups in the area where the first of them waits. Nobody waits for one who has left.
+- Each flight and person draws from a stream of their own, chosen by the seed and their name, and a
+  party draws from its first member's. So every plan faces the same flights, families and bags.
+- Times are rounded to the millisecond, and counts to the nearest whole number. A time that has
+  passed means now. A negative duration or count stops the run as a mistake.
+- So does going around loops over 10,000 times while no time passes. Nesting stops at 200 levels.
+- What's due exactly at `stop at` still happens.
+- The report's times include those who gave up, and those who were still waiting, up to the end.
+  "Waits" counts each try, "Time in lines" adds up a person's tries, and "held" is `wait until TEST`.
+- Crowds are counted at the end of each instant. The timeline has each period's peaks, and its mean
+  number of officers at desks.
+- Desk time is only counted until the run ends. To compare the cost of whole shifts, use `stop at`.

@@ -1,0 +1,100 @@
+# The script language
+
+A run reads any number of files as one script, and declarations can be in any order. Each declaration
+or step has a line to itself, or ends with `;`. A line can go on inside parentheses, and `#` begins
+a comment. Names and types are checked before anything runs. examples/ has a whole terminal.
+
+## Declarations
+
+Parts in [brackets] can be left out.
+
+| Write | For |
+|-|-|
+| `area NAME` | A part of the hall whose crowding is reported. |
+| `line NAME` | A line. |
+| `desk NAME [count N] serves LINE, … [capacity N] [automatic]` | N desks, each serving `capacity` parties at once (1 by default) from the first of its lines that has anyone. An automatic desk is always open, and any other needs an officer. |
+| `traveler NAME { STEPS }` | A kind of traveler, who leaves the hall after the last step. |
+| `officer NAME [count N] at TIME { STEPS }` | An officer, or a team named NAME-1, NAME-2 and so on. |
+| `flight NAME at TIME [over DURATION] [bags after DURATION] { GROUPS }` | A flight. Its parties get off at random moments `over` that long. `bags after` counts from the landing, and is drawn for each traveler. |
+| `routine NAME [(NAME: TYPE, …)] { STEPS }` | Steps to share. A routine can only use those that come before it. |
+| `setting NAME = VALUE` | A named value, which can use the settings before it. |
+| `set NAME = VALUE` | Another value for a setting, as in a plan. The last wins, and `--set` comes after every file. |
+| `stop at TIME` | The end of the run, which is otherwise when the last traveler leaves. |
+
+A group is `120 resident`, for lone travelers, or `15 family of pick(2, 3, 4)`, where each family
+draws its size. A family follows its script as one party. Travelers are numbered in the order that
+their flight lists them, from BA117-1.
+
+## Steps
+
+| Anyone can | |
+|-|-|
+| `wait DURATION`, `wait until TIME` | Let time pass. |
+| `wait until TEST` | Wait for the hall to change, as in `waiting(north) > 20`. The test can't use `now` or chance. |
+| `let NAME = VALUE`, `NAME = VALUE` | Make a variable, which lasts to the end of its block, or change one. |
+| `if TEST { … } else if TEST { … } else { … }` | Choose. |
+| `while TEST { … }`, `repeat [N] { … }` | Loop. |
+| `do ROUTINE [(VALUE, …)]` | Take a routine's steps. |
+| `note "words", VALUE, …` | Write in the diary. |
+| `leave` | Leave the hall, or close the desk and go off duty. |
+
+| A traveler can | |
+|-|-|
+| `enter AREA` | Move to another area. |
+| `claim LINE { … }` | Join the line, and once called, take these steps at the desk. |
+| `collect bags` | Wait until all of the party's bags are out. |
+| `split { … } regroup` | Have each member take these steps alone, and then wait for the others. They can't change a variable from outside the block. |
+
+| An officer can | |
+|-|-|
+| `open DESK { … }` | Wait for a free desk of that name, and keep it open for these steps. It then calls nobody new, and the officer stays until its parties are done. A break is a `wait` between two `open`s. |
+
+Nobody can `claim`, `open` or `split` while at a desk.
+
+## Giving up
+
+`claim`, `open`, `collect bags`, `regroup` and `wait until TEST` can each have a limit, either
+`within DURATION` or `by TIME`. After that, a `claim` can also have `unless stalled DURATION`, to give
+up once nobody has been called from the line for that long. Whoever gives up takes the `else` steps,
+if there are any, and carries on. There, `retry` starts the wait again, except for a `regroup`.
+
+```
+let mine = shortest(north, south)
+claim mine within 30m unless stalled 4m {
+  wait about(50s, 20s)
+} else {
+  mine = shortest(north, south except mine)
+  retry
+}
+```
+
+When a `regroup` runs out, all who are waiting go on as one party. Those who come later wait only
+for each other.
+
+## Values
+
+| Type | Such as |
+|-|-|
+| `number` | `3`, `2.5`, `30%` |
+| `duration` | `90s`, `5m`, `1h30m` |
+| `time` | `06:40`, `06:40:30`, or `25:10` for the next day |
+| `test` | `true`, `false`, `size > 2` |
+| `line`, `desk`, `area` | One that's declared |
+
+The operators are `+ - * /`, `== != < <= > >=`, `and`, `or` and `not`.
+
+| | |
+|-|-|
+| `now` | The time. |
+| `size` | How many are in the party. |
+| `member` | Which of the family or team this is, from 1. For a party, it's the lowest. |
+| `waiting(LINE)`, `crowd(AREA)` | How many people are there. |
+| `staffed(DESK)` | How many of those desks are open, and not closing. |
+| `shortest(LINE, … [except LINE])` | The line with the fewest people. One with no open desk is only chosen if none has one, and the `except` line only if there is no other. |
+| `min(a, b)`, `max(a, b)`, `round(n)` | |
+| `chance(30%)` | True that often. |
+| `pick(a, b, …)` | Any one of them. |
+| `uniform(low, high)` | Anything between the two. |
+| `triangular(low, likeliest, high)` | The same, but most often near the likeliest. |
+| `about(mean, spread)` | Log-normal, with that mean and standard deviation. It suits how long a task takes. |
+| `exponential(mean)` | The gap between events that come at random. |
