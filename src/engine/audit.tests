@@ -1,69 +1,9 @@
-// Runs made-up scripts that use the whole language, and checks the rules in NOTES.md against
+// Runs made-up scripts, and checks the rules in NOTES.md against
 // nothing but the diaries.
-import random { Rng }
 import /src/journal { Cause, Entry }
 import /src/program { DeskId, Program }
-import /src/script/compiler
-import /src/script/source { Source }
+import ./made_up
 import ./simulation { Day }
-
-// Durations are a few whole minutes, so that many things happen in the same instant.
-fn minutes(edit rng: Rng) -> Text { "pick(0m, {rng.below(3)}m, {rng.below(6)}m)" }
-
-fn limit(edit rng: Rng) -> Text {
-  if rng.chance(0.8) { "within {minutes(edit rng)}" } else { "by 00:{rng.between(10, 30)}" }
-}
-
-fn traveler_steps(edit rng: Rng, depth: Int, is_split: Bool) -> Text {
-  var steps = "\{\n"
-  for _ in 0..depth {
-    line = ["a", "b", "pick(a, b, c)", "shortest(a, b, c except a)"][rng.below(4)]
-    service = "\{ wait {minutes(edit rng)}; if chance(5%) \{ leave } }"
-    kind = rng.below(9)
-    inner = traveler_steps(edit rng, depth / 2, is_split or kind >= 7)
-    again = "\{ if chance(50%) \{ retry }; if true {inner} }"
-    steps.add(match kind {
-      0 => "enter pick(x, y); wait {minutes(edit rng)}"
-      1 => "claim {line} {service}"
-      2 => "claim {line} {limit(edit rng)} {service} else {again}"
-      3 => "claim {line} {limit(edit rng)} unless stalled 2m {service} else {again}"
-      4 => "collect bags {limit(edit rng)} else {again}"
-      5 => "wait until crowd(x) < 3 + size {limit(edit rng)} else {again}"
-      7 if not is_split => "split {inner} regroup"
-      8 if not is_split => "split {inner} regroup {limit(edit rng)} else {inner}"
-      else => "if chance(10%) \{ leave } else {inner}"
-    })
-
-    steps.add("\n")
-  }
-
-  steps + "}"
-}
-
-fn made_up_program(seed: Int) -> Program {
-  var rng = random.new(seed)
-  text = """
-    area x; area y; line a; line b; line c
-    desk booth count 2 serves a, b capacity {rng.between(1, 3)}
-    desk kiosk serves b, c capacity {rng.between(1, 2)}
-    desk gate count {rng.below(2)} serves c, a automatic
-    officer team count 4 at 00:00 + {minutes(edit rng)} \{
-      repeat {rng.between(1, 9)} \{
-        open pick(booth, kiosk) {limit(edit rng)} \{
-          wait 1m; wait until waiting(a) == 0 within 5m; if chance(5%) \{ leave }
-        }
-        wait {minutes(edit rng)}
-      }
-    }
-    traveler t {traveler_steps(edit rng, 5, false)}
-    traveler u {traveler_steps(edit rng, 4, false)}
-    flight F at 00:00 bags after 3 * {minutes(edit rng)} \{ 6 t of pick(1, 2, 4); 6 u of 3 }
-    flight G at 00:04 bags after 5m \{ 8 t; 4 u of pick(1, 2) }
-    {if rng.chance(0.3) { "stop at 00:12" } else { "" }}
-    """
-
-  compiler.compile([Source { name: "made up", text }])
-}
 
 // A party has one to four people, who each take up their share of this much of a desk.
 const whole_party = 12
@@ -159,7 +99,7 @@ fn Audit.check_end_of_instant(self, day: Day, now: Int) {
 }
 
 test "the diaries of any script keep the rules" (seed: u32) {
-  program = made_up_program(seed)
+  program = made_up.program(seed)
   day = simulation.run(program, seed, :everybody)
   var audit = Audit { program }
   for index, entry in day.journal {
@@ -189,7 +129,7 @@ test "the diaries of any script keep the rules" (seed: u32) {
 }
 
 test "reading a diary doesn't change the day" (seed: u32, chosen: u8) {
-  program = made_up_program(seed)
+  program = made_up.program(seed)
   watched = simulation.run(program, seed, :everybody)
   expect simulation.run(program, seed, :nobody).census.stays == watched.census.stays
 
