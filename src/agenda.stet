@@ -33,6 +33,10 @@ pub fn Agenda.add(edit self, due: Due, take event: T) {
 
 pub fn Agenda.next_due(self) -> Due? { @entries.peek()?.due }
 
+pub fn Agenda.any(self, matches: fn(T) -> Bool) -> Bool {
+  @entries.unordered().any(entry => matches(entry.event))
+}
+
 // Removes the next event, and moves the clock to its time.
 pub fn Agenda.advance(edit self) -> T? {
   claim (result is none) == (old @entries.size == 0)

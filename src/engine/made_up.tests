@@ -50,7 +50,8 @@ fn Author.limit(edit self) -> Clause {
   }
 
   @variables += 1
-  redraw = "limit{@variables} = {@minutes()}"
+  rarely_long = "pick({@minutes()}, {if @rng.chance(0.1) { "30h" } else { @minutes() }})"
+  redraw = "limit{@variables} = {rarely_long}"
   duration = "(limit{@variables} + (member - 1) * {@rng.below(2)}m)"
   Clause {
     declare: "let {redraw}",

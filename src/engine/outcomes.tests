@@ -264,6 +264,11 @@ fn referee_day(seed: Int) -> Day {
   // What's due just as the run ends still happens.
   referee.move_clock(day.end)
   expect referee.is_settled() and not referee.people.any(figure => referee.is_due(figure))
+  if day.ending is :stuck | :out_of_time {
+    has_more_to_come = referee.people.any(figure => referee.due_at(figure) is not none)
+    expect has_more_to_come == (day.ending is :out_of_time)
+  }
+
   day
 }
 

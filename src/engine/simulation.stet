@@ -87,17 +87,24 @@ fn Simulation.run_to_end(edit self) -> (Ending, Int) {
   limit = @program.stop else (@last_arrival + overtime)
   loop {
     @finish_instant()
-    next = @agenda.next_due()
-    if @program.stop is none {
-      if @census.departures == @travelers { return (:emptied, @now()) }
-      if next is none { return (:stuck, @last_activity) }
-    }
-
-    if not (next is some(due) and due.time <= limit) {
-      return (if @program.stop is none { :out_of_time } else { :stopped }, limit)
-    }
+    if @program.stop is none and @census.departures == @travelers { return (:emptied, @now()) }
+    if not (@agenda.next_due() is some(due) and due.time <= limit) { break }
 
     @handle_next()
+  }
+
+  if @program.stop is not none { return (:stopped, limit) }
+  if @agenda.any(happening => @still_matters(happening)) { return (:out_of_time, limit) }
+
+  (:stuck, @last_activity)
+}
+
+// What was scheduled for a wait stays on the agenda after that wait has ended.
+fn Simulation.still_matters(self, happening: Happening) -> Bool {
+  match happening {
+    :arrive(_) | :report_for_duty(_) | :resume(_) => true
+    :bags_out(ticket) | :time_out(ticket) | :check_for_stall(ticket, _) =>
+      @waits.get(ticket) is not none
   }
 }
 

@@ -49,6 +49,17 @@ test "a run stops at its time, or else a day after the last arrival" {
   expect (endless.ending, time.to_minute(endless.end)) == (:out_of_time, "30:00")
 }
 
+test "a wait that has ended doesn't keep a run going" {
+  first_wait = each("collect bags within 25m", "wait 25m; wait until true within 30h")
+  day = play("""
+    line unstaffed
+    traveler t \{ {first_wait}; claim unstaffed \{ } }
+    flight F at 06:00 bags after 48h \{ 1 t }
+    """)
+
+  expect (day.ending, time.to_minute(day.end)) == (:stuck, "06:25")
+}
+
 test "a traveler's luck depends on the seed, and not on other flights" {
   script = alone("wait uniform(0m, 10h)")
   expect story(script, "F-1") == story(`flight E at 05:00 { 9 t };` + script, "F-1")
