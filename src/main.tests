@@ -10,6 +10,13 @@ const files: List<(Text, Text)> = [
   ("gates", "desk gate count 3 serves all automatic"),
   ("booth", `desk booth serves all; officer Ana at 06:00 { open booth { wait 1h } }`),
   ("lucky", `traveler t { wait pick(1m, 3m) }; flight F at 06:00 { 1 t }`),
+  (
+    "belt",
+    `
+      line all; traveler t { claim all { wait about(1m, 20s) }; collect bags }
+      flight F at 06:00 over 5m bags after uniform(1h, 2h) { uniform(5, 15) t of pick(1, 2, 4) }
+      `,
+  ),
   ("families", "flight H at 09:00 \{ 3 t of 3 }"),
   ("empty", ""),
   ("typo", "traveler u \{\n  wait 5\n}"),
@@ -100,6 +107,17 @@ test "compare averages the days that run gives for the same seeds" with scenario
     mean = ["1m30s", "2m", "2m30s"][long_days - 1]
     rows = run_command("compare lucky -p empty --seed 3 --days 4").stdout
     expect rows.lines()[4].words().last() == mean
+  })
+}
+
+// Everyone is through the line before their bags come, so only the flight decides how long they
+// stay.
+test "compare gives each plan the same travelers" with scenarios {
+  with_tool(() => {
+    output = run_command("compare belt -p gates -p booth -p gates --days 3").stdout
+    rows = output.lines().map(row => row.words().list().last_items(3).map(cell => "{cell}"))
+    expect rows[1][0] != rows[1][1] and rows[1][0] == rows[1][2]
+    for same_for_all in [rows[4], rows[5]] { expect Set.of(same_for_all).size == 1 }
   })
 }
 

@@ -1,6 +1,7 @@
 // Runs made-up scripts, and checks the rules in NOTES.md against
 // nothing but the diaries.
 import /src/journal { Cause, Entry }
+import /src/output/report
 import /src/program { DeskId, Program }
 import ./made_up
 import ./simulation { Day }
@@ -131,7 +132,9 @@ test "the diaries of any script keep the rules" (seed: u32) {
 test "reading a diary doesn't change the day" (seed: u32, chosen: u8) {
   program = made_up.program(seed)
   watched = simulation.run(program, seed, :everybody)
-  expect simulation.run(program, seed, :nobody).census.stays == watched.census.stays
+  unwatched = simulation.run(program, seed, :nobody)
+  expect unwatched.census.stays == watched.census.stays
+  expect report.text(program, unwatched) == report.text(program, watched)
 
   who = Int(chosen) % watched.people.size
   expect simulation.run(program, seed, :person(watched.people[who].name)).journal

@@ -59,7 +59,8 @@ type Simulation {
   last_activity: Int = 0,  // when someone last took a step
 }
 
-pub fn run(program: Program, seed: Int, watch: Watch) -> Day {
+// It can't read the real clock or real randomness, so the same arguments always give the same day.
+pub fn run(program: Program, seed: Int, watch: Watch) -> Day uses nothing {
   var simulation = Simulation { program, hall: Hall.new(program) }
   simulation.open_automatic_desks()
   for team in program.teams { simulation.book_team(team, seed) }
