@@ -10,6 +10,9 @@ pub type Agenda<T> { pub readonly now: Int, entries: Heap<Entry<T>>, next_serial
   claim every entry in @entries.items() { entry.due.time >= @now }
   claim is_heap(@entries.items(), comes_before)
 
+  // What's added later has a higher serial number.
+  claim every entry in @entries.items() { entry.serial < @next_serial }
+
   // The clock never runs backward.
   claim every method { @now >= old @now }
 
@@ -20,12 +23,18 @@ fn comes_before<T>(a: Entry<T>, b: Entry<T>) -> Bool {
   a.serial < b.serial
 }
 
+spec fn Entry.place_in_order(self) -> (Int, Int, Int) { (@due.time, @due.rank, @serial) }
+
 pub fn Agenda.new<T>() -> Agenda<T> { Agenda { now: 0, entries: Heap<Entry<T>>(), next_serial: 0 } }
 
 // Events that are due together come out in the order they were added.
 pub fn Agenda.add(edit self, due: Due, take event: T) {
   require due.time >= @now
   claim @now == old @now and @entries.size == old @entries.size + 1
+  claim is_permutation(
+    @entries.items(),
+    old @entries.items() + [Entry { due, serial: old @next_serial, event }],
+  )
 
   @entries.push(Entry { due, serial: @next_serial, event }, comes_before)
   @next_serial += 1
@@ -42,6 +51,15 @@ pub fn Agenda.advance(edit self) -> T? {
   claim (result is none) == (old @entries.size == 0)
   claim if (old self).next_due() is some(due) {
     @now == due.time and @entries.size == old @entries.size - 1
+  }
+
+  // The event that comes out is the one that was due first, and all the others stay.
+  claim if result is some(event) {
+    first = (old @entries.items())[0]
+    identical(event, first.event)
+      and @now == first.due.time
+      and is_permutation(@entries.items() + [first], old @entries.items())
+      and every other in @entries.items() { first.place_in_order() <= other.place_in_order() }
   }
 
   entry = try @entries.pop(comes_before)

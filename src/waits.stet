@@ -22,7 +22,11 @@ pub type Waits<T> { issued: Int, pending: Map<Ticket, T>, ended: ProofOnly<List<
 pub fn Waits.new<T>() -> Waits<T> { Waits { issued: 0, pending: Map(), ended: proof_only([]) } }
 
 pub fn Waits.begin(edit self, take wait: T) -> Ticket {
-  claim result == old @issued and @pending.has(result) and @ended == old @ended
+  claim result == old @issued and not (old @pending).has(result) and @ended == old @ended
+  claim identical(@pending.get(result), some(wait))
+  claim every other: Ticket {
+    other == result or identical(@pending.get(other), (old @pending).get(other))
+  }
 
   ticket = @issued
   @pending[ticket] = wait
@@ -35,6 +39,9 @@ pub fn Waits.end(edit self, ticket: Ticket) -> T? {
   claim (result is not none) == (old @pending).has(ticket)
   claim identical(result, (old @pending).get(ticket))
   claim @ended == if result is none { old @ended } else { old @ended + [ticket] }
+  claim every other: Ticket {
+    other == ticket or identical(@pending.get(other), (old @pending).get(other))
+  }
 
   wait = try @pending.swap_remove(ticket)
   @ended = proof_only(@ended + [ticket])
