@@ -1,12 +1,16 @@
 // Who has come into the hall, and who has left it. A traveler is known by a number.
+import ./gauge { Gauge }
 
 pub data Stay { arrived: Int, left: Int? = none }
+
+spec fn Stay.has_left_by(self, time: Int) -> Bool { @left is some(left) and left <= time }
 
 pub type Census {
   pub readonly stays: Map<Int, Stay>,
   pub readonly arrivals: Int,
   pub readonly departures: Int,
   pub readonly inside: Int,
+  pub readonly crowd: Gauge,  // how many were inside, over time
 }
   claim @arrivals == @departures + @inside
 
@@ -14,8 +18,17 @@ pub type Census {
   claim @arrivals == @stays.size
   claim @inside == @stays.values().count(stay => stay.left is none)
 
+  // At every moment of the day, the crowd is those who had arrived and hadn't yet left.
+  claim every time: Int {
+    @crowd.at(time)
+      == @stays.values().count(stay => stay.arrived <= time and not stay.has_left_by(time))
+  }
+
+  claim @crowd.level() == @inside
+  claim every _, stay in @stays { stay.arrived <= @crowd.changed_at() }
+
 pub fn Census.new() -> Census {
-  Census { stays: Map(), arrivals: 0, departures: 0, inside: 0 }
+  Census { stays: Map(), arrivals: 0, departures: 0, inside: 0, crowd: Gauge.new() }
 }
 
 pub fn Census.arrive(edit self, traveler: Int, now: Int) {
@@ -28,6 +41,7 @@ pub fn Census.arrive(edit self, traveler: Int, now: Int) {
   @stays[traveler] = Stay { arrived: now }
   @arrivals += 1
   @inside += 1
+  @crowd.set(now, @inside)
 }
 
 pub fn Census.is_inside(self, traveler: Int) -> Bool {
@@ -45,6 +59,7 @@ pub fn Census.depart(edit self, traveler: Int, now: Int) {
   stay.left = now
   @departures += 1
   @inside -= 1
+  @crowd.set(now, @inside)
 }
 
 test "a departure ends one stay" {

@@ -6,22 +6,44 @@ pub data Reading { time: Int, level: Int }
 // same instant doesn't count as having lengthened it.
 pub type Gauge { readings: List<Reading> } where readings.size > 0
 
-pub fn Gauge.new() -> Gauge { Gauge { readings: [Reading { time: 0, level: 0 }] } }
+// The level at the end of an instant.
+pub spec fn Gauge.at(self, time: Int) -> Int { level_at(@readings, time) }
+
+spec fn level_at(readings: [Reading], time: Int) -> Int {
+  last = readings.last() else return 0
+  if last.time <= time { last.level } else { level_at(readings[..readings.size - 1], time) }
+}
+
+pub fn Gauge.new() -> Gauge {
+  claim result.level() == 0 and every time: Int { result.at(time) == 0 }
+
+  Gauge { readings: [Reading { time: 0, level: 0 }] }
+}
 
 fn Gauge.latest(self) -> Reading { @readings[@readings.size - 1] }
 
 pub fn Gauge.level(self) -> Int { @latest().level }
 
-pub fn Gauge.add(edit self, now: Int, change: Int) {
-  require now >= @latest().time
+pub fn Gauge.changed_at(self) -> Int { @latest().time }
 
-  reading = Reading { time: now, level: @level() + change }
-  if now == @latest().time {
+pub fn Gauge.set(edit self, now: Int, level: Int) {
+  require now >= @changed_at()
+  claim @level() == level and (level == old @level() or @changed_at() == now)
+  claim every time: Int {
+    @at(time) == if time >= now { level } else { (old self).at(time) }
+  }
+
+  if level == @level() { return }
+
+  reading = Reading { time: now, level }
+  if now == @changed_at() {
     @readings[@readings.size - 1] = reading
   } else {
     @readings.push(reading)
   }
 }
+
+pub fn Gauge.add(edit self, now: Int, change: Int) { @set(now, @level() + change) }
 
 // Returns the readings that apply from `from` until just before `to`, and always at least one.
 fn Gauge.between(self, from: Int, to: Int) -> [Reading] {

@@ -9,7 +9,6 @@ pub data Hall {
   lines: List<Line>,
   banks: List<Bank>,
   areas: List<Gauge>,
-  crowd: Gauge = Gauge.new(),  // everyone in the hall
   in_lines: Gauge = Gauge.new(),
   bag_waits: Tally = Tally {},
   family_waits: Tally = Tally {},

@@ -80,7 +80,7 @@ fn Audit.read(edit self, entry: Entry) {
 }
 
 fn Audit.check_end_of_instant(self, day: Day, now: Int) {
-  expect day.hall.crowd.peak(now, now).level == @inside.size
+  expect day.census.crowd.peak(now, now).level == @inside.size
   expect day.hall.in_lines.peak(now, now).level == @lines.sum(line => line.size)
   for area, gauge in day.hall.areas {
     expect gauge.peak(now, now).level == @areas.count((_, place) => place == area)

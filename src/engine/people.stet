@@ -64,7 +64,6 @@ fn draw_delay(formula: Formula?, edit rng: random.Rng) -> Int {
 
 fn Simulation.arrive(edit self, leader: Size) {
   for member in @people[leader].party { @census.arrive(member, @agenda.now) }
-  @hall.crowd.add(@agenda.now, @people[leader].party.size)
   @record(leader, :arrived(@people[leader].party.size))
   @resume(leader)
 }
@@ -74,7 +73,6 @@ fn Simulation.leave(edit self, leader: Size) -> Flow {
   if @people[leader].desk is not none { @release_desk(leader) }
   @hall.change_area(@people[leader].area, none, @agenda.now, @people[leader].party.size)
   @record(leader, :left)
-  @hall.crowd.add(@agenda.now, -@people[leader].party.size)
   for member in replace(edit @people[leader].party, []) { @census.depart(member, @agenda.now) }
   @stop_being_away(leader)
   :yield

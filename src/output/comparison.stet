@@ -22,7 +22,7 @@ pub fn score(program: Program, day: Day) -> Score {
   Score {
     in_lines: figures.spread(visits.map(visit => visit.in_lines)),
     in_hall: figures.spread(visits.map(visit => visit.in_hall)),
-    peak_crowd: day.hall.crowd.peak(day.start, day.end + 1).level,
+    peak_crowd: day.census.crowd.peak(day.start, day.end + 1).level,
     gave_up: day.hall.lines.sum(line => line.tally.gave_up),
     still_inside: day.census.inside,
     officer_time: figures.officer_time(program, day, day.start, day.end),

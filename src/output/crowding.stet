@@ -12,7 +12,7 @@ const bar_width = 40
 pub fn places(program: Program, day: Day) -> Text {
   if day.census.arrivals == 0 { return "" }
 
-  var rows: List<Row> = [place_row("the whole hall", day.hall.crowd, day)]
+  var rows: List<Row> = [place_row("the whole hall", day.census.crowd, day)]
   for index, area in day.hall.areas { rows.push(place_row(program.areas[index], area, day)) }
   for index, line in day.hall.lines {
     rows.push(place_row("line {program.lines[index]}", line.length, day))
@@ -38,7 +38,7 @@ fn row_length(span: Int) -> Int {
 
 // Each row has the peaks of its period, and the mean number of officers at desks.
 pub fn timeline(program: Program, day: Day) -> Text {
-  fullest = day.hall.crowd.peak(day.start, day.end + 1).level
+  fullest = day.census.crowd.peak(day.start, day.end + 1).level
   if fullest == 0 { return "" }
 
   length = row_length(day.end - day.start)
@@ -47,7 +47,7 @@ pub fn timeline(program: Program, day: Day) -> Text {
   loop {
     to = min(from + length, day.end)
     peaks_to = if to == day.end { to + 1 } else { to }
-    in_hall = day.hall.crowd.peak(from, peaks_to).level
+    in_hall = day.census.crowd.peak(from, peaks_to).level
     in_lines = day.hall.in_lines.peak(from, peaks_to).level
     since = max(from, day.start)
     officers = ratio(figures.officer_time(program, day, since, to), to - since, 1)
