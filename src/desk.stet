@@ -57,6 +57,7 @@ pub fn Desk.finish(edit self, party: Int) {
   claim @parties.size == old @parties.size - 1
   claim every other in old @parties { other == party or @parties.has(other) }
   claim (@state is :open) == (old @state is :open)
+  claim every other in @parties { (old @parties).has(other) }
 
   _ = @parties.swap_remove(@parties.find(party) else panic("the party is at this desk"))
   if @state is :closing and @parties.is_empty() { @state = :closed }

@@ -1,7 +1,7 @@
 // The lines and desks as they stand during a run, and the figures that are kept on them. Each list
 // is in the same order as the Program's.
-import ./desk { Desk }
 import ./gauge { Gauge }
+import ./post { Post }
 import ./program { DeskId, Program }
 import ./waits { Ticket }
 
@@ -30,14 +30,6 @@ pub data Bank {
   officers: Deque<Ticket> = Deque(),  // those who are waiting to open one
 }
 
-pub data Post {
-  desk: Desk,
-  officer: Size? = none,
-  staffed: Gauge = Gauge.new(),  // 1 while it's open or closing
-  serving: Gauge = Gauge.new(),  // in parties
-  parties_called: Int = 0,
-}
-
 // How one kind of wait went. A party counts once for each of its members.
 pub data Tally { durations: List<Int> = [], met: Int = 0, gave_up: Int = 0, cut_short: Int = 0 }
 
@@ -52,7 +44,7 @@ pub fn Hall.new(program: Program) -> Hall {
     lines: List.filled_by(program.lines.size, line => Line { banks: program.banks_serving(line) }),
     areas: program.areas.map(_ => Gauge.new()),
     banks: program.banks.map(bank => Bank {
-      posts: List.filled_by(bank.count, _ => Post { desk: Desk.new(bank.capacity) }),
+      posts: List.filled_by(bank.count, _ => Post.new(bank.capacity)),
     }),
   }
 }
@@ -86,26 +78,6 @@ pub fn Hall.prospect(self, line: Size) -> (Bool, i128) {
 }
 
 pub fn Bank.open_desks(self) -> Int { @posts.count(post => post.desk.state is :open) }
-
-pub fn Post.open(edit self, officer: Size?, now: Int) {
-  @desk.open()
-  @officer = officer
-  @staffed.add(now, 1)
-}
-
-pub fn Post.admit(edit self, party: Size, now: Int) {
-  proved require @desk.has_room()
-
-  @desk.admit(party)
-  @serving.add(now, 1)
-  @parties_called += 1
-}
-
-pub fn Post.finish(edit self, party: Size, now: Int) {
-  // allow(slow-guard): the desk has to search the same few parties anyway
-  @desk.finish(party)
-  @serving.add(now, -1)
-}
 
 pub fn Tally.add(edit self, outcome: Outcome, duration: Int, people: Size) {
   @durations.grow_by(people, duration)

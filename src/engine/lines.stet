@@ -56,7 +56,7 @@ fn Simulation.call_party(edit self, line: Size, desk: DeskId) -> Bool {
 
 fn Simulation.release_desk(edit self, leader: Size) {
   desk = @people[leader].desk.take() else panic("only a party at a desk releases one")
-  @hall.post(desk).finish(leader, @agenda.now)
+  free = @hall.post(desk).finish(leader, @agenda.now)
   @record(leader, :released(desk))
-  @free_officer_if_closed(desk)
+  if free is some(officer) { @step_away(officer, desk) }
 }

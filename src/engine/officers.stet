@@ -48,18 +48,17 @@ fn Simulation.seat_officers(edit self) -> Bool {
 // The officer stays until the desk has finished its parties.
 fn Simulation.close_desk(edit self, officer: Size) -> Flow {
   desk = @people[officer].desk else panic("only an officer at a desk closes one")
-  @hall.post(desk).desk.close()
-  if @hall.post(desk).desk.state is :closing { @record(officer, :closing(desk)) }
-  @free_officer_if_closed(desk)
+  if @hall.post(desk).close(@agenda.now) is some(free) {
+    @step_away(free, desk)
+  } else {
+    @record(officer, :closing(desk))
+  }
+
   :yield
 }
 
-fn Simulation.free_officer_if_closed(edit self, desk: DeskId) {
-  edit post = @hall.post(desk)
-  if post.desk.state is not :closed { return }
-
-  officer = post.officer.take() else panic("only an officer closes a desk")
-  post.staffed.add(@agenda.now, -1)
+// Lets an officer go on, now that the desk has shut.
+fn Simulation.step_away(edit self, officer: Size, desk: DeskId) {
   @people[officer].desk = none
   @record(officer, :closed(desk))
   @schedule(@agenda.now, :resume(officer))
