@@ -39,7 +39,17 @@ pub type Outcome =
   | stalled
   | cut_short  // The run ended first.
 
+// Whether there are as many desks as the scripts declare, each with the capacity that they give it.
+pub spec fn has_desks_of(banks: [Bank], program: Program) -> Bool {
+  banks.size == program.banks.size and every index, bank in banks {
+    bank.posts.size == program.banks[index].count
+      and every post in bank.posts { post.desk.capacity == program.banks[index].capacity }
+  }
+}
+
 pub fn Hall.new(program: Program) -> Hall {
+  claim has_desks_of(result.banks, program)
+
   Hall {
     lines: List.filled_by(program.lines.size, line => Line { banks: program.banks_serving(line) }),
     areas: program.areas.map(_ => Gauge.new()),
@@ -47,6 +57,10 @@ pub fn Hall.new(program: Program) -> Hall {
       posts: List.filled_by(bank.count, _ => Post.new(bank.capacity)),
     }),
   }
+}
+
+pub spec fn Hall.has_desk(self, id: DeskId) -> Bool {
+  id.bank < @banks.size and id.number < @banks[id.bank].posts.size
 }
 
 pub fn Hall.post(self, id: DeskId) -> edit Post { @banks[id.bank].posts[id.number] }

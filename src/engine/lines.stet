@@ -55,6 +55,9 @@ fn Simulation.call_party(edit self, line: Size, desk: DeskId) -> Bool {
 }
 
 fn Simulation.release_desk(edit self, leader: Size) {
+  // Everyone else who is being served still is.
+  claim every other, person in old @people { other == leader or @people[other].desk == person.desk }
+
   desk = @people[leader].desk.take() else panic("only a party at a desk releases one")
   free = @hall.post(desk).finish(leader, @agenda.now)
   @record(leader, :released(desk))

@@ -35,7 +35,7 @@ fn Simulation.seat_officers(edit self) -> Bool {
       wait = end_first(edit @hall.banks[bank].officers, edit @waits) else break
       desk = DeskId { bank, number }
       @hall.post(desk).open(wait.leader, now)
-      @people[wait.leader].desk = desk
+      @people[wait.leader].post = desk
       @record(wait.leader, :opened(desk))
       @schedule(now, :resume(wait.leader))
       has_opened = true
@@ -47,7 +47,11 @@ fn Simulation.seat_officers(edit self) -> Bool {
 
 // The officer stays until the desk has finished its parties.
 fn Simulation.close_desk(edit self, officer: Size) -> Flow {
-  desk = @people[officer].desk else panic("only an officer at a desk closes one")
+  // The desk stops calling, and everyone who is being served still is.
+  claim (old @people[officer].post) is some(id) and @hall.post(id).desk.state is not :open
+  claim every who, person in old @people { @people[who].desk == person.desk }
+
+  desk = @people[officer].post else panic("only an officer at a desk closes one")
   if @hall.post(desk).close(@agenda.now) is some(free) {
     @step_away(free, desk)
   } else {
@@ -59,13 +63,13 @@ fn Simulation.close_desk(edit self, officer: Size) -> Flow {
 
 // Lets an officer go on, now that the desk has shut.
 fn Simulation.step_away(edit self, officer: Size, desk: DeskId) {
-  @people[officer].desk = none
+  @people[officer].post = none
   @record(officer, :closed(desk))
   @schedule(@agenda.now, :resume(officer))
 }
 
 fn Simulation.go_off_duty(edit self, officer: Size) -> Flow {
-  if @people[officer].desk is not none {
+  if @people[officer].post is not none {
     @people[officer].thread.step -= 1  // Come back to this step once the desk is closed.
     return @close_desk(officer)
   }

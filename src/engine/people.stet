@@ -16,7 +16,8 @@ pub type Person {
   party: List<Size> = [],
   thread: Thread,
   area: Size? = none,
-  desk: DeskId? = none,
+  desk: DeskId? = none,   // where the party is being served
+  post: DeskId? = none,   // where the officer is working
   reunion: Size? = none,  // while inside a `split` block
 }
 

@@ -6,8 +6,9 @@ import random
 import /src/agenda { Agenda, Due }
 import /src/census { Census }
 import /src/expression { BadValue, Expression, Scene, Type, Value }
-import /src/hall { Hall, Outcome }
+import /src/hall { Hall, Outcome, has_desks_of }
 import /src/journal { Cause, Entry, Event }
+import /src/post { Post }
 import /src/program { Action, DeskId, Formula, Patience, Piece, Program, Team, numbered }
 import /src/script/source { Mistake }
 import /src/time
@@ -58,9 +59,37 @@ type Simulation {
   last_arrival: Int = 0,
   last_activity: Int = 0,  // when someone last took a step
 }
+  claim has_desks_of(@hall.banks, @program)
+
+  // Whoever is being served is on that desk's list, so the desk can't have shut on them.
+  claim every leader, person in @people {
+    if person.desk is some(id) {
+      @hall.has_desk(id) and @hall.post(id).desk.parties.has(leader)
+    }
+  }
+
+  // No desk is serving more parties than it has on its list, which is within its capacity.
+  claim every id: DeskId {
+    if @hall.has_desk(id) {
+      @people.count(person => person.desk == id) <= @hall.post(id).desk.parties.size
+    }
+  }
 
 // It can't read the real clock or real randomness, so the same arguments always give the same day.
 pub fn run(program: Program, seed: Int, watch: Watch) -> Day uses nothing {
+  // At no moment does the record show a desk with more parties than the scripts allow it.
+  claim if succeeds {
+    has_desks_of(result.hall.banks, program) and every index, bank in result.hall.banks {
+      every post in bank.posts {
+        every time: Int { post.serving.at(time) <= program.banks[index].capacity }
+      }
+    }
+  }
+
+  // A party's turn at a desk only ends by a step in its own script.
+  claim never uses Post.finish except [Simulation.release_desk]
+  claim never uses Simulation.release_desk except [Simulation.perform]
+
   var simulation = Simulation { program, hall: Hall.new(program) }
   simulation.open_automatic_desks()
   for team in program.teams { simulation.book_team(team, seed) }
