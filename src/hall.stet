@@ -31,7 +31,18 @@ pub data Bank {
 }
 
 // How one kind of wait went. A party counts once for each of its members.
-pub data Tally { durations: List<Int> = [], met: Int = 0, gave_up: Int = 0, cut_short: Int = 0 }
+pub data Tally {
+  durations: List<Int> = [],
+  began: Int = 0,
+  met: Int = 0,
+  gave_up: Int = 0,
+  cut_short: Int = 0,
+}
+
+pub spec fn Tally.outcomes(self) -> Int { @met + @gave_up + @cut_short }
+
+// A kind of wait, which has a tally of its own.
+pub type Topic = line(Size) | bags | family | other
 
 pub type Outcome =
   | met
@@ -65,7 +76,38 @@ pub spec fn Hall.has_desk(self, id: DeskId) -> Bool {
 
 pub fn Hall.post(self, id: DeskId) -> edit Post { @banks[id.bank].posts[id.number] }
 
-pub fn Hall.change_length(edit self, line: Size, now: Int, people: Int) {
+pub spec fn Hall.has_topic(self, topic: Topic) -> Bool {
+  if topic is :line(line) { line < @lines.size } else { true }
+}
+
+pub fn Hall.tally(self, topic: Topic) -> edit Tally {
+  match topic {
+    :line(line) => @lines[line].tally
+    :bags => @bag_waits
+    :family => @family_waits
+    :other => @other_waits
+  }
+}
+
+pub fn Hall.begin_wait(edit self, topic: Topic, people: Size, now: Int) {
+  @tally(topic).began += people
+  if topic is :line(line) { @change_length(line, now, people) }
+}
+
+// Those whose wait is cut short are still in their line.
+pub fn Hall.end_wait(
+  edit self,
+  topic: Topic,
+  people: Size,
+  outcome: Outcome,
+  since: Int,
+  now: Int,
+) {
+  @tally(topic).add(outcome, now - since, people)
+  if topic is :line(line) and outcome is not :cut_short { @change_length(line, now, -people) }
+}
+
+fn Hall.change_length(edit self, line: Size, now: Int, people: Int) {
   @lines[line].length.add(now, people)
   @in_lines.add(now, people)
 }
@@ -93,7 +135,7 @@ pub fn Hall.prospect(self, line: Size) -> (Bool, i128) {
 
 pub fn Bank.open_desks(self) -> Int { @posts.count(post => post.desk.state is :open) }
 
-pub fn Tally.add(edit self, outcome: Outcome, duration: Int, people: Size) {
+fn Tally.add(edit self, outcome: Outcome, duration: Int, people: Size) {
   @durations.grow_by(people, duration)
   match outcome {
     :met => @met += people

@@ -3,7 +3,11 @@
 
 pub type Ticket = Int
 
-pub type Waits<T> { issued: Int, pending: Map<Ticket, T>, ended: ProofOnly<List<Ticket>> }
+pub type Waits<T> {
+  pub readonly issued: Int,
+  pub readonly pending: Map<Ticket, T>,
+  ended: ProofOnly<List<Ticket>>,
+}
   // Every wait that has begun is either still going on, or has ended exactly once.
   claim every ticket in 0..@issued {
     @ended.count(each => each == ticket) == if @pending.has(ticket) { 0 } else { 1 }
@@ -51,7 +55,11 @@ pub fn Waits.end(edit self, ticket: Ticket) -> T? {
 pub fn Waits.get(self, ticket: Ticket) -> read T? { @pending.get(ticket) }
 
 // Returns the tickets of the waits that are still going on, oldest first.
-pub fn Waits.tickets(self) -> List<Ticket> { @pending.keys().sorted() }
+pub fn Waits.tickets(self) -> List<Ticket> {
+  claim every ticket, _ in @pending { result.has(ticket) }
+
+  @pending.keys().sorted()
+}
 
 test "only the first to hand in a ticket gets the wait" {
   var waits = Waits<Text>.new()

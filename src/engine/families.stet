@@ -54,7 +54,8 @@ fn Simulation.gather(edit self, reunion: Size, outcome: Outcome) -> Size {
   area = @people[gathered[0].0].area
   for (member, ticket) in gathered {
     // One has already ended if it was that member's deadline that passed.
-    if @waits.end(ticket) is some(wait) { @conclude(wait, outcome) }
+    ended = end_wait(edit @waits, edit @hall, ticket, outcome, @agenda.now)
+    if ended is some(wait) { @conclude(wait, outcome) }
     @move_party(member, area)
     @people[member].party = []
   }

@@ -9,10 +9,10 @@ fn Simulation.open_automatic_desks(edit self) {
 }
 
 fn Simulation.join_line(edit self, leader: Size, line: Size, patience: Patience) {
+  people_ahead = @hall.lines[line].length.level()
   ticket = @begin_wait(leader, :line(line), patience)
-  @record(leader, :joined(line, @hall.lines[line].length.level()))
+  @record(leader, :joined(line, people_ahead))
   @hall.lines[line].queue.push_back(ticket)
-  @hall.change_length(line, @agenda.now, @people[leader].party.size)
 }
 
 // Fills the free places at desks, and returns whether anyone was called. Every desk tries its first
@@ -36,15 +36,14 @@ fn Simulation.call_parties(edit self) -> Bool {
 
 fn Simulation.call_party(edit self, line: Size, desk: DeskId) -> Bool {
   now = @agenda.now
-  edit post = @hall.banks[desk.bank].posts[desk.number]
-  if not post.desk.has_room() { return false }
+  if not @hall.post(desk).desk.has_room() { return false }
 
-  wait = end_first(edit @hall.lines[line].queue, edit @waits) else return false
-  post.admit(wait.leader, now)
+  ticket = next_in_turn(edit @hall.lines[line].queue, @waits) else return false
+  wait = end_wait(edit @waits, edit @hall, ticket, :met, now) else panic("it's going on")
+  @hall.post(desk).admit(wait.leader, now)
   @people[wait.leader].desk = desk
-  @hall.change_length(line, now, -@people[wait.leader].party.size)
   @hall.lines[line].moved_at = now
-  @tally(wait, :met, now)
+  @add_time_in_line(wait, now)
   @record(wait.leader, :called(desk, now - wait.since))
   if @hall.post(desk).officer is some(officer) and @people[officer].is_watched {
     @record(officer, :calls(@people[wait.leader].name, @people[wait.leader].party.size))

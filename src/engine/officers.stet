@@ -32,7 +32,8 @@ fn Simulation.seat_officers(edit self) -> Bool {
   for bank in 0..@hall.banks.size {
     while not @hall.banks[bank].officers.is_empty() {
       number = @hall.banks[bank].posts.find_where(post => post.desk.state is :closed) else break
-      wait = end_first(edit @hall.banks[bank].officers, edit @waits) else break
+      ticket = next_in_turn(edit @hall.banks[bank].officers, @waits) else break
+      wait = end_wait(edit @waits, edit @hall, ticket, :met, now) else panic("it's going on")
       desk = DeskId { bank, number }
       @hall.post(desk).open(wait.leader, now)
       @people[wait.leader].post = desk

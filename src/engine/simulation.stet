@@ -6,7 +6,7 @@ import random
 import /src/agenda { Agenda, Due }
 import /src/census { Census }
 import /src/expression { BadValue, Expression, Scene, Type, Value }
-import /src/hall { Hall, Outcome, has_desks_of }
+import /src/hall { Hall, Outcome, Topic, has_desks_of }
 import /src/journal { Cause, Entry, Event }
 import /src/post { Post }
 import /src/program { Action, DeskId, Formula, Patience, Piece, Program, Team, numbered }
@@ -75,6 +75,20 @@ type Simulation {
     }
   }
 
+  // Everyone who has begun a wait is either still in it, or has been counted under one outcome.
+  claim every topic: Topic {
+    if @hall.has_topic(topic) {
+      @hall.tally(topic).began == @hall.tally(topic).outcomes() + travelers_waiting(@waits, topic)
+    }
+  }
+
+  // A line's length is those who have joined it, and have neither been called nor given up.
+  claim every line in @hall.lines {
+    line.length.level() == line.tally.began - line.tally.met - line.tally.gave_up
+  }
+
+  claim @hall.in_lines.level() == @hall.lines.sum(line => line.length.level())
+
 // It can't read the real clock or real randomness, so the same arguments always give the same day.
 pub fn run(program: Program, seed: Int, watch: Watch) -> Day uses nothing {
   // At no moment does the record show a desk with more parties than the scripts allow it.
@@ -85,6 +99,17 @@ pub fn run(program: Program, seed: Int, watch: Watch) -> Day uses nothing {
       }
     }
   }
+
+  // Each wait that was begun has exactly one outcome in the record.
+  claim if succeeds {
+    every topic: Topic {
+      if result.hall.has_topic(topic) {
+        result.hall.tally(topic).outcomes() == result.hall.tally(topic).began
+      }
+    }
+  }
+
+  claim never uses Waits.end except [end_wait]
 
   // A party's turn at a desk only ends by a step in its own script.
   claim never uses Post.finish except [Simulation.release_desk]

@@ -3,26 +3,76 @@ part of simulation
 
 pub type Wait {
   leader: Size,
+  travelers: Size,  // 0 for an officer, since the report is about travelers' waits
   cause: Cause,
   since: Int,
   otherwise: Size,  // the step to go on from after giving up
 }
 
+fn Wait.topic(self) -> Topic {
+  match @cause {
+    :line(line) => :line(line)
+    :bags => :bags
+    :family(_) => :family
+    :condition | :desk(_) => :other
+  }
+}
+
+spec fn travelers_waiting(waits: Waits<Wait>, topic: Topic) -> Int {
+  waits.pending.values().sum(wait => if wait.topic() == topic { wait.travelers } else { 0 })
+}
+
 // Puts a process aside until the ticket is handed in, by its cause or by one of its deadlines.
 fn Simulation.begin_wait(edit self, leader: Size, cause: Cause, patience: Patience) -> Ticket {
-  ticket = @waits.begin(Wait { leader, cause, since: @agenda.now, otherwise: patience.otherwise })
-  match patience.limit {
-    :unlimited => {}
-    :within(duration) => @set_deadline(ticket, @time_after(leader, duration), :time_out(ticket))
-    :by(moment) => @set_deadline(ticket, @time_from_now_on(leader, moment), :time_out(ticket))
+  // The whole party is counted as waiting.
+  claim if succeeds {
+    @waits.pending.get(result) is some(wait)
+      and (wait.leader, wait.cause, wait.since) == (leader, cause, @now())
+      and (@people[leader].role is :officer or wait.travelers == @people[leader].party.size)
   }
 
-  if patience.stall is some(duration) {
-    first_check = @time_after(leader, duration)
-    @set_deadline(ticket, first_check, :check_for_stall(ticket, first_check - @now()))
+  now = @now()
+  deadline: Int? = match patience.limit {
+    :unlimited => none
+    :within(duration) => @time_after(leader, duration)
+    :by(moment) => @time_from_now_on(leader, moment)
+  }
+
+  first_check = patience.stall.map(duration => @time_after(leader, duration))
+  travelers = if @people[leader].role is :officer { 0 } else { @people[leader].party.size }
+  wait = Wait { leader, travelers, cause, since: now, otherwise: patience.otherwise }
+  @hall.begin_wait(wait.topic(), travelers, now)
+  ticket = @waits.begin(wait)
+  if deadline is some(at) { @set_deadline(ticket, at, :time_out(ticket)) }
+  if first_check is some(at) {
+    @set_deadline(ticket, at, :check_for_stall(ticket, at - now))
   }
 
   ticket
+}
+
+// Every wait ends here, and is counted. Returns none if it has already ended.
+fn end_wait(
+  edit waits: Waits<Wait>,
+  edit hall: Hall,
+  ticket: Ticket,
+  outcome: Outcome,
+  now: Int,
+) -> Wait? {
+  claim identical(result, (old waits).pending.get(ticket)) and not waits.pending.has(ticket)
+
+  // It's counted under the outcome that it had.
+  claim if result is some(wait) {
+    before = (old hall).tally(wait.topic())
+    after = hall.tally(wait.topic())
+    after.met - before.met == if outcome is :met { wait.travelers } else { 0 }
+      and after.gave_up - before.gave_up
+        == if outcome is :timed_out | :stalled { wait.travelers } else { 0 }
+  }
+
+  wait = try waits.end(ticket)
+  hall.end_wait(wait.topic(), wait.travelers, outcome, wait.since, now)
+  wait
 }
 
 // Deadlines come after everything else in their instant, so that a wait which ends just as its
@@ -34,28 +84,24 @@ fn Simulation.set_deadline(edit self, ticket: Ticket, at: Int, happening: Happen
 
 // Does nothing if the wait has already ended.
 fn Simulation.satisfy(edit self, ticket: Ticket) {
-  wait = @waits.end(ticket) else return
+  wait = end_wait(edit @waits, edit @hall, ticket, :met, @agenda.now) else return
   @conclude(wait, :met)
   @resume(wait.leader)
 }
 
 // Does nothing if the wait has already ended.
 fn Simulation.give_up(edit self, ticket: Ticket, outcome: Outcome) {
-  wait = @waits.end(ticket) else return
-  if wait.cause is :line(line) {
-    @hall.change_length(line, @agenda.now, -@people[wait.leader].party.size)
-  }
-
+  wait = end_wait(edit @waits, edit @hall, ticket, outcome, @agenda.now) else return
   @conclude(wait, outcome)
   leader = if wait.cause is :family(reunion) { @gather(reunion, outcome) } else { wait.leader }
   @people[leader].thread.step = wait.otherwise
   @resume(leader)
 }
 
-// Counts a wait that has just ended, and writes it in the diaries.
+// Writes in the diaries how a wait has just ended.
 fn Simulation.conclude(edit self, wait: Wait, outcome: Outcome) {
   waited = @now() - wait.since
-  @tally(wait, outcome, @now())
+  @add_time_in_line(wait, @now())
   @record(
     wait.leader,
     if outcome is :met {
@@ -79,33 +125,31 @@ fn Simulation.check_for_stall(edit self, ticket: Ticket, tolerance: Int) {
   }
 }
 
-// Counts a wait that has ended.
-fn Simulation.tally(edit self, wait: Wait, outcome: Outcome, ended_at: Int) {
-  duration = ended_at - wait.since
-  party = @people[wait.leader].party
-  match wait.cause {
-    :line(line) => {
-      @hall.lines[line].tally.add(outcome, duration, party.size)
-      for member in copy party { @people[member].time_in_lines += duration }
-    }
-    :family(_) => @hall.family_waits.add(outcome, duration, party.size)
-    :bags => @hall.bag_waits.add(outcome, duration, party.size)
-    :condition if @people[wait.leader].role is not :officer =>
-      @hall.other_waits.add(outcome, duration, party.size)
-    :condition | :desk(_) => {}  // The report is about travelers' waits.
+fn Simulation.add_time_in_line(edit self, wait: Wait, ended_at: Int) {
+  if wait.cause is not :line(_) { return }
+
+  for member in copy @people[wait.leader].party {
+    @people[member].time_in_lines += ended_at - wait.since
   }
 }
 
 // Leaving these out would flatter a plan that never gets to some people at all.
 fn Simulation.tally_unfinished_waits(edit self, end: Int) {
-  for ticket in @waits.tickets() {
-    @tally(@waits.end(ticket) else panic("the wait is pending"), :cut_short, end)
+  claim @waits.pending.is_empty()
+
+  tickets = @waits.tickets()
+  for at, ticket in tickets {
+    invariant every other, _ in @waits.pending { tickets[at..].has(other) }
+
+    wait = end_wait(edit @waits, edit @hall, ticket, :cut_short, end) else panic("it's going on")
+    @add_time_in_line(wait, end)
   }
 }
 
-// Ends and returns the first wait in a queue that hasn't ended some other way.
-fn end_first(edit queue: Deque<Ticket>, edit waits: Waits<Wait>) -> Wait? {
+// Takes from a queue the first ticket whose wait hasn't ended some other way.
+fn next_in_turn(edit queue: Deque<Ticket>, waits: Waits<Wait>) -> Ticket? {
   loop {
-    if waits.end(try queue.pop_front()) is some(wait) { return wait }
+    ticket = try queue.pop_front()
+    if waits.get(ticket) is not none { return ticket }
   }
 }
