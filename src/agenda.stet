@@ -25,6 +25,12 @@ fn comes_before<T>(a: Entry<T>, b: Entry<T>) -> Bool {
 
 spec fn Entry.place_in_order(self) -> (Int, Int, Int) { (@due.time, @due.rank, @serial) }
 
+pub spec fn Agenda.has(self, time: Int, event: T) -> Bool {
+  opaque
+
+  any entry in @entries.items() { entry.due.time == time and identical(entry.event, event) }
+}
+
 pub fn Agenda.new<T>() -> Agenda<T> { Agenda { now: 0, entries: Heap<Entry<T>>(), next_serial: 0 } }
 
 // Events that are due together come out in the order they were added.
@@ -35,6 +41,12 @@ pub fn Agenda.add(edit self, due: Due, take event: T) {
     @entries.items(),
     old @entries.items() + [Entry { due, serial: old @next_serial, event }],
   )
+
+  claim @has(due.time, event)
+  claim every time: Int, other: T {
+    @has(time, other)
+      == ((old self).has(time, other) or (time == due.time and identical(other, event)))
+  }
 
   @entries.push(Entry { due, serial: @next_serial, event }, comes_before)
   @next_serial += 1
@@ -60,6 +72,17 @@ pub fn Agenda.advance(edit self) -> T? {
       and @now == first.due.time
       and is_permutation(@entries.items() + [first], old @entries.items())
       and every other in @entries.items() { first.place_in_order() <= other.place_in_order() }
+  }
+
+  claim if result is some(event) { (old self).has(@now, event) }
+  claim every time: Int, other: T {
+    if @has(time, other) { (old self).has(time, other) }
+  }
+
+  claim every time: Int, other: T {
+    if (old self).has(time, other) {
+      time >= @now and (@has(time, other) or (time == @now and identical(result, some(other))))
+    }
   }
 
   entry = try @entries.pop(comes_before)

@@ -89,6 +89,13 @@ pub fn Hall.tally(self, topic: Topic) -> edit Tally {
   }
 }
 
+// A line's length is those who have joined it, and have neither been called nor given up.
+pub spec fn Hall.lines_add_up(self) -> Bool {
+  @in_lines.level() == @lines.sum(line => line.length.level()) and every line in @lines {
+    line.length.level() == line.tally.began - line.tally.met - line.tally.gave_up
+  }
+}
+
 pub fn Hall.begin_wait(edit self, topic: Topic, people: Size, now: Int) {
   @tally(topic).began += people
   if topic is :line(line) { @change_length(line, now, people) }

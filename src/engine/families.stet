@@ -8,6 +8,10 @@ type Reunion {
   gathered: List<(Size, Ticket)> = [],  // who is waiting at its end, earliest first
 }
 
+spec fn is_for_regrouping(waits: Waits<Wait>, ticket: Ticket) -> Bool {
+  ticket < waits.issued and if waits.pending.get(ticket) is some(wait) { wait.cause is :family(_) }
+}
+
 // Makes each member a party of one, with a copy of the script's variables.
 fn Simulation.split(edit self, leader: Size) -> Flow {
   members = copy @people[leader].party
@@ -50,9 +54,13 @@ fn Simulation.stop_being_away(edit self, member: Size) {
 // Makes one party of all who are waiting, where the first of them stands, and returns its leader.
 // Their threads are alike, since a `split` block can't change the variables from outside it.
 fn Simulation.gather(edit self, reunion: Size, outcome: Outcome) -> Size {
+  proved require outcome is not :cut_short
+
   gathered = replace(edit @reunions[reunion].gathered, [])
   area = @people[gathered[0].0].area
   for (member, ticket) in gathered {
+    invariant every (_, each) in gathered { is_for_regrouping(@waits, each) }
+
     // One has already ended if it was that member's deadline that passed.
     ended = end_wait(edit @waits, edit @hall, ticket, outcome, @agenda.now)
     if ended is some(wait) { @conclude(wait, outcome) }

@@ -75,19 +75,26 @@ type Simulation {
     }
   }
 
-  // Everyone who has begun a wait is either still in it, or has been counted under one outcome.
-  claim every topic: Topic {
-    if @hall.has_topic(topic) {
-      @hall.tally(topic).began == @hall.tally(topic).outcomes() + travelers_waiting(@waits, topic)
+  claim is_all_counted(@waits, @hall) and @hall.lines_add_up()
+
+  // Each wait's limit is on the agenda, so the clock can't pass it.
+  claim every ticket, wait in @waits.pending {
+    if wait.deadline is some(at) { @agenda.has(at, :time_out(ticket)) }
+  }
+
+  // A timeout can only end the wait that it was set for, at that wait's limit.
+  claim every ticket: Ticket, at: Int {
+    if @agenda.has(at, :time_out(ticket)) {
+      ticket < @waits.issued and if @waits.pending.get(ticket) is some(wait) { wait.deadline == at }
     }
   }
 
-  // A line's length is those who have joined it, and have neither been called nor given up.
-  claim every line in @hall.lines {
-    line.length.level() == line.tally.began - line.tally.met - line.tally.gave_up
+  // Only those who are regrouping give up along with someone else.
+  claim every reunion in @reunions {
+    every (_, ticket) in reunion.gathered { is_for_regrouping(@waits, ticket) }
   }
 
-  claim @hall.in_lines.level() == @hall.lines.sum(line => line.length.level())
+  claim @last_activity <= @agenda.now
 
 // It can't read the real clock or real randomness, so the same arguments always give the same day.
 pub fn run(program: Program, seed: Int, watch: Watch) -> Day uses nothing {
@@ -134,11 +141,15 @@ pub fn run(program: Program, seed: Int, watch: Watch) -> Day uses nothing {
 fn Simulation.now(self) -> Int { @agenda.now }
 
 fn Simulation.schedule(edit self, at: Int, happening: Happening) {
+  proved require happening is not :time_out(_)
+
   @agenda.add(Due { time: at }, happening)
 }
 
 // Returns why the run ended, and when.
 fn Simulation.run_to_end(edit self) -> (Ending, Int) {
+  claim if succeeds { @limits_are_after(result.1) }
+
   limit = @program.stop else (@last_arrival + overtime)
   loop {
     @finish_instant()
@@ -166,6 +177,8 @@ fn Simulation.still_matters(self, happening: Happening) -> Bool {
 // Everyone takes their steps before any desk calls, so that who is called doesn't depend on the
 // order of events within the instant. A deadline only passes when nothing else can happen.
 fn Simulation.finish_instant(edit self) {
+  claim if succeeds { @limits_are_after(@now()) }
+
   loop {
     if @agenda.next_due() == Due { time: @now() } {
       @handle_next()
@@ -185,7 +198,15 @@ fn Simulation.handle_next(edit self) {
     }
     :resume(leader) => @resume(leader)
     :bags_out(ticket) => @satisfy(ticket)
-    :time_out(ticket) => @give_up(ticket, :timed_out)
+    :time_out(ticket) => {
+      // Only this wait's limit has come off the agenda.
+      prove every other, wait in @waits.pending {
+        if other != ticket and wait.deadline is some(at) { @agenda.has(at, :time_out(other)) }
+      }
+
+      wait = end_wait(edit @waits, edit @hall, ticket, :timed_out, @agenda.now) else return
+      @give_up(wait, :timed_out)
+    }
     :check_for_stall(ticket, tolerance) => @check_for_stall(ticket, tolerance)
   }
 }

@@ -6,6 +6,7 @@ pub type Wait {
   travelers: Size,  // 0 for an officer, since the report is about travelers' waits
   cause: Cause,
   since: Int,
+  deadline: Int?,   // from `within` or `by`
   otherwise: Size,  // the step to go on from after giving up
 }
 
@@ -18,16 +19,35 @@ fn Wait.topic(self) -> Topic {
   }
 }
 
-spec fn travelers_waiting(waits: Waits<Wait>, topic: Topic) -> Int {
-  waits.pending.values().sum(wait => if wait.topic() == topic { wait.travelers } else { 0 })
+// Nobody waits past their limit, or times out before it. The exception is a family that's
+// regrouping, who all give up when the first one's limit comes.
+spec fn Wait.may_end(self, outcome: Outcome, now: Int) -> Bool {
+  is_within_limit = if @deadline is some(at) { now <= at } else { true }
+  is_within_limit and match outcome {
+    :met | :stalled => true
+    :timed_out => @deadline == now or @cause is :family(_)
+    :cut_short => @deadline != now
+  }
+}
+
+// Everyone who has begun a wait is either still in it, or has been counted under one outcome.
+spec fn is_all_counted(waits: Waits<Wait>, hall: Hall) -> Bool {
+  every topic: Topic {
+    waiting =
+      waits.pending.values().sum(wait => if wait.topic() == topic { wait.travelers } else { 0 })
+    if hall.has_topic(topic) {
+      hall.tally(topic).began == hall.tally(topic).outcomes() + waiting
+    }
+  }
 }
 
 // Puts a process aside until the ticket is handed in, by its cause or by one of its deadlines.
 fn Simulation.begin_wait(edit self, leader: Size, cause: Cause, patience: Patience) -> Ticket {
-  // The whole party is counted as waiting.
+  // The wait has a limit if its step does, and the whole party is counted as waiting.
   claim if succeeds {
     @waits.pending.get(result) is some(wait)
       and (wait.leader, wait.cause, wait.since) == (leader, cause, @now())
+      and (wait.deadline is none) == (patience.limit is :unlimited)
       and (@people[leader].role is :officer or wait.travelers == @people[leader].party.size)
   }
 
@@ -40,12 +60,12 @@ fn Simulation.begin_wait(edit self, leader: Size, cause: Cause, patience: Patien
 
   first_check = patience.stall.map(duration => @time_after(leader, duration))
   travelers = if @people[leader].role is :officer { 0 } else { @people[leader].party.size }
-  wait = Wait { leader, travelers, cause, since: now, otherwise: patience.otherwise }
+  wait = Wait { leader, travelers, cause, since: now, deadline, otherwise: patience.otherwise }
   @hall.begin_wait(wait.topic(), travelers, now)
   ticket = @waits.begin(wait)
-  if deadline is some(at) { @set_deadline(ticket, at, :time_out(ticket)) }
+  if deadline is some(at) { set_deadline(edit @agenda, ticket, at, :time_out(ticket)) }
   if first_check is some(at) {
-    @set_deadline(ticket, at, :check_for_stall(ticket, at - now))
+    set_deadline(edit @agenda, ticket, at, :check_for_stall(ticket, at - now))
   }
 
   ticket
@@ -59,7 +79,12 @@ fn end_wait(
   outcome: Outcome,
   now: Int,
 ) -> Wait? {
+  proved require if waits.pending.get(ticket) is some(wait) { wait.may_end(outcome, now) }
   claim identical(result, (old waits).pending.get(ticket)) and not waits.pending.has(ticket)
+
+  claim every other, wait in waits.pending { (old waits).pending.get(other) == wait }
+  claim if is_all_counted(old waits, old hall) { is_all_counted(waits, hall) }
+  claim if (old hall).lines_add_up() { hall.lines_add_up() }
 
   // It's counted under the outcome that it had.
   claim if result is some(wait) {
@@ -78,8 +103,8 @@ fn end_wait(
 // Deadlines come after everything else in their instant, so that a wait which ends just as its
 // time runs out is a success. The oldest wait's is first, so those who switch lines together keep
 // their order.
-fn Simulation.set_deadline(edit self, ticket: Ticket, at: Int, happening: Happening) {
-  @agenda.add(Due { time: at, rank: 1 + ticket }, happening)
+fn set_deadline(edit agenda: Agenda<Happening>, ticket: Ticket, at: Int, happening: Happening) {
+  agenda.add(Due { time: at, rank: 1 + ticket }, happening)
 }
 
 // Does nothing if the wait has already ended.
@@ -89,9 +114,10 @@ fn Simulation.satisfy(edit self, ticket: Ticket) {
   @resume(wait.leader)
 }
 
-// Does nothing if the wait has already ended.
-fn Simulation.give_up(edit self, ticket: Ticket, outcome: Outcome) {
-  wait = end_wait(edit @waits, edit @hall, ticket, outcome, @agenda.now) else return
+// Sends a process to its `else` steps, once its wait has ended.
+fn Simulation.give_up(edit self, wait: Wait, outcome: Outcome) {
+  proved require outcome is :timed_out | :stalled
+
   @conclude(wait, outcome)
   leader = if wait.cause is :family(reunion) { @gather(reunion, outcome) } else { wait.leader }
   @people[leader].thread.step = wait.otherwise
@@ -119,9 +145,9 @@ fn Simulation.check_for_stall(edit self, ticket: Ticket, tolerance: Int) {
   :line(line) = wait.cause else panic("only a line can stall")
   deadline = @hall.lines[line].moved_at + tolerance
   if deadline > @now() {
-    @set_deadline(ticket, deadline, :check_for_stall(ticket, tolerance))
-  } else {
-    @give_up(ticket, :stalled)
+    set_deadline(edit @agenda, ticket, deadline, :check_for_stall(ticket, tolerance))
+  } else if end_wait(edit @waits, edit @hall, ticket, :stalled, @agenda.now) is some(ended) {
+    @give_up(ended, :stalled)
   }
 }
 
@@ -133,8 +159,15 @@ fn Simulation.add_time_in_line(edit self, wait: Wait, ended_at: Int) {
   }
 }
 
+spec fn Simulation.limits_are_after(self, moment: Int) -> Bool {
+  every _, wait in @waits.pending {
+    if wait.deadline is some(at) { at > moment }
+  }
+}
+
 // Leaving these out would flatter a plan that never gets to some people at all.
 fn Simulation.tally_unfinished_waits(edit self, end: Int) {
+  proved require @limits_are_after(end)
   claim @waits.pending.is_empty()
 
   tickets = @waits.tickets()
