@@ -31,6 +31,10 @@ pub spec fn Agenda.has(self, time: Int, event: T) -> Bool {
   any entry in @entries.items() { entry.due.time == time and identical(entry.event, event) }
 }
 
+pub spec fn Agenda.size(self) -> Int { @entries.size }
+
+pub spec fn Agenda.next_event(self) -> T? { @entries.items().first()?.event }
+
 pub fn Agenda.new<T>() -> Agenda<T> { Agenda { now: 0, entries: Heap<Entry<T>>(), next_serial: 0 } }
 
 // Events that are due together come out in the order they were added.

@@ -35,6 +35,13 @@ fn Simulation.call_parties(edit self) -> Bool {
 }
 
 fn Simulation.call_party(edit self, line: Size, desk: DeskId) -> Bool {
+  // A party is only served if its wait was still going on, and has now been met.
+  claim before Post.admit(_, party, _) {
+    any end_wait(_, _, _, how, _) returned some(wait) { how is :met and wait.leader == party }
+  }
+
+  claim Post.admit.calls.size <= 1
+
   now = @agenda.now
   if not @hall.post(desk).desk.has_room() { return false }
 

@@ -117,6 +117,8 @@ pub fn run(program: Program, seed: Int, watch: Watch) -> Day uses nothing {
   }
 
   claim never uses Waits.end except [end_wait]
+  claim never uses Simulation.give_up except [Simulation.handle_next]
+  claim never uses Post.admit except [Simulation.call_party]
 
   // A party's turn at a desk only ends by a step in its own script.
   claim never uses Post.finish except [Simulation.release_desk]
@@ -190,6 +192,19 @@ fn Simulation.finish_instant(edit self) {
 }
 
 fn Simulation.handle_next(edit self) {
+  // A timeout, or anything else that comes too late to end its wait, does nothing at all.
+  claim if (old @agenda).next_event() is some(next) and not (old self).still_matters(next) {
+    identical(self, Simulation { ..old self, agenda: @agenda })
+      and @agenda.size() == (old @agenda).size() - 1
+  }
+
+  // Nobody takes their `else` steps unless their wait has just been ended that way.
+  claim before Simulation.give_up(_, wait, outcome) {
+    any end_wait(_, _, _, how, _) returned some(ended) { ended == wait and how == outcome }
+  }
+
+  claim Simulation.give_up.calls.size <= 1
+
   match @agenda.advance() else panic("an event is due") {
     :arrive(leader) => @arrive(leader)
     :report_for_duty(officer) => {
