@@ -48,6 +48,8 @@ pub fn Census.is_inside(self, traveler: Int) -> Bool {
   @stays.get(traveler) is some(stay) and stay.left is none
 }
 
+pub spec fn Census.has_left(self, traveler: Int) -> Bool { @stays.get(traveler)?.left is not none }
+
 pub fn Census.depart(edit self, traveler: Int, now: Int) {
   require @is_inside(traveler)
   claim @stays.get(traveler)?.left == now and @arrivals == old @arrivals

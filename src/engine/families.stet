@@ -14,15 +14,23 @@ spec fn is_for_regrouping(waits: Waits<Wait>, ticket: Ticket) -> Bool {
 
 // Makes each member a party of one, with a copy of the script's variables.
 fn Simulation.split(edit self, leader: Size) -> Flow {
-  members = copy @people[leader].party
-  if members.size == 1 { return :carry_on }
+  if @people[leader].party.size == 1 { return :carry_on }
 
   @record(leader, :split_up)
   thread = copy @people[leader].thread
   area = @people[leader].area
+  members = replace(edit @people[leader].party, [])
+  for at, member in members {
+    invariant every who: Int {
+      places_in_parties(@people, who) + members[at..].count(each => each == who)
+        == places_due(@people.size, @census, who)
+    }
+
+    @people[member].party.push(member)
+  }
+
   for member in members {
     edit person = @people[member]
-    person.party = [member]
     person.thread = thread
     person.area = area
     person.reunion = @reunions.size
@@ -65,12 +73,21 @@ fn Simulation.gather(edit self, reunion: Size, outcome: Outcome) -> Size {
     ended = end_wait(edit @waits, edit @hall, ticket, outcome, @agenda.now)
     if ended is some(wait) { @conclude(wait, outcome) }
     @move_party(member, area)
-    @people[member].party = []
   }
 
-  party = gathered.map(((member, _)) => member).sorted()
+  var party = List<Size>()
+  for (member, _) in gathered {
+    invariant every who: Int {
+      places_in_parties(@people, who) + party.count(each => each == who)
+        == places_due(@people.size, @census, who)
+    }
+
+    party.append(replace(edit @people[member].party, []))
+  }
+
+  party.sort()
   leader = party[0]
-  @people[leader].party = party
+  @people[leader].party.append(party)
   @record(leader, :regrouped(@people[leader].party.size))
   leader
 }

@@ -21,6 +21,22 @@ pub type Person {
   reunion: Size? = none,  // while inside a `split` block
 }
 
+spec fn places_in_parties(people: [Person], who: Int) -> Int {
+  people.sum(person => person.party.count(member => member == who))
+}
+
+spec fn places_due(people: Int, census: Census, who: Int) -> Int {
+  if 0 <= who < people and not census.has_left(who) { 1 } else { 0 }
+}
+
+// Everyone is in exactly one party until the census says that they've left, and then in none. So
+// nobody is lost or doubled when a family splits up, regroups or leaves.
+spec fn is_everyone_in_a_party(people: [Person], census: Census) -> Bool {
+  every who: Int {
+    places_in_parties(people, who) == places_due(people.size, census, who)
+  } and every who, _ in census.stays { 0 <= who < people.size }
+}
+
 // Everyone draws from a stream that depends only on the seed and their name. So a change of
 // staffing plan, or another flight, doesn't change who is on this one.
 fn stream_for(seed: Int, name: Str) -> random.Rng {
@@ -47,9 +63,9 @@ fn Simulation.book_flight(edit self, index: Size, seed: Int) {
         role = Role.traveler(group.kind, index)
         thread = Thread { step: @program.kinds[group.kind].entry }
         @people.push(Person { name, role, member, rng: luck, bags_at, thread })
+        @people[leader].party.push(@people.size - 1)
       }
 
-      @people[leader].party = List.filled_by(size, offset => leader + offset)
       arrival = landing + @people[leader].rng.between(0, unloading)
       @schedule(arrival, :arrive(leader))
       @last_arrival = max(@last_arrival, arrival)
@@ -64,17 +80,44 @@ fn draw_delay(formula: Formula?, edit rng: random.Rng) -> Int {
 }
 
 fn Simulation.arrive(edit self, leader: Size) {
-  for member in @people[leader].party { @census.arrive(member, @agenda.now) }
+  // The whole party is counted in before it takes a step.
+  claim before Simulation.resume(simulation, _) {
+    every member in old @people[leader].party { simulation.census.is_inside(member) }
+  }
+
+  for member in @people[leader].party {
+    invariant is_everyone_in_a_party(@people, @census)
+
+    prove places_in_parties(@people, member) >= 1
+    @census.arrive(member, @agenda.now)
+  }
+
   @record(leader, :arrived(@people[leader].party.size))
   @resume(leader)
 }
 
 fn Simulation.leave(edit self, leader: Size) -> Flow {
+  // The whole party is counted out.
+  claim if old @people[leader].role is not :officer {
+    every member in old @people[leader].party { @census.stays.get(member)?.left == @now() }
+  }
+
   if @people[leader].role is :officer { return @go_off_duty(leader) }
   if @people[leader].desk is not none { @release_desk(leader) }
   @hall.change_area(@people[leader].area, none, @agenda.now, @people[leader].party.size)
   @record(leader, :left)
-  for member in replace(edit @people[leader].party, []) { @census.depart(member, @agenda.now) }
+  members = replace(edit @people[leader].party, [])
+  for at, member in members {
+    invariant every who: Int {
+      places_in_parties(@people, who) + members[at..].count(each => each == who)
+        == places_due(@people.size, @census, who)
+    }
+
+    invariant every who, _ in @census.stays { 0 <= who < @people.size }
+
+    @census.depart(member, @agenda.now)
+  }
+
   @stop_being_away(leader)
   :yield
 }

@@ -96,6 +96,8 @@ type Simulation {
 
   claim @last_activity <= @agenda.now
 
+  claim is_everyone_in_a_party(@people, @census)
+
 // It can't read the real clock or real randomness, so the same arguments always give the same day.
 pub fn run(program: Program, seed: Int, watch: Watch) -> Day uses nothing {
   // At no moment does the record show a desk with more parties than the scripts allow it.
@@ -106,6 +108,9 @@ pub fn run(program: Program, seed: Int, watch: Watch) -> Day uses nothing {
       }
     }
   }
+
+  // Those whom the census has inside are those who are still following their scripts.
+  claim if succeeds { is_everyone_in_a_party(result.people, result.census) }
 
   // Each wait that was begun has exactly one outcome in the record.
   claim if succeeds {

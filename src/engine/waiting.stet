@@ -107,8 +107,9 @@ fn set_deadline(edit agenda: Agenda<Happening>, ticket: Ticket, at: Int, happeni
   agenda.add(Due { time: at, rank: 1 + ticket }, happening)
 }
 
-// Does nothing if the wait has already ended.
 fn Simulation.satisfy(edit self, ticket: Ticket) {
+  claim (old @waits.pending).has(ticket) or identical(self, old self)
+
   wait = end_wait(edit @waits, edit @hall, ticket, :met, @agenda.now) else return
   @conclude(wait, :met)
   @resume(wait.leader)
@@ -117,6 +118,7 @@ fn Simulation.satisfy(edit self, ticket: Ticket) {
 // Sends a process to its `else` steps, once its wait has ended.
 fn Simulation.give_up(edit self, wait: Wait, outcome: Outcome) {
   proved require outcome is :timed_out | :stalled
+  claim Simulation.resume.calls.size <= 1 and @now() == old @now()
 
   @conclude(wait, outcome)
   leader = if wait.cause is :family(reunion) { @gather(reunion, outcome) } else { wait.leader }
@@ -141,6 +143,8 @@ fn Simulation.conclude(edit self, wait: Wait, outcome: Outcome) {
 // Resetting everyone's deadline each time that a line moves would be slow. So a deadline is left
 // where it is, and is put back when it comes if the line has moved since.
 fn Simulation.check_for_stall(edit self, ticket: Ticket, tolerance: Int) {
+  claim (old @waits.pending).has(ticket) or identical(self, old self)
+
   wait = @waits.get(ticket) else return
   :line(line) = wait.cause else panic("only a line can stall")
   deadline = @hall.lines[line].moved_at + tolerance
