@@ -13,7 +13,10 @@ pub table Test | formula: Str {
   quiet        | "waiting(a) == 0"
 }
 
-pub data Terms { within: Int?, by: Int?, stall: Int?, test: Test? }
+pub data Terms { within: Int?, by: Int?, stall: Int?, test: Test?, has_else: Bool }
+
+// Each `else` block begins with this note.
+pub const giving_up = "gives up"
 
 // Reads a note such as "terms within 3 stall 2", whose times are in minutes.
 pub fn read_terms(note: Str) -> Terms {
@@ -22,6 +25,7 @@ pub fn read_terms(note: Str) -> Terms {
     by: number_after(note, "by").map(minutes => minutes * time.minute),
     stall: number_after(note, "stall").map(minutes => minutes * time.minute),
     test: number_after(note, "test").map(index => Test.all[index]),
+    has_else: note.ends_with("else"),
   }
 }
 
@@ -77,13 +81,20 @@ fn Clause.wait(self, step: Str, block: Str = "") -> Text {
   "{@declare}; {@note}; {step} {@words} {block}"
 }
 
+fn Clause.with_else(self) -> Clause { Clause { ..self, note: "{@note}, \"else\"" } }
+
 fn Clause.wait_or_else(self, step: Str, block: Str, otherwise: Str) -> Text {
-  retry = "if chance(50%) \{ {@redraw}; {@note}; retry }"
-  "{@wait(step, block)} else \{ {retry}; if true {otherwise} }"
+  clause = @with_else()
+  retry = "if chance(50%) \{ {@redraw}; {clause.note}; retry }"
+  "{clause.wait(step, block)} else \{ note \"{giving_up}\"; {retry}; if true {otherwise} }"
 }
 
 fn Clause.regroup(self, apart: Str) -> Text {
   "{@declare}; split \{ if true {apart}; {@note} } regroup {@words}"
+}
+
+fn Clause.regroup_or_else(self, apart: Str, otherwise: Str) -> Text {
+  "{@with_else().regroup(apart)} else \{ note \"{giving_up}\"; if true {otherwise} }"
 }
 
 fn Author.traveler_steps(edit self, depth: Int, is_split: Bool) -> Text {
@@ -108,7 +119,7 @@ fn Author.traveler_steps(edit self, depth: Int, is_split: Bool) -> Text {
       6 => limit.wait_or_else("collect bags", "", inner)
       7 => limit.until(test).wait_or_else("wait until", "", inner)
       9 if not is_split => patient.regroup(inner)
-      10 | 11 if not is_split => "{limit.regroup(inner)} else {inner}"
+      10 | 11 if not is_split => limit.regroup_or_else(inner, inner)
       else => "if chance(10%) \{ leave } else {inner}"
     })
 
@@ -122,7 +133,13 @@ fn Author.traveler_steps(edit self, depth: Int, is_split: Bool) -> Text {
 fn Author.setting(edit self) -> Text {
   lull = @limit().until(:quiet).wait("wait until")
   stint = "\{ wait 1m; {lull}; if chance(5%) \{ leave } }"
-  limit = if @rng.chance(0.8) { @limit() } else { Clause {} }
+  open = "open pick(booth, kiosk)"
+  shift = match @rng.below(5) {
+    0 => Clause {}.wait(open, stint)
+    1 | 2 => @limit().wait(open, stint)
+    else => @limit().wait_or_else(open, stint, "\{ }")
+  }
+
   """
     area x; area y; line a; line b; line c
     desk booth count 2 serves a, b capacity {@rng.between(1, 3)}
@@ -130,7 +147,7 @@ fn Author.setting(edit self) -> Text {
     desk gate count {@rng.below(2)} serves c, a automatic
     officer team count 4 at 00:00 + {@minutes()} \{
       repeat {@rng.between(1, 9)} \{
-        {limit.wait("open pick(booth, kiosk)", stint)}
+        {shift}
         wait {@minutes()}
       }
     }

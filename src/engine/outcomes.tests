@@ -25,6 +25,7 @@ data Figure {
   area: Size? = none,
   split: Int? = none,  // which `split` they're in, until they've regrouped
   desk: DeskId? = none,
+  owes_else: Bool = false,  // has given up, and not yet begun the `else` steps
 }
 
 // The hall as the diaries tell it.
@@ -149,6 +150,7 @@ fn Referee.end(edit self, who: Size, event: Event) {
     expect waited == @now - waiter.since
   }
 
+  @people[who].owes_else = not is_met and waiter.terms.has_else
   if @leaving_together.has(who) {
     expect is_met == @are_together_in_time
   } else if figure.party[0] == who {
@@ -196,6 +198,7 @@ fn Referee.form_party(edit self, who: Size, size: Size) {
   if @forming.size < size { return }
 
   party = replace(edit @forming, [])
+  expect party.is_sorted()
   for member in party { @people[member].party = party }
 }
 
@@ -213,6 +216,12 @@ fn Referee.read(edit self, entry: Entry) {
     :closed(_) if state is :finishes_at_desk => @people[who].state = :acts_at(@now)
     :calls(_, _) => {}
     else => expect state == :acts_at(@now)
+  }
+
+  // Whoever gives up takes the `else` steps next, and nobody else takes them.
+  if entry.event is not :gave_up(_, _, _) | :entered(_) | :regrouped(_) {
+    expect replace(edit @people[who].owes_else, false)
+      == (entry.event is :noted(text) and text == made_up.giving_up)
   }
 
   match entry.event {
@@ -269,6 +278,7 @@ fn referee_day(seed: Int) -> Day {
     expect has_more_to_come == (day.ending is :out_of_time)
   }
 
+  if day.ending is :stuck | :emptied { expect day.end == day.journal.last()?.time }
   day
 }
 

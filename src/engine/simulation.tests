@@ -45,7 +45,7 @@ test "parties get off a flight all through its unloading" {
 test "a run stops at its time, or else a day after the last arrival" {
   stopped = play(alone("wait 1h") + "; flight G at 06:30 \{ 2 t }; stop at 07:00")
   expect (stopped.ending, stopped.census.departures, stopped.census.inside) == (:stopped, 1, 2)
-  endless = play(alone(`repeat { wait 1h }`))
+  endless = play(alone(`repeat { wait 1h }`) + "; flight E at 05:00 \{ 1 t }")
   expect (endless.ending, time.to_minute(endless.end)) == (:out_of_time, "30:00")
 }
 

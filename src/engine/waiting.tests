@@ -72,6 +72,38 @@ test "an officer can give up on a desk" {
     == ["06:05:00 gives up on a free booth desk after 5m", "06:05:00 goes off duty"]
 }
 
+// The first of a family of two takes each of these steps at 06:01, and could go on at 06:10.
+const long_waits: List<Text> = [
+  `wait 1m; claim all LIMIT { }`,
+  `wait 1m; collect bags LIMIT`,
+  `wait 1m; wait until staffed(booth) > 0 LIMIT`,
+  `split { wait 9m * member - 8m } regroup LIMIT`,
+]
+
+const limits: List<(Text, Text)> = [
+  ("within 9m", `06:10:00 "false"`),
+  ("by 06:10", `06:10:00 "false"`),
+  ("within 8m59s", `06:09:59 "true"`),
+  ("by 06:09:59", `06:09:59 "true"`),
+  ("by 05:00", `06:01:00 "true"`),
+]
+
+test "each kind of wait is met at its limit, and given up if that's a second sooner" {
+  (limit, expected) = each(limits)
+  script = """
+    line all; desk booth serves all
+    officer Ana at 06:10 \{ open booth \{ wait 1h } }
+    traveler t \{
+      let gave_up = false
+      {each(long_waits).replace("LIMIT", limit)} else \{ gave_up = true }
+      note gave_up
+    }
+    flight F at 06:00 bags after 10m \{ 1 t of 2 }
+    """
+
+  expect story(script, "F-1").filter(line => line.contains("\"")) == [expected]
+}
+
 test "an else needs a limit, and a retry needs an else" {
   expect complaint(behind_three(`claim all { } else { }`)).starts_with(`this has an "else", but`)
   expect complaint(
