@@ -1,5 +1,6 @@
 // Runs made-up scripts, and checks the rules in NOTES.md against
 // nothing but the diaries.
+import /src/hall { Outcome, Tally, Topic }
 import /src/journal { Cause, Entry }
 import /src/output/report
 import /src/program { DeskId, Program }
@@ -19,7 +20,14 @@ type Audit {
   areas: Map<Size, Size?> = Map(),
   open: Set<DeskId> = Set(),
   loads: Map<DeskId, Int> = Map(),
+  manned: Set<DeskId> = Set(),  // open or closing
+  calls: Map<DeskId, Int> = Map(),
+  since: Map<Size, Int> = Map(),
+  finished: List<Finished> = [],
 }
+
+// One traveler's wait.
+data Finished { person: Size, topic: Topic, outcome: Outcome, duration: Int }
 
 fn Audit.has_room(self, desk: DeskId) -> Bool {
   bank = @program.banks[desk.bank]
@@ -38,7 +46,60 @@ fn Audit.end(edit self, person: Size) -> Cause {
   cause
 }
 
+fn Audit.count(edit self, person: Size, outcome: Outcome, now: Int) {
+  if not @inside.has(person) { return }
+
+  topic: Topic = match @waiting[person] {
+    :line(line) => :line(line)
+    :bags => :bags
+    :family(_) => :family
+    :condition | :desk(_) => :other
+  }
+
+  @finished.push(Finished { person, topic, outcome, duration: now - @since[person] })
+}
+
+fn Audit.keep_figures(edit self, entry: Entry) {
+  match entry.event {
+    :joined(_, _) | :began_waiting(_) => @since[entry.person] = entry.time
+    :called(_, _) | :finished_waiting(_, _) => @count(entry.person, :met, entry.time)
+    :gave_up(_, _, _) => @count(entry.person, :timed_out, entry.time)
+    :opened(desk) => _ = @manned.add(desk)
+    :closed(desk) => _ = @manned.swap_remove(desk)
+    else => {}
+  }
+}
+
+// The report's figures are those that anyone could work out from the diaries.
+fn Audit.check_figures(edit self, day: Day) {
+  for person in @waiting.keys() { @count(person, :cut_short, day.end) }
+
+  topics: List<Topic> = [:line(0), :line(1), :line(2), :bags, :family, :other]
+  for topic in topics {
+    waits = @finished.filter(wait => wait.topic == topic)
+    tally = day.hall.tally(topic)
+    expect Tally { ..tally, durations: tally.durations.sorted() } == Tally {
+      durations: waits.map(wait => wait.duration).sorted(),
+      began: waits.size,
+      met: waits.count(wait => wait.outcome is :met),
+      gave_up: waits.count(wait => wait.outcome is :timed_out),
+      cut_short: waits.count(wait => wait.outcome is :cut_short),
+    }
+  }
+
+  in_lines = @finished.filter(wait => wait.topic is :line(_))
+  for who, person in day.people {
+    expect person.time_in_lines
+      == in_lines.filter(wait => wait.person == who).sum(wait => wait.duration)
+  }
+
+  for desk, calls in @calls {
+    expect day.hall.post(desk).parties_called * whole_party == calls
+  }
+}
+
 fn Audit.read(edit self, entry: Entry) {
+  @keep_figures(entry)
   person = entry.person
   share = whole_party / (@party_sizes.get(person) else 1)
   match entry.event {
@@ -63,6 +124,7 @@ fn Audit.read(edit self, entry: Entry) {
       expect @has_room(desk)
       _ = @end(person)
       @loads.get_or_insert(desk, 0) += share
+      @calls.get_or_insert(desk, 0) += share
     }
     :released(desk) => @loads.get_or_insert(desk, 0) -= share
     :began_waiting(cause) => @begin(person, cause)
@@ -88,9 +150,12 @@ fn Audit.check_end_of_instant(self, day: Day, now: Int) {
 
   for bank, plan in @program.banks {
     for number in 0..plan.count {
-      if @has_room(DeskId { bank, number }) {
-        expect plan.lines.all(line => @lines[line].is_empty())
-      }
+      desk = DeskId { bank, number }
+      if @has_room(desk) { expect plan.lines.all(line => @lines[line].is_empty()) }
+
+      post = day.hall.post(desk)
+      expect post.serving.peak(now, now).level * whole_party == (@loads.get(desk) else 0)
+      expect (post.staffed.peak(now, now).level == 1) == (plan.is_automatic or @manned.has(desk))
     }
   }
 
@@ -127,6 +192,8 @@ test "the diaries of any script keep the rules" (seed: u32) {
     expect state.tally.met + state.tally.gave_up + state.tally.cut_short == joined
     expect state.tally.cut_short == audit.lines[line].size
   }
+
+  audit.check_figures(day)
 }
 
 test "reading a diary doesn't change the day" (seed: u32, chosen: u8) {

@@ -80,6 +80,15 @@ test "every figure of a day that was worked out by hand" {
     `
 }
 
+test "a desk is as busy as the share of its places that are taken" {
+  script = `
+    line all; desk gate serves all capacity 4 automatic
+    traveler t { claim all { wait 10m } }; flight F at 06:00 { 1 t of 3 }
+    `
+
+  expect report_on(script).contains("\n  gate        1   10m      25\n")
+}
+
 test "a day with nobody in it" {
   expect report_on("")
     == "From 00:00 to 00:00, when the last traveler left.\n0 arrived = 0 left + 0 still in the hall\n"
