@@ -49,6 +49,11 @@ test "a run stops at its time, or else a day after the last arrival" {
   expect (endless.ending, time.to_minute(endless.end)) == (:out_of_time, "30:00")
 }
 
+test "a run isn't stuck until the officers have nothing left to do either" {
+  day = play(alone(`claim unstaffed { }`) + `; line unstaffed; officer Ana at 06:00 { wait 2h }`)
+  expect (day.ending, time.to_minute(day.end)) == (:stuck, "08:00")
+}
+
 test "a wait that has ended doesn't keep a run going" {
   first_wait = each("collect bags within 25m", "wait 25m; wait until true within 30h")
   day = play("""

@@ -83,12 +83,12 @@ const long_waits: List<Text> = [
 const limits: List<(Text, Text)> = [
   ("within 9m", `06:10:00 "false"`),
   ("by 06:10", `06:10:00 "false"`),
-  ("within 8m59s", `06:09:59 "true"`),
-  ("by 06:09:59", `06:09:59 "true"`),
+  ("within 9m - 0.001s", `06:09:59 "true"`),
+  ("by 06:10 - 0.001s", `06:09:59 "true"`),
   ("by 05:00", `06:01:00 "true"`),
 ]
 
-test "each kind of wait is met at its limit, and given up if that's a second sooner" {
+test "each kind of wait is met at its limit, and given up if that's a millisecond sooner" {
   (limit, expected) = each(limits)
   script = """
     line all; desk booth serves all
