@@ -42,6 +42,13 @@ fn Simulation.call_party(edit self, line: Size, desk: DeskId) -> Bool {
 
   claim Post.admit.calls.size <= 1
 
+  // It calls someone unless the desk has no room, or nobody is left in the line.
+  claim if result {
+    @hall.post(desk).desk.parties.size == (old @hall).post(desk).desk.parties.size + 1
+  } else {
+    not @hall.post(desk).desk.has_room() or @hall.lines[line].queue.is_empty()
+  }
+
   now = @agenda.now
   if not @hall.post(desk).desk.has_room() { return false }
 
@@ -61,7 +68,8 @@ fn Simulation.call_party(edit self, line: Size, desk: DeskId) -> Bool {
 }
 
 fn Simulation.release_desk(edit self, leader: Size) {
-  // Everyone else who is being served still is.
+  // This party is done, and everyone else who is being served still is.
+  claim @people[leader].desk is none
   claim every other, person in old @people { other == leader or @people[other].desk == person.desk }
 
   desk = @people[leader].desk.take() else panic("only a party at a desk releases one")

@@ -118,7 +118,10 @@ fn Simulation.satisfy(edit self, ticket: Ticket) {
 // Sends a process to its `else` steps, once its wait has ended.
 fn Simulation.give_up(edit self, wait: Wait, outcome: Outcome) {
   proved require outcome is :timed_out | :stalled
-  claim Simulation.resume.calls.size <= 1 and @now() == old @now()
+  claim Simulation.resume.calls.size == 1 and @now() == old @now()
+  claim before Simulation.resume(simulation, who) {
+    simulation.people[who].thread.step == wait.otherwise
+  }
 
   @conclude(wait, outcome)
   leader = if wait.cause is :family(reunion) { @gather(reunion, outcome) } else { wait.leader }
