@@ -4,7 +4,8 @@
 - **What is a "party"?** The spec doesn't say. Here it's a lone traveler, or a family that's moving
   together. A desk's capacity and its row in the report count parties. All else counts people.
 - **Who wins when a wait and its timeout end in the same instant?** Here the wait does, so a party
-  whose desk comes free just as its patience runs out is served.
+  whose desk comes free just as its patience runs out is served. But deadlines pass one at a time,
+  oldest wait first, so a wait is lost if only a younger one's giving up could have met it.
 - **When does a run end if the hall never empties?** Here it's at `stop at`. Without that, it's when
   nothing more can happen, or 24 hours after the last arrival. The report says which.
 
@@ -16,6 +17,10 @@
 5. The clock never runs backward, and never jumps over an event.
 6. The same scripts and seed give the same day, whoever's diary is being read.
 7. A line is first come, first served, and nobody stands in it while one of its desks is free.
+8. Nobody waits past their limit or gives up before it, except that all who are waiting at a
+   `regroup` give up with the first. Nobody gives up while what they wait for can be had.
+9. Every plan faces the same flights, families and bags, unless it changes the flights itself or a
+   setting that they use.
 
 ## Other rules
 LANGUAGE.md gives the language. These are the rest.
@@ -23,6 +28,9 @@ LANGUAGE.md gives the language. These are the rest.
 - Within an instant, people take their steps, officers get desks, desks call parties, and tests that
   are waited for are tried. Only when none of those can happen does a deadline pass, oldest first.
 - So a desk that closes just as it comes free calls nobody, and `within 0s` gets a desk that's free.
+- Of the steps in one instant, officers come on duty first, and then parties arrive. The rest are
+  taken in the order that they were scheduled.
+- Officers who want the same kind of desk get one in the order that they asked.
 - Every desk calls from its first line before any calls from its second. The desk that was declared
   first calls first.
 - Those whose tests hold are woken one at a time, oldest first, and the rest are then tried again.
@@ -32,11 +40,12 @@ LANGUAGE.md gives the language. These are the rest.
   that's listed first.
 - A family regroups in the area where the first of them waits. Nobody waits for one who has left.
 - Each flight and person draws from a stream of their own, chosen by the seed and their name, and a
-  party draws from its first member's. So every plan faces the same flights, families and bags.
+  party draws from its first member's.
 - Times are rounded to the millisecond, and counts to the nearest whole number. A time that has
   passed means now. A negative duration or count stops the run as a mistake.
 - So does going around loops over 10,000 times while no time passes. Nesting stops at 200 levels.
 - What's due exactly at `stop at` still happens.
+- A limit or a late bag that nobody is waiting for any more doesn't keep a run going.
 - The report's times include those who gave up, and those who were still waiting, up to the end.
   "Waits" counts each try, "Time in lines" adds up a person's tries, and "held" is `wait until TEST`.
 - Crowds are counted at the end of each instant. The timeline has each period's peaks, and its mean

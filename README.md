@@ -55,19 +55,51 @@ output couldn't be written. A million travelers take about 7 seconds and 650 MB.
 
 ## What's proved, and what's tested
 
-Proved, of the four small modules that keep the hall's books:
+The proofs hold for any script and seed, at every step of the engine. They're about the record of a
+run, from which the report is made. They stop short of reading the scripts, and of turning that
+record into text. They don't show that a run ends, or that it never panics.
 
-- A desk never holds more parties than its capacity, and only takes one while it's open. A closing
-  desk keeps each party until it's done, and shuts with the last one (src/desk.stet).
-- A wait is either still going on or has ended exactly once, however many things race to end it
-  (src/waits.stet).
-- Arrivals always equal departures plus those inside, and nobody is counted twice (src/census.stet).
-- The clock never runs backward, and never passes an event that's due (src/agenda.stet).
+**Desks** (src/desk.stet, src/post.stet, and the claims in src/engine/simulation.stet)
+- At no moment does a desk serve more parties than the capacity that it was declared with, or any
+  while it's shut. That goes for the record of how busy it was, too.
+- Only an open desk takes a new party. Closing turns nobody away, and the desk shuts with its last
+  party. That its officer then goes on, and not before, is only tested.
 
-Checked as it runs: nobody arrives or leaves twice, and at the end, the count of those inside matches
-the parties that are still following their scripts.
+**Waits** (src/waits.stet, src/engine/waiting.stet)
+- Every wait ends exactly once. In each row of the table of waits, those who are done, gave up or
+  are unfinished add up to those who began.
+- A desk only serves a party by ending its wait. A timeout that comes after that does nothing.
+- Nobody waits past a `within` or a `by`, even at the end of the run. Nobody times out before it,
+  except in a `regroup`, where the family gives up together.
+- A line's length is those who have joined it, less those who were called or gave up.
+- Only tested: working out the limit from the script, when a stall or a `regroup` runs out, that a
+  wait is met as soon as it can be and wins a tie, and that nobody is in two waits at once.
 
-Everything else is only tested, including that the engine tells those modules the truth and acts on
-their answers, that a timeout does come, the order of lines, repeatability, the language and the
-reports. The tests compare the engine with a minute-by-minute model and with queueing theory, and
-audit the diaries of made-up scripts against each rule in NOTES.md.
+**The head count** (src/census.stet, src/engine/people.stet, src/gauge.stet)
+- Arrivals always equal departures plus those inside, and nobody is counted twice.
+- A party is counted in whole when it arrives, and out when it leaves. Until then each traveler is
+  in exactly one party, however the family splits and regroups.
+- At every moment, the crowd in the whole hall is those who had arrived and not yet left. A peak is
+  the highest level in its period. Means, and the crowds in areas, are only tested.
+
+**The clock** (src/agenda.stet) never runs backward or passes an event. It gives out the event that
+was due first, and loses none. That steps and arrivals are scheduled for the right times is only
+tested.
+
+The compiler checks that a run can't read the real clock, real randomness or anything else outside.
+
+**Checked as it runs,** with a panic if not: nobody arrives or leaves twice, or leaves without
+arriving. Nothing is scheduled in the past. A desk is only opened if it's shut, only closed if it's
+open, and only finishes a party that it has.
+
+**Everything else is only tested,** including the language, the diaries and the reports. In
+src/engine:
+- model.tests compares the engine with a minute-by-minute model, which has families, desks with two
+  lines, `shortest`, limits and stalls.
+- outcomes.tests reads the diaries of made-up scripts, and checks that each kind of wait ends in the
+  right way at the right time, and that whoever gives up takes the `else` steps.
+- audit.tests checks the same diaries for the order of lines and for idle desks, and against the
+  figures behind the report. It also checks that reading a diary doesn't change the day.
+- fairness.tests checks that made-up staffing plans all face the same flights, families and bags.
+
+test/large.sh compares a million travelers with queueing theory.

@@ -231,8 +231,8 @@ fn Simulation.handle_next(edit self) {
   }
 }
 
-// The census is proved to add up. This checks that it was told about everyone, by comparing it
-// with the parties that are still following their scripts.
+// Compares the census with the parties that are still following their scripts. The claims above
+// show this of each traveler, and this checks the total.
 fn Simulation.check_head_count(self) {
   in_parties = @people.sum(person => person.party.count(member => @census.is_inside(member)))
   if in_parties != @census.inside { panic("someone in the hall belongs to no party, or to two") }
