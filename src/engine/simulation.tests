@@ -92,3 +92,15 @@ test "routines take values, call each other, and leave their callers' variables 
   expect story(script, "F-2").filter(line => line.contains("\""))
     == [`06:00:00 "40"`, `06:02:00 "42"`, `06:02:00 "7"`]
 }
+
+test "a loop that waits for a drawn time ends at that time" {
+  script = `
+    line all; stop at 09:00
+    officer A at 06:00 {
+      let off = uniform(07:00, 08:00)
+      while now < off { wait until waiting(all) > 0 by off }
+    }
+    `
+
+  expect story(script, "A").last() == "07:31:52 goes off duty"
+}
