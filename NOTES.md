@@ -41,8 +41,9 @@ LANGUAGE.md gives the language. These are the rest.
 - A family regroups in the area where the first of them waits. Nobody waits for one who has left.
 - Each flight and person draws from a stream of their own, chosen by the seed and their name, and a
   party draws from its first member's.
-- Times are rounded to the millisecond, and counts to the nearest whole number. A time that has
-  passed means now. A negative duration or count stops the run as a mistake.
+- A time or a duration is rounded to the millisecond before it's waited for, kept, compared, added or
+  subtracted. So after `wait until t`, `now == t`. Counts are rounded to the nearest whole number.
+- A time that has passed means now. A negative duration or count stops the run as a mistake.
 - So does going around loops over 10,000 times while no time passes. Nesting stops at 200 levels.
 - What's due exactly at `stop at` still happens.
 - A limit or a late bag that nobody is waiting for any more doesn't keep a run going.

@@ -6,6 +6,20 @@ import ./source { Mistake }
 
 pub data Typed { expression: Expression, value_type: Type }
 
+// The clock moves in whole milliseconds, so a script that kept or compared a fraction of one would
+// disagree with it. Constants and variables have been rounded already.
+fn rounded_for_clock(take typed: Typed) -> Typed {
+  :apply(operation, _) = typed.expression else return typed
+  if typed.value_type is not :time | :duration or rounds_operands(operation) { return typed }
+
+  Typed { value_type: typed.value_type, expression: :apply(:round, [take typed.expression]) }
+}
+
+// A product or a quotient is only rounded at its end, so that 4h / 7 * 7 is 4h.
+fn rounds_operands(operation: Operation) -> Bool {
+  operation.form is :operator and operation is not :multiply | :divide
+}
+
 // What a name in a script stands for.
 pub type Meaning =
   | constant(Value, Type)
@@ -100,9 +114,11 @@ fn result_type(operation: Operation, operands: [Type]) -> Type? {
 pub data Parser { names: read Names, context: Context }
 
 pub fn Parser.parse(self, edit input: Cursor) -> Typed {
-  @parse_above(edit input, 0) catch TooDeep(_) {
+  typed = @parse_above(edit input, 0) catch TooDeep(_) {
     fail Mistake { place: input.place(), message: "this expression is nested too deeply" }
   }
+
+  rounded_for_clock(typed)
 }
 
 // Parses as far as the first operator whose power isn't above `power`.
@@ -193,6 +209,10 @@ fn Parser.apply(self, operation: Operation, token: Token, take operands: List<Ty
   }
 
   var expressions = List<Expression>()
-  for operand in take operands { expressions.push(take operand.expression) }
+  for operand in take operands {
+    ready = if rounds_operands(operation) { rounded_for_clock(operand) } else { operand }
+    expressions.push(take ready.expression)
+  }
+
   Typed { expression: :apply(operation, expressions), value_type }
 }
