@@ -110,6 +110,14 @@ test "compare averages the days that run gives for the same seeds" with scenario
   })
 }
 
+test "the worst day after the last seed can be run by itself" with scenarios {
+  with_tool(() => {
+    output = run_command("compare belt -p booth --seed 4294967295").stdout
+    seed = output.lines()[3].trim_suffix(")").words().last() else panic("the row has words")
+    expect run_command("run belt booth --seed {seed}").exit_code == 0
+  })
+}
+
 // Everyone is through the line before their bags come, so only the flight decides how long they
 // stay.
 test "compare gives each plan the same travelers" with scenarios {
