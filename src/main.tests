@@ -118,6 +118,25 @@ test "the worst day after the last seed can be run by itself" with scenarios {
   })
 }
 
+type FewDays = Int where 1 <= it <= 5
+
+// Returns the words of the first row that has this label.
+fn row_of(output: Str, label: Str) -> List<Text> {
+  row = output.lines().first_where(line => line.contains(label)) else panic("the row is there")
+  row.words().map(word => "{word}")
+}
+
+test "run gives the worst day that compare names, from any seed" (any_seed: u32, days: FewDays)
+    with scenarios {
+  first = each(any_seed, u32.max_value() - any_seed % 3)
+  with_tool(() => {
+    compared = run_command("compare belt -p booth --seed {first} --days {days}").stdout
+    [_, _, _, _, ninetieth, _, seed] = row_of(compared, "worst day") else panic("it names a seed")
+    day = run_command("run belt booth --seed {seed.trim_suffix(")")}")
+    expect day.exit_code == 0 and row_of(day.stdout, "line all")[7] == ninetieth
+  })
+}
+
 // Everyone is through the line before their bags come, so only the flight decides how long they
 // stay.
 test "compare gives each plan the same travelers" with scenarios {
