@@ -51,4 +51,5 @@ LANGUAGE.md gives the language. These are the rest.
   "Waits" counts each try, "Time in lines" adds up a person's tries, and "held" is `wait until TEST`.
 - Crowds are counted at the end of each instant. The timeline has each period's peaks, and its mean
   number of officers at desks.
+- `compare` takes one seed after another, and goes on from 0 after 4294967295.
 - Desk time is only counted until the run ends. To compare the cost of whole shifts, use `stop at`.

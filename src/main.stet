@@ -70,7 +70,8 @@ fn compare(scripts: [cli.File], request: Compare, options: Options) -> Text {
   trials = request.plans.map(plan => {
     days = with_program(read_sources(scripts + [plan], options.set), program => {
       List.filled_by(request.days, index => {
-        comparison.score(program, simulation.run(program, Int(options.seed) + index, :nobody))
+        seed = comparison.seed_of_day(options.seed, index)
+        comparison.score(program, simulation.run(program, seed, :nobody))
       })
     })
 

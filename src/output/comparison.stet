@@ -17,6 +17,9 @@ pub type Score {
 
 pub data Trial { plan: Text, days: List<Score> }
 
+// The seeds go on from 0 after the last, so that each is one that the command line accepts.
+pub fn seed_of_day(first_seed: u32, index: Int) -> u32 { first_seed +% u32.wrap(index) }
+
 pub fn score(program: Program, day: Day) -> Score {
   visits = figures.visits(day)
   Score {
@@ -29,7 +32,7 @@ pub fn score(program: Program, day: Day) -> Score {
   }
 }
 
-pub fn text(trials: [Trial], first_seed: Int, days: Int) -> Text {
+pub fn text(trials: [Trial], first_seed: u32, days: Int) -> Text {
   rows = [
     row("mean time in lines", trials, scores => mean_time(scores, day => day.in_lines?.mean)),
     row(
@@ -64,8 +67,8 @@ fn mean_time(days: [Score], measure: fn(Score) -> Int?) -> Text {
 }
 
 // The seed lets the reader run that day by itself.
-fn worst_day(days: [Score], first_seed: Int) -> Text {
+fn worst_day(days: [Score], first_seed: u32) -> Text {
   worst = days.filter_map(day => day.in_lines?.ninetieth).max() else return "-"
   index = days.find_where(day => day.in_lines?.ninetieth == worst) else panic("it came from a day")
-  "{time.duration_text(worst)} (seed {first_seed + index})"
+  "{time.duration_text(worst)} (seed {seed_of_day(first_seed, index)})"
 }
