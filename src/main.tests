@@ -7,8 +7,10 @@ const files: List<(Text, Text)> = [
   ("early", "stop at 06:00:30"),
   ("late", "setting end = 07:00; set end = 07:30; stop at end"),
   ("queue", `line all; traveler t { claim all within 7m { wait 4m } }; flight F at 06:00 { 3 t }`),
+  ("patient", `line all; traveler t { claim all { wait 4m } }; flight F at 06:00 { 3 t }`),
   ("gates", "desk gate count 3 serves all automatic"),
   ("booth", `desk booth serves all; officer Ana at 06:00 { open booth { wait 1h } }`),
+  ("unstaffed", "desk booth serves all"),
   ("lucky", `traveler t { wait pick(1m, 3m) }; flight F at 06:00 { 1 t }`),
   (
     "belt",
@@ -145,6 +147,18 @@ test "compare gives each plan the same travelers" with scenarios {
     rows = output.lines().map(row => row.words().list().last_items(3).map(cell => "{cell}"))
     expect rows[1][0] != rows[1][1] and rows[1][0] == rows[1][2]
     for same_for_all in [rows[4], rows[5]] { expect Set.of(same_for_all).size == 1 }
+  })
+}
+
+test "compare says that a plan's times are only short because it served nobody" with scenarios {
+  with_tool(() => {
+    output = run_command("compare patient -p booth -p unstaffed --days 3").stdout
+    expect row_of(output, "mean time in lines").last_items(2) == ["4m", "0s"]
+    expect output.ends_with("""
+      With unstaffed, the hall didn't empty on 3 of 3 days.
+      The times of those who are still there only run to the end.
+
+      """)
   })
 }
 
