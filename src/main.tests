@@ -11,6 +11,13 @@ const files: List<(Text, Text)> = [
   ("gates", "desk gate count 3 serves all automatic"),
   ("booth", `desk booth serves all; officer Ana at 06:00 { open booth { wait 1h } }`),
   ("unstaffed", "desk booth serves all"),
+  (
+    "risky",
+    `
+      setting risk = 0; line all
+      traveler t { if chance(risk) { claim all { wait 1m } } }; flight F at 06:00 { 2 t }
+      `,
+  ),
   ("lucky", `traveler t { wait pick(1m, 3m) }; flight F at 06:00 { 1 t }`),
   (
     "belt",
@@ -159,6 +166,29 @@ test "compare says that a plan's times are only short because it served nobody" 
       The times of those who are still there only run to the end.
 
       """)
+  })
+}
+
+test "compare warns of each plan for just the days on which run does" (first: u16, days: FewDays)
+    with scenarios {
+  warning = "only run to the end"
+  risk = "--set risk={each(0, 30, 100)}%"
+  with_tool(() => {
+    options = "{risk} --seed {first} --days {days}"
+    output = run_command("compare risky -p unstaffed -p gates -p early {options}").stdout
+    var has_warned = false
+    for plan in ["unstaffed", "gates", "early"] {
+      cut_short = List.filled_by(days, day => Int(first) + day).count(seed => {
+        run_command("run risky {plan} {risk} --seed {seed}").stdout.contains(warning)
+      })
+
+      said = output.lines().first_where(line => line.starts_with("With {plan},"))
+      expect said.map(line => line.contains(" on {cut_short} of {days} day"))
+        == if cut_short > 0 { some(true) } else { none }
+      has_warned = has_warned or cut_short > 0
+    }
+
+    expect output.contains(warning) == has_warned
   })
 }
 
