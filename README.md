@@ -50,6 +50,8 @@ Mean of 20 days                fixed.hall     on_call.hall
   officer hours at desks             26.0             18.5
 ```
 
+If a plan left anyone in the hall, a warning follows, since their waits were cut short.
+
 It exits with 1 for a mistake in a script, 2 for a bad command line, file or name, and 3 if the
 output couldn't be written. A million travelers take about 7 seconds and 650 MB.
 

@@ -3,7 +3,7 @@ import /src/engine/simulation { Day }
 import /src/program { Program }
 import /src/time
 import ./figures { Spread }
-import ./layout { Row, ratio, table_text }
+import ./layout { Row, cut_short_warning, ratio, table_text }
 
 // What is kept of each day.
 pub type Score {
@@ -51,7 +51,21 @@ pub fn text(trials: [Trial], first_seed: u32, days: Int) -> Text {
   ]
 
   heading = ["Mean of {days.with_noun("day", "days")}"] + trials.map(trial => trial.plan)
-  "{table_text(heading, rows).trim_end()}\n"
+  "{(table_text(heading, rows) + warning(trials)).trim_end()}\n"
+}
+
+// A plan that strands people can have the shortest times of all, as its runs end sooner.
+fn warning(trials: [Trial]) -> Text {
+  var out = ""
+  for trial in trials {
+    cut_short = trial.days.count(day => day.still_inside > 0)
+    if cut_short == 0 { continue }
+
+    days = trial.days.size.with_noun("day", "days")
+    out.add("With {trial.plan}, the hall didn't empty on {cut_short} of {days}.\n")
+  }
+
+  if out.is_empty() { "" } else { out + cut_short_warning }
 }
 
 fn row(label: Str, trials: [Trial], cell: fn([Score]) -> Text) -> Row {

@@ -30,5 +30,8 @@ test "every figure of three days that were worked out by hand" {
       still in the hall                0.3
       officer hours at desks           0.2
 
+    With one booth, the hall didn't empty on 1 of 3 days.
+    The times of those who are still there only run to the end.
+
     `
 }

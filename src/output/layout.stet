@@ -3,6 +3,8 @@ import unicode
 
 pub type Row = List<Text>
 
+pub const cut_short_warning = "The times of those who are still there only run to the end.\n"
+
 // Returns a table with its labels on the left and its figures on the right, followed by a blank
 // line. A table with no rows is left out.
 pub fn table_text(heading: Row, rows: [Row]) -> Text {

@@ -5,7 +5,7 @@ import /src/program { DeskId, Program }
 import /src/time
 import ./crowding
 import ./figures { Visit }
-import ./layout { Row, ratio, table_text }
+import ./layout { Row, cut_short_warning, ratio, table_text }
 
 const longest_stays_shown = 5
 const spread_heading: Row = ["mean", "median", "90%", "worst"]
@@ -38,9 +38,7 @@ fn summary(day: Day) -> Text {
   var out = "From {time.to_minute(day.start)} to {time.to_minute(day.end)}, {reason(day.ending)}.\n"
   out.add("{census.arrivals} arrived = {census.departures} left")
   out.add(" + {census.inside} still in the hall\n")
-  if census.inside > 0 {
-    out.add("The times of those who are still there only run to the end.\n")
-  }
+  if census.inside > 0 { out.add(cut_short_warning) }
 
   out + "\n"
 }
