@@ -44,7 +44,8 @@ LANGUAGE.md gives the language. These are the rest.
 - A time or a duration is rounded to the millisecond before it's waited for, kept, compared, added or
   subtracted. So after `wait until t`, `now == t`. Counts are rounded to the nearest whole number.
 - A time that has passed means now. A negative duration or count stops the run as a mistake.
-- So does going around loops over 10,000 times while no time passes. Nesting stops at 200 levels.
+- So does going around loops over 10,000 times while no time passes.
+- Blocks and parentheses nest up to 200 deep, and a chain such as `a + b + c` up to 1,000 operators.
 - What's due exactly at `stop at` still happens.
 - A limit or a late bag that nobody is waiting for any more doesn't keep a run going.
 - The report's times include those who gave up, and those who were still waiting, up to the end.

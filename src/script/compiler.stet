@@ -111,7 +111,7 @@ fn Compiler.setting(edit self) {
   name = @unused_name()
   @input.demand("=")
   place = @input.place()
-  Typed { expression, value_type } = @any_expression(:fixed)
+  Typed { expression, value_type, .. } = @any_expression(:fixed)
   var formula = Formula { expression, place }
   end = @input.at
   for override in @overrides.filter(each => each.name.text == name.text) {

@@ -4,7 +4,12 @@ import ./cursor { Cursor }
 import ./lexer { Token }
 import ./source { Mistake }
 
-pub data Typed { expression: Expression, value_type: Type }
+// Working an expression out takes some stack for each operation that's inside another, and in a
+// chain such as 1 + 2 + 3, each is inside the next.
+type Depth = Int where 0 <= it <= 1000
+const too_deep = "this expression is nested too deeply"
+
+pub data Typed { expression: Expression, value_type: Type, depth: Depth = 0 }
 
 // The clock moves in whole milliseconds, so a script that kept or compared a fraction of one would
 // disagree with it. Constants and variables have been rounded already.
@@ -12,7 +17,8 @@ fn rounded_for_clock(take typed: Typed) -> Typed {
   :apply(operation, _) = typed.expression else return typed
   if typed.value_type is not :time | :duration or rounds_operands(operation) { return typed }
 
-  Typed { value_type: typed.value_type, expression: :apply(:round, [take typed.expression]) }
+  typed.expression = :apply(:round, [take typed.expression])
+  typed
 }
 
 // A product or a quotient is only rounded at its end, so that 4h / 7 * 7 is 4h.
@@ -115,7 +121,7 @@ pub data Parser { names: read Names, context: Context }
 
 pub fn Parser.parse(self, edit input: Cursor) -> Typed {
   typed = @parse_above(edit input, 0) catch TooDeep(_) {
-    fail Mistake { place: input.place(), message: "this expression is nested too deeply" }
+    fail Mistake { place: input.place(), message: too_deep }
   }
 
   rounded_for_clock(typed)
@@ -208,11 +214,13 @@ fn Parser.apply(self, operation: Operation, token: Token, take operands: List<Ty
     fail token.mistake("\"{token.text}\" can't take {given}")
   }
 
+  deepest = operands.map(operand => operand.depth).max() else 0
+  depth = Depth.of(deepest + 1) else fail token.mistake(too_deep)
   var expressions = List<Expression>()
   for operand in take operands {
     ready = if rounds_operands(operation) { rounded_for_clock(operand) } else { operand }
     expressions.push(take ready.expression)
   }
 
-  Typed { expression: :apply(operation, expressions), value_type }
+  Typed { expression: :apply(operation, expressions), value_type, depth }
 }
