@@ -84,3 +84,7 @@ test "mistakes in settings" {
   expect complaint("setting n = 1; set n = 2 3") == `expected the end of the line, but found "3"`
   expect complaint("setting n = 1 / 0") == "this divides by zero"
 }
+
+test "a setting can name a line" {
+  expect complaint("line north; line south; setting usual = north; set usual = south") == "accepted"
+}
