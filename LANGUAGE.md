@@ -17,8 +17,8 @@ Parts in [brackets] can be left out.
 | `officer NAME [count N] at TIME { STEPS }` | An officer, or a team named NAME-1, NAME-2 and so on. |
 | `flight NAME at TIME [over DURATION] [bags after DURATION] { GROUPS }` | A flight. Its parties get off at random moments `over` that long. `bags after` counts from the landing, and is drawn for each traveler. |
 | `routine NAME [(NAME: TYPE, …)] { STEPS }` | Steps to share. A routine can only use those that come before it. |
-| `setting NAME = VALUE` | A named value, which can use the settings before it. |
-| `set NAME = VALUE` | Another value for a setting, as in a plan. The last wins, and `--set` comes after every file. |
+| `setting NAME = VALUE` | A named value of any type, which can use the settings before it. |
+| `set NAME = VALUE` | Another value for a setting, as in a plan. It too can only use the settings before that `setting`. The last wins, and `--set` comes after every file. |
 | `stop at TIME` | The end of the run, which is otherwise when the last traveler leaves. |
 
 A group is `120 resident`, for lone travelers, or `15 family of pick(2, 3, 4)`, where each family

@@ -11,7 +11,7 @@ import ./lexer { Token }
 import ./source { Mistake, Place, Source }
 
 // Declarations are compiled in this order, so that it doesn't matter which file each is in.
-type Declaration = set | setting | stop | area | line | desk | routine | traveler | officer | flight
+type Declaration = area | line | set | setting | stop | desk | routine | traveler | officer | flight
 
 const reserved: List<Text> = [
   "and", "at", "by", "claim", "collect", "do", "else", "enter", "except", "false", "if", "leave",
@@ -39,7 +39,15 @@ pub fn compile(sources: [Source]) -> Program {
   for index, source in sources { tokens.append(lexer.tokenize(source.text, index)) }
 
   var compiler = Compiler { input: Cursor { tokens } }
-  for (declaration, at) in find_declarations(tokens).sorted_by(((each, _)) => Int(each)) {
+  declarations = find_declarations(tokens).sorted_by(((each, _)) => Int(each))
+
+  // A setting can name a desk, and a desk can use a setting, so the desks get their names first.
+  for bank, (_, at) in declarations.filter(((each, _)) => each is :desk) {
+    compiler.input.at = at + 1
+    _ = compiler.new_name(:constant(:thing(bank), :desk))
+  }
+
+  for (declaration, at) in declarations {
     compiler.input.at = at
     compiler.declaration(declaration) catch TooDeep(_) {
       fail Mistake { place: compiler.input.place(), message: "these steps are nested too deeply" }
@@ -147,7 +155,7 @@ fn Compiler.line(edit self) {
 
 // desk NAME [count COUNT] serves LINE, ... [capacity COUNT] [automatic]
 fn Compiler.desk(edit self) {
-  name = @new_name(:constant(:thing(@program.banks.size), :desk))
+  name = @input.next()
   count = @optional_count("count", 0)
   @input.demand("serves")
   var lines = List<Size>()

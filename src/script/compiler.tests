@@ -22,6 +22,8 @@ test "mistakes in declarations" {
   expect complaint(`traveler t { } }`) == "this closes nothing"
   expect complaint(`traveler t { } u`) == `expected the end of the line, but found "u"`
   expect complaint(`traveler t { }; traveler t { }`) == `something is already named "t"`
+  expect complaint("line a; desk a serves a") == `something is already named "a"`
+  expect complaint("desk") == "expected a name, but found the end of the file"
   expect complaint(`traveler size { }`) == `"size" is a word of the language`
   expect complaint(`flight F at 06:00 { 3 t }`) == `no kind of traveler is named "t"`
   expect complaint(`flight F at 5m { }`) == "expected a time, but this is a duration"
