@@ -93,3 +93,15 @@ test "a day with nobody in it" {
   expect report_on("")
     == "From 00:00 to 00:00, when the last traveler left.\n0 arrived = 0 left + 0 still in the hall\n"
 }
+
+test "strangers who stayed equally long are all among the longest stays" {
+  script = `traveler t { wait 5m }; traveler u { wait 1m }; flight F at 06:00 { 3 t; 1 u }`
+  expect report_on(script).ends_with(`
+    Longest stays  in the hall  in lines
+      F-1 (t)               5m        0s
+      F-2 (t)               5m        0s
+      F-3 (t)               5m        0s
+      F-4 (u)               1m        0s
+
+    `)
+}
