@@ -1,3 +1,4 @@
+import /src/engine/made_up
 import /src/engine/simulation
 import /src/script/compiler
 import /src/script/source { Source }
@@ -104,4 +105,40 @@ test "strangers who stayed equally long are all among the longest stays" {
       F-4 (u)               1m        0s
 
     `)
+}
+
+// Relatives whose stays were the same share one of these, and nobody else does.
+data Stay { family: Size, length: Int, has_left: Bool }
+
+fn stays_by_name(day: Day) -> Map<Text, Stay> {
+  var stays = Map<Text, Stay>(), family: Size = 0, to_come = 0
+  for entry in day.journal {
+    :arrived(size) = entry.event else continue
+    if to_come == 0 {
+      family = entry.person
+      to_come = size
+    }
+
+    to_come -= 1
+    left = day.census.stays[entry.person].left
+    stays[day.people[entry.person].name] = Stay {
+      family,
+      length: (left else day.end) - entry.time,
+      has_left: left is not none,
+    }
+  }
+
+  stays
+}
+
+test "the longest stays of any day are the five longest, with none twice" (seed: u32) {
+  program = made_up.program(seed)
+  day = simulation.run(program, seed, :everybody)
+  stays = stays_by_name(day)
+  report = text(program, day)
+  (_, some(table)) = report.cut_text("Longest stays") else panic("someone came")
+  shown = table.lines()[1..].map(row => stays[row.words().list()[0]])
+  longest = Set.of(stays.values()).map(stay => stay.length).sorted().reversed()
+  expect shown.map(stay => stay.length) == longest.first_items(5)
+  expect Set.of(shown).size == shown.size
 }
