@@ -50,6 +50,7 @@ LANGUAGE.md gives the language. These are the rest.
 - A limit or a late bag that nobody is waiting for any more doesn't keep a run going.
 - The report's times include those who gave up, and those who were still waiting, up to the end.
   "Waits" counts each try, "Time in lines" adds up a person's tries, and "held" is `wait until TEST`.
+- Of relatives whose stays were the same, only the first is named among the longest stays.
 - Crowds are counted at the end of each instant. The timeline has each period's peaks, and its mean
   number of officers at desks.
 - `compare` takes one seed after another, and goes on from 0 after 4294967295.

@@ -3,6 +3,7 @@ import printf
 import /src/engine/simulation { Day, Person }
 import /src/program { Program }
 import /src/time
+import ./figures
 
 pub const naming = "A traveler's name is a flight and a number, such as BA117-12, and an officer's is as declared, or like early-2 in a team."
 
@@ -34,9 +35,8 @@ fn introduction(program: Program, people: [Person], who: Size) -> Text {
   out
 }
 
-// A family's members are next to each other, in order.
 fn companions(people: [Person], traveler: Size) -> List<Int> {
-  first = traveler - (people[traveler].member - 1)
+  first = figures.first_of_family(people, traveler)
   var others = List<Int>()
   for other in first..people.size {
     if other > first and people[other].member == 1 { break }

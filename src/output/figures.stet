@@ -1,5 +1,5 @@
 // The figures that are worked out from a day.
-import /src/engine/simulation { Day }
+import /src/engine/simulation { Day, Person }
 import /src/program { Program }
 
 // `ninetieth` is the shortest duration that at least 90% of them are within, and `median` the same
@@ -41,6 +41,11 @@ pub fn visits(day: Day) -> List<Visit> {
   }
 
   found
+}
+
+// A family's members are next to each other, in order.
+pub fn first_of_family(people: [Person], traveler: Size) -> Size {
+  traveler - (people[traveler].member - 1)
 }
 
 // Returns the time that officers spent at desks between two moments, all added together.

@@ -98,12 +98,19 @@ fn desks(program: Program, day: Day) -> Text {
   table_text(["Desks", "parties", "open", "% busy"], rows)
 }
 
-// These are the diaries that are most worth reading. A family's members are next to each other,
-// and only the first of those who stayed equally long is shown.
+// These are the diaries that are most worth reading. Of relatives whose stays were the same, only
+// the first is shown.
 fn longest_stays(program: Program, day: Day, take visits: List<Visit>) -> Text {
-  visits.dedup_by(visit => (visit.kind, visit.in_hall))
   visits.sort_by_int(visit => -visit.in_hall)
-  rows = visits.first_items(longest_stays_shown).map(visit => {
+  var shown = List<Visit>(), stays = Set<(Size, Int, Bool)>()
+  for visit in visits {
+    if shown.size == longest_stays_shown { break }
+
+    family = figures.first_of_family(day.people, visit.person)
+    if stays.add((family, visit.in_hall, visit.has_left)) { shown.push(visit) }
+  }
+
+  rows = shown.map(visit => {
     still = if visit.has_left { "" } else { ", still there" }
     label = "{day.people[visit.person].name} ({program.kinds[visit.kind].name}{still})"
     row: Row = [label, time.duration_text(visit.in_hall), time.duration_text(visit.in_lines)]
