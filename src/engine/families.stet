@@ -51,6 +51,9 @@ fn Simulation.regroup(edit self, member: Size, patience: Patience) -> Flow {
 }
 
 fn Simulation.stop_being_away(edit self, member: Size) {
+  // Nobody gives up because someone has come back or has left.
+  claim before Simulation.gather(_, _, outcome) { outcome is :met }
+
   reunion = @people[member].reunion.take() else return
   @reunions[reunion].away -= 1
   if @reunions[reunion].away == 0 and not @reunions[reunion].gathered.is_empty() {
@@ -62,7 +65,8 @@ fn Simulation.stop_being_away(edit self, member: Size) {
 // Makes one party of all who are waiting, where the first of them stands, and returns its leader.
 // Their threads are alike, since a `split` block can't change the variables from outside it.
 fn Simulation.gather(edit self, reunion: Size, outcome: Outcome) -> Size {
-  proved require outcome is not :cut_short
+  // A family's wait is only met once nobody is away.
+  proved require outcome is :timed_out or (outcome is :met and @reunions[reunion].away == 0)
 
   gathered = replace(edit @reunions[reunion].gathered, [])
   area = @people[gathered[0].0].area

@@ -27,6 +27,11 @@ fn Simulation.ask_for_desk(edit self, officer: Size, bank: Size, patience: Patie
 
 // Gives closed desks to the officers who want one, and returns whether any opened.
 fn Simulation.seat_officers(edit self) -> Bool {
+  // An officer only gets a desk if their wait was still going on, and has now been met.
+  claim before Post.open(_, officer, _) {
+    any end_wait(_, _, _, how, _) returned some(wait) { how is :met and officer == wait.leader }
+  }
+
   now = @agenda.now
   var has_opened = false
   for bank in 0..@hall.banks.size {

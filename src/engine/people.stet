@@ -80,9 +80,11 @@ fn draw_delay(formula: Formula?, edit rng: random.Rng) -> Int {
 }
 
 fn Simulation.arrive(edit self, leader: Size) {
-  // The whole party is counted in before it takes a step.
+  // The whole party is counted in, at this time, before it takes a step.
   claim before Simulation.resume(simulation, _) {
-    every member in old @people[leader].party { simulation.census.is_inside(member) }
+    every member in old @people[leader].party {
+      simulation.census.stays.get(member) == Stay { arrived: old @now() }
+    }
   }
 
   for member in @people[leader].party {

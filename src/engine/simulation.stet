@@ -4,7 +4,7 @@ part bags, conditions, families, lines, officers, people, steps, waiting
 import fnv
 import random
 import /src/agenda { Agenda, Due }
-import /src/census { Census }
+import /src/census { Census, Stay }
 import /src/expression { BadValue, Expression, Scene, Type, Value }
 import /src/hall { Hall, Outcome, Topic, has_desks_of }
 import /src/journal { Cause, Entry, Event }
@@ -125,6 +125,9 @@ pub fn run(program: Program, seed: Int, watch: Watch) -> Day uses nothing {
   claim never uses Simulation.give_up except [Simulation.handle_next]
   claim never uses Post.admit except [Simulation.call_party]
 
+  // A desk that has shut stays shut until an officer is given it.
+  claim never uses Post.open except [Simulation.open_automatic_desks, Simulation.seat_officers]
+
   // A party's turn at a desk only ends by a step in its own script.
   claim never uses Post.finish except [Simulation.release_desk]
   claim never uses Simulation.release_desk except [Simulation.perform]
@@ -223,6 +226,8 @@ fn Simulation.handle_next(edit self) {
       prove every other, wait in @waits.pending {
         if other != ticket and wait.deadline is some(at) { @agenda.has(at, :time_out(other)) }
       }
+
+      prove if @waits.pending.get(ticket) is some(wait) { wait.deadline == @agenda.now }
 
       wait = end_wait(edit @waits, edit @hall, ticket, :timed_out, @agenda.now) else return
       @give_up(wait, :timed_out)

@@ -20,11 +20,12 @@ fn Wait.topic(self) -> Topic {
 }
 
 // Nobody waits past their limit, or times out before it. The exception is a family that's
-// regrouping, who all give up when the first one's limit comes.
+// regrouping, who all give up when the first one's limit comes. Only a line can stall.
 spec fn Wait.may_end(self, outcome: Outcome, now: Int) -> Bool {
   is_within_limit = if @deadline is some(at) { now <= at } else { true }
   is_within_limit and match outcome {
-    :met | :stalled => true
+    :met => true
+    :stalled => @cause is :line(_)
     :timed_out => @deadline == now or @cause is :family(_)
     :cut_short => @deadline != now
   }
@@ -110,6 +111,11 @@ fn set_deadline(edit agenda: Agenda<Happening>, ticket: Ticket, at: Int, happeni
 fn Simulation.satisfy(edit self, ticket: Ticket) {
   claim (old @waits.pending).has(ticket) or identical(self, old self)
 
+  // Whoever goes on as if their wait was met has been counted that way.
+  claim before Simulation.resume(_, who) {
+    any end_wait(_, _, _, how, _) returned some(ended) { how is :met and ended.leader == who }
+  }
+
   wait = end_wait(edit @waits, edit @hall, ticket, :met, @agenda.now) else return
   @conclude(wait, :met)
   @resume(wait.leader)
@@ -117,7 +123,9 @@ fn Simulation.satisfy(edit self, ticket: Ticket) {
 
 // Sends a process to its `else` steps, once its wait has ended.
 fn Simulation.give_up(edit self, wait: Wait, outcome: Outcome) {
-  proved require outcome is :timed_out | :stalled
+  // A family only gives up on regrouping when the limit of one of them has come.
+  proved require if outcome is :timed_out { wait.deadline == @now() }
+  proved require outcome is :timed_out or (outcome is :stalled and wait.cause is :line(_))
   claim Simulation.resume.calls.size == 1 and @now() == old @now()
   claim before Simulation.resume(simulation, who) {
     simulation.people[who].thread.step == wait.otherwise
