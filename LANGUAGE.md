@@ -14,7 +14,7 @@ Parts in [brackets] can be left out.
 | `line NAME` | A line. |
 | `desk NAME [count N] serves LINE, … [capacity N] [automatic]` | N desks, each serving `capacity` parties at once (1 by default) from the first of its lines that has anyone. An automatic desk is always open, and any other needs an officer. |
 | `traveler NAME { STEPS }` | A kind of traveler, who leaves the hall after the last step. |
-| `officer NAME [count N] at TIME { STEPS }` | An officer, or a team named NAME-1, NAME-2 and so on. |
+| `officer NAME [count N] at TIME { STEPS }` | An officer, or a team named NAME-1, NAME-2 and so on. A team of one is just NAME. |
 | `flight NAME at TIME [over DURATION] [bags after DURATION] { GROUPS }` | A flight. Its parties get off at random moments `over` that long. `bags after` counts from the landing, and is drawn for each traveler. |
 | `routine NAME [(NAME: TYPE, …)] { STEPS }` | Steps to share. A routine can only use those that come before it. |
 | `setting NAME = VALUE` | A named value of any type, which can use the settings before it. |
@@ -90,7 +90,7 @@ The operators are `+ - * /`, `== != < <= > >=`, `and`, `or` and `not`.
 | `member` | Which of the family or team this is, from 1. For a party, it's the lowest. |
 | `waiting(LINE)`, `crowd(AREA)` | How many people are there. |
 | `staffed(DESK)` | How many of those desks are open, and not closing. |
-| `shortest(LINE, … [except LINE])` | The line with the fewest people. One with no open desk is only chosen if none has one, and the `except` line only if there is no other. |
+| `shortest(LINE, … [except LINE])` | The line with the fewest people. The `except` line is only chosen if there is no other. Of the rest, one with no open desk is only chosen if none of them has one. |
 | `min(a, b)`, `max(a, b)`, `round(n)` | |
 | `chance(30%)` | True that often. |
 | `pick(a, b, …)` | Any one of them. |

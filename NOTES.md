@@ -5,9 +5,17 @@
   together. A desk's capacity and its row in the report count parties. All else counts people.
 - **Who wins when a wait and its timeout end in the same instant?** Here the wait does, so a party
   whose desk comes free just as its patience runs out is served. But deadlines pass one at a time,
-  oldest wait first, so a wait is lost if only a younger one's giving up could have met it.
+  oldest wait first, so a wait is lost if only a younger one's giving up could have met it. In
+  `split { if member == 2 { collect bags within 10m } } regroup within 10m`, a late bag parts the
+  family, and with `member == 1` it doesn't. A `regroup`'s deadline could come last instead.
 - **When does a run end if the hall never empties?** Here it's at `stop at`. Without that, it's when
-  nothing more can happen, or 24 hours after the last arrival. The report says which.
+  nothing more can happen, or 24 hours after the last arrival. The report says which. Waits are
+  only counted to the end, so a plan that strands people can show the shortest times, with a warning.
+  Counting them through those 24 hours would rank it last instead.
+- **Should someone leave a stalled line for one with no open desk?** Here they do, if they ask for
+  `shortest(a, b except a)` and only `a` is staffed. They could stay with `a` instead.
+- **How large can a hall be?** Here there's no limit, so a count with a few zeros too many runs out
+  of memory, where it could be refused.
 
 ## Rules that must always hold
 1. A desk never serves more parties than its capacity.
@@ -27,7 +35,8 @@ LANGUAGE.md gives the language. These are the rest.
 
 - Within an instant, people take their steps, officers get desks, desks call parties, and tests that
   are waited for are tried. Only when none of those can happen does a deadline pass, oldest first.
-- So a desk that closes just as it comes free calls nobody, and `within 0s` gets a desk that's free.
+- So a desk whose officer's `wait` ends just as it comes free calls nobody, and `within 0s` gets a
+  desk that's free. If the officer is waiting for a test, with a limit or not, the desk calls first.
 - Of the steps in one instant, officers come on duty first, and then parties arrive. The rest are
   taken in the order that they were scheduled.
 - Officers who want the same kind of desk get one in the order that they asked.
@@ -54,4 +63,5 @@ LANGUAGE.md gives the language. These are the rest.
 - Crowds are counted at the end of each instant. The timeline has each period's peaks, and its mean
   number of officers at desks.
 - `compare` takes one seed after another, and goes on from 0 after 4294967295.
+- `compare` refuses a `--set` unless the setting is there with every plan.
 - Desk time is only counted until the run ends. To compare the cost of whole shifts, use `stop at`.

@@ -52,8 +52,11 @@ Mean of 20 days                fixed.hall     on_call.hall
 
 If a plan left anyone in the hall, a warning follows, since their waits were cut short.
 
-It exits with 1 for a mistake in a script, 2 for a bad command line, file or name, and 3 if the
-output couldn't be written. A million travelers take about 7 seconds and 650 MB.
+It exits with 1 for a mistake in a script, 2 for a bad command line, file or name, 3 if the output
+couldn't be written, 102 if memory ran out, and 141 if the output's reader went away.
+
+A million travelers take about 7 seconds and 650 MB. It's far slower if thousands are held at once
+by a `wait until` whose test differs for each of them: 2,000 take 0.2 seconds, and 16,000 take 30.
 
 ## What's proved, and what's tested
 
@@ -70,12 +73,14 @@ record into text. They don't show that a run ends, or that it never panics.
 **Waits** (src/waits.stet, src/engine/waiting.stet)
 - Every wait ends exactly once. In each row of the table of waits, those who are done, gave up or
   are unfinished add up to those who began.
-- A desk only serves a party by ending its wait. A timeout that comes after that does nothing.
+- A party is only served, and an officer only gets a desk, by ending their wait. A timeout that comes
+  after that does nothing.
 - Nobody waits past a `within` or a `by`, even at the end of the run. Nobody times out before it,
   except in a `regroup`, where the family gives up together.
 - A line's length is those who have joined it, less those who were called or gave up.
 - Only tested: working out the limit from the script, when a stall or a `regroup` runs out, that a
-  wait is met as soon as it can be and wins a tie, and that nobody is in two waits at once.
+  wait is met as soon as it can be and no sooner, who wins a tie, and that nobody is in two waits at
+  once.
 
 **The head count** (src/census.stet, src/engine/people.stet, src/gauge.stet)
 - Arrivals always equal departures plus those inside, and nobody is counted twice.
@@ -103,5 +108,7 @@ src/engine:
 - audit.tests checks the same diaries for the order of lines and for idle desks, and against the
   figures behind the report. It also checks that reading a diary doesn't change the day.
 - fairness.tests checks that made-up staffing plans all face the same flights, families and bags.
+- rounding.tests checks that a script and the clock agree about made-up times and durations.
 
-test/large.sh compares a million travelers with queueing theory.
+test/large.sh compares a million travelers with queueing theory. test/deep.sh checks that very long
+or deep scripts are run or refused.

@@ -81,3 +81,15 @@ test refusal {
   `split { } regroup within 1m else { retry }` =>
     `"retry" belongs in the "else" of a wait, other than "regroup"`
 }
+
+// NOTES.md asks the owner about this.
+test "if a regroup and a straggler's own wait run out together, the older goes first" {
+  (straggler, expected) = each((1, "goes on in a party of 2"), (2, "goes on alone"))
+  steps = """
+    split \{
+      if member == {straggler} \{ wait until false within 10m }
+    } regroup within 10m
+    """
+
+  expect story(family_of(2, steps), "F-1").has("06:10:00 {expected}")
+}

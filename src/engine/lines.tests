@@ -83,6 +83,12 @@ test "travelers take the shortest line that has an open desk" {
   expect story(script, "G-6")[1] == "06:01:00 joins line b, with 2 ahead"
 }
 
+// NOTES.md asks the owner about this.
+test "the line after except is passed over, even for one with no open desk" {
+  script = lanes + `traveler t { note shortest(a, shut except a) }; flight F at 06:00 { 1 t }`
+  expect story(script, "F-1")[1] == `06:00:00 "shut"`
+}
+
 test "a traveler switches from a line that has stalled" {
   script = lanes + `
     traveler slow { claim a { wait 1h } }

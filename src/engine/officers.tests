@@ -42,6 +42,11 @@ test "a desk that closes just as it comes free calls nobody" {
   expect story(script, "F-2") == ["06:00:00 arrives", "06:00:00 joins line all, with 1 ahead"]
 }
 
+test "a desk that closes because a limit has run out calls once more in that instant" {
+  script = morning + `officer Ana at 06:00 { open booth { wait until waiting(all) == 0 by 06:04 } }`
+  expect story(script, "F-2")[2] == "06:04:00 is called to booth after 4m"
+}
+
 test "a relief officer takes over once the desk has finished" {
   script =
     morning + `officer team count 2 at 06:00 { wait (member - 1) * 1s; open booth { wait 5m } }`

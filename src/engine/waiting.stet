@@ -123,7 +123,7 @@ fn Simulation.satisfy(edit self, ticket: Ticket) {
 
 // Sends a process to its `else` steps, once its wait has ended.
 fn Simulation.give_up(edit self, wait: Wait, outcome: Outcome) {
-  // A family only gives up on regrouping when the limit of one of them has come.
+  // Even at a `regroup`, this is the wait whose own limit has come.
   proved require if outcome is :timed_out { wait.deadline == @now() }
   proved require outcome is :timed_out or (outcome is :stalled and wait.cause is :line(_))
   claim Simulation.resume.calls.size == 1 and @now() == old @now()
