@@ -83,10 +83,52 @@ test "travelers take the shortest line that has an open desk" {
   expect story(script, "G-6")[1] == "06:01:00 joins line b, with 2 ahead"
 }
 
-// NOTES.md asks the owner about this.
-test "the line after except is passed over, even for one with no open desk" {
-  script = lanes + `traveler t { note shortest(a, shut except a) }; flight F at 06:00 { 1 t }`
-  expect story(script, "F-1")[1] == `06:00:00 "shut"`
+// Only a and c have an open desk.
+fn shortest_of(lines: Str) -> Text {
+  script = """
+    line a; line b; line c; line d
+    desk da serves a automatic; desk db serves b; desk dc serves c automatic; desk dd serves d
+    traveler t \{ note shortest({lines}) }
+    flight F at 06:00 \{ 1 t }
+    """
+
+  story(script, "F-1")[1].trim_prefix("06:00:00 ").trim_chars("\"")
+}
+
+test shortest_of {
+  "a, b except a"    => "a"
+  "a, b, c except a" => "c"
+  "b, d except b"    => "d"
+  "b, a except b"    => "a"
+  "b except b"       => "b"
+  "b, d except a"    => "b"
+}
+
+test "a traveler stays with a stalled line if nobody serves the other" {
+  script = `
+    line north; line south; desk north_booth serves north; desk south_booth serves south
+    officer Ana at 06:00 { open north_booth { wait until 07:00 } }
+    traveler slow { claim north { wait 5m } }
+    traveler visitor {
+      let mine = shortest(north, south)
+      claim mine unless stalled 4m { wait 1m } else {
+        mine = shortest(north, south except mine)
+        retry
+      }
+    }
+    flight F at 06:01 { 1 slow; 1 visitor }
+    `
+
+  expect story(script, "F-2") == [
+    "06:01:00 arrives",
+    "06:01:00 joins line north, with 1 ahead",
+    "06:05:00 gives up on line north after 4m, as it has stalled",
+    "06:05:00 joins line north, with 0 ahead",
+    "06:06:00 is called to north_booth after 1m",
+    "06:06:00 spends 1m",
+    "06:07:00 is done at north_booth",
+    "06:07:00 leaves the hall",
+  ]
 }
 
 test "a traveler switches from a line that has stalled" {
