@@ -170,8 +170,24 @@ fn apply(operation: Operation, values: [Value], scene: Scene, edit rng: random.R
 
 fn Scene.live_hall(self) -> read Hall { @hall else panic("only a process can ask about the hall") }
 
+spec fn is_staffed(hall: Hall, line: Value) -> Bool {
+  line is :thing(index) and hall.has_open_desk(index)
+}
+
 // A tie goes to the line that's listed first.
 fn shortest(hall: Hall, lines: [Value], avoided: Value?) -> Value {
+  claim lines.has(result)
+
+  // Nobody is sent to a line with no open desk while a listed line has one.
+  claim if lines.any(line => is_staffed(hall, line)) { is_staffed(hall, result) }
+
+  // The avoided line only beats one that has no open desk, and only if it has one itself.
+  claim every other in lines {
+    if result == avoided and other != result {
+      is_staffed(hall, result) and not is_staffed(hall, other)
+    }
+  }
+
   lines.min_by(line => (line == avoided, hall.prospect(line.as_thing())))
     else panic("a call has an operand")
 }

@@ -124,9 +124,17 @@ pub fn Hall.change_area(edit self, from: Size?, to: Size?, now: Int, people: Int
   if to is some(area) { @areas[area].add(now, people) }
 }
 
+pub spec fn Hall.has_open_desk(self, line: Size) -> Bool {
+  line < @lines.size and any bank in @lines[line].banks {
+    bank < @banks.size and any post in @banks[bank].posts { post.desk.state is :open }
+  }
+}
+
 // Ranks a line as a newcomer would, with the best lowest. Any line with an open desk beats one
 // without, and of two empty lines, the better is the one with a desk standing free.
 pub fn Hall.prospect(self, line: Size) -> (Bool, i128) {
+  claim result.0 == not @has_open_desk(line)
+
   var is_unstaffed = true, free_places: i128 = 0
   for bank in @lines[line].banks {
     for post in @banks[bank].posts {

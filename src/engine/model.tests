@@ -115,9 +115,10 @@ fn Party.splits(self) -> Bool { @style is :split(_) and @size > 1 }
 fn Model.choose(self, choice: Choice, avoided: Side?) -> Side {
   if choice is :line(side) { return side }
 
-  others = Side.all.filter(side => side != avoided)
-  staffed = others.filter(side => @counters_for(side).any(counter => counter.duty is :on(_)))
-  candidates = if staffed.is_empty() { others } else { staffed }
+  staffed = Side.all.filter(side => @counters_for(side).any(counter => counter.duty is :on(_)))
+  eligible = Side.all.filter(side => staffed.is_empty() or staffed.has(side))
+  others = eligible.filter(side => side != avoided)
+  candidates = if others.is_empty() { eligible } else { others }
   lengths = candidates.map(side => {
     people = @waiters.filter(waiter => waiter.line == side).sum(waiter => waiter.group.members.size)
     people - @counters_for(side).sum(counter => counter.room())
