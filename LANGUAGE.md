@@ -90,7 +90,7 @@ The operators are `+ - * /`, `== != < <= > >=`, `and`, `or` and `not`.
 | `member` | Which of the family or team this is, from 1. For a party, it's the lowest. |
 | `waiting(LINE)`, `crowd(AREA)` | How many people are there. |
 | `staffed(DESK)` | How many of those desks are open, and not closing. |
-| `shortest(LINE, … [except LINE])` | The line with the fewest people. The `except` line is only chosen if there is no other. Of the rest, one with no open desk is only chosen if none of them has one. |
+| `shortest(LINE, … [except LINE])` | The line with the fewest people. If any listed line has an open desk, it chooses only among those that do. Of the lines that are left, the `except` line is only chosen if there is no other. |
 | `min(a, b)`, `max(a, b)`, `round(n)` | |
 | `chance(30%)` | True that often. |
 | `pick(a, b, …)` | Any one of them. |

@@ -12,8 +12,6 @@
   nothing more can happen, or 24 hours after the last arrival. The report says which. Waits are
   only counted to the end, so a plan that strands people can show the shortest times, with a warning.
   Counting them through those 24 hours would rank it last instead.
-- **Should someone leave a stalled line for one with no open desk?** Here they do, if they ask for
-  `shortest(a, b except a)` and only `a` is staffed. They could stay with `a` instead.
 - **How large can a hall be?** Here there's no limit, so a count with a few zeros too many runs out
   of memory, where it could be refused.
 
@@ -29,6 +27,7 @@
    `regroup` give up with the first. Nobody gives up while what they wait for can be had.
 9. Every plan faces the same flights, families and bags, unless it changes the flights itself or a
    setting that they use.
+10. `shortest` never picks a line with no open desk while a listed line has one.
 
 ## Other rules
 LANGUAGE.md gives the language. These are the rest.
@@ -46,7 +45,7 @@ LANGUAGE.md gives the language. These are the rest.
 - A stall is timed from joining the line or its last call, whichever is later. Whoever gives up loses
   their place, even if they `retry` the same line.
 - `shortest` counts each free place at a line's desks as one person fewer. A tie goes to the line
-  that's listed first.
+  that's listed first. A desk that's closing isn't open.
 - A family regroups in the area where the first of them waits. Nobody waits for one who has left.
 - Each flight and person draws from a stream of their own, chosen by the seed and their name, and a
   party draws from its first member's.

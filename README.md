@@ -82,6 +82,11 @@ record into text. They don't show that a run ends, or that it never panics.
   wait is met as soon as it can be and no sooner, who wins a tie, and that nobody is in two waits at
   once.
 
+**Choosing a line** (src/expression.stet)
+- `shortest` picks one of the listed lines, and never one with no open desk while another has one.
+  It only picks the `except` line over another if it has an open desk and the other doesn't.
+- Only tested: which desks serve a line, and that the line that's picked has the fewest people.
+
 **The head count** (src/census.stet, src/engine/people.stet, src/gauge.stet)
 - Arrivals always equal departures plus those inside, and nobody is counted twice.
 - A party is counted in whole when it arrives, and out when it leaves. Until then each traveler is

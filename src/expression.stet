@@ -188,8 +188,10 @@ fn shortest(hall: Hall, lines: [Value], avoided: Value?) -> Value {
     }
   }
 
-  lines.min_by(line => (line == avoided, hall.prospect(line.as_thing())))
-    else panic("a call has an operand")
+  lines.min_by(line => {
+    (is_unstaffed, length) = hall.prospect(line.as_thing())
+    (is_unstaffed, line == avoided, length)
+  }) else panic("a call has an operand")
 }
 
 fn divide(dividend: F64, divisor: F64) -> F64 {

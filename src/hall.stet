@@ -130,8 +130,8 @@ pub spec fn Hall.has_open_desk(self, line: Size) -> Bool {
   }
 }
 
-// Ranks a line as a newcomer would, with the best lowest. Any line with an open desk beats one
-// without, and of two empty lines, the better is the one with a desk standing free.
+// Returns whether a line has no open desk, and its length as a newcomer would judge it: of two
+// empty lines, the shorter is the one with a desk standing free.
 pub fn Hall.prospect(self, line: Size) -> (Bool, i128) {
   claim result.0 == not @has_open_desk(line)
 
