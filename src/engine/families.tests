@@ -82,14 +82,17 @@ test refusal {
     `"retry" belongs in the "else" of a wait, other than "regroup"`
 }
 
-// NOTES.md asks the owner about this.
-test "if a regroup and a straggler's own wait run out together, the older goes first" {
-  (straggler, expected) = each((1, "goes on in a party of 2"), (2, "goes on alone"))
-  steps = """
-    split \{
-      if member == {straggler} \{ wait until false within 10m }
-    } regroup within 10m
+test "a late bag doesn't part a family, whoever's it is" {
+  script = """
+    traveler family \{
+      split \{
+        if member == {each(1, 2)} \{ collect bags within 10m }
+      } regroup within 10m else \{ note "goes on without the others" }
+      wait 1m
+    }
+    flight F at 06:00 bags after 30m \{ 1 family of 2 }
     """
 
-  expect story(family_of(2, steps), "F-1").has("06:10:00 {expected}")
+  expect story(script, each("F-1", "F-2")).last_items(3)
+    == ["06:10:00 goes on in a party of 2", "06:10:00 spends 1m", "06:11:00 leaves the hall"]
 }
