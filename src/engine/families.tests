@@ -96,3 +96,42 @@ test "a late bag doesn't part a family, whoever's it is" {
   expect story(script, each("F-1", "F-2")).last_items(3)
     == ["06:10:00 goes on in a party of 2", "06:10:00 spends 1m", "06:11:00 leaves the hall"]
 }
+
+// Each of these takes exactly 10 minutes.
+table Errand | steps: Str {
+  stroll     | `wait 10m`
+  bags       | `collect bags within 10m`
+  line       | `claim unserved by 06:10 { }`
+  stall      | `claim unserved unless stalled 10m { }`
+  door       | `wait until false within 10m`
+  two_waits  | `wait 5m; collect bags within 5m; claim unserved within 0s { }`
+}
+
+type Errands = List<Errand?> where it.size <= 4
+
+test "a family whose members are all back by the limit goes on together" (errands: Errands) {
+  var apart = ""
+  for index, errand in errands {
+    apart.add("if member == {index + 1} \{ {errand?.steps else ""} };")
+  }
+
+  script = """
+    line unserved
+    traveler t \{ split \{ {apart} } regroup within 10m }
+    flight F at 06:00 bags after 30m \{ 1 t of 5 }
+    """
+
+  expect play(script).journal.count(entry => entry.event is :regrouped(5)) == 5
+}
+
+test "of two regroups that run out together, the older goes first" {
+  script = `
+    line all
+    traveler t { split { wait (member - 1) * 1h } regroup by 06:10; claim all { } }
+    flight F at 06:01 { 1 t of 2 }
+    flight G at 06:00 { 1 t of 2 }
+    `
+
+  expect story(script, "G-1").has("06:10:00 joins line all, with 0 ahead")
+  expect story(script, "F-1").has("06:10:00 joins line all, with 1 ahead")
+}

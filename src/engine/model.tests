@@ -216,7 +216,8 @@ fn Model.play_minute(edit self) {
     for booth in 0..@counters.size { @call_from(@counters[booth].booth.side, booth) }
     for booth in 0..@counters.size { @call_from(@counters[booth].booth.backup, booth) }
 
-    fed_up = @waiters.find_where(waiter => @is_fed_up(waiter)) else break
+    in_a_line = @waiters.find_where(waiter => waiter.line is not none and @is_fed_up(waiter))
+    fed_up = in_a_line else @waiters.find_where(waiter => @is_fed_up(waiter)) else break
     if @waiters[fed_up].line is none {
       @leave_together(@waiters[fed_up].group.party)
       continue

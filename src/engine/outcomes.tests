@@ -174,7 +174,10 @@ fn Referee.end(edit self, who: Size, event: Event) {
 fn Referee.judge_giving_up(edit self, who: Size, waiter: Waiter, is_stalled: Bool) {
   expect @now == if is_stalled { @stalls_at(waiter) } else { waiter.deadline }
   expect @is_settled()
-  expect @oldest(figure => @is_due(figure)) == who
+
+  // A regroup only runs out once no other kind of wait is due to.
+  are_others_due = @people.any(figure => @is_due(figure) and not figure.is_regrouping())
+  expect @oldest(figure => @is_due(figure) and figure.is_regrouping() != are_others_due) == who
   @last_deadline = @now
 }
 
