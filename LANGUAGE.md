@@ -69,7 +69,8 @@ claim mine within 30m unless stalled 4m {
 ```
 
 When a `regroup` runs out, all who are waiting go on as one party. Those who come later wait only
-for each other.
+for each other. A member whose own wait runs out in that same instant gives up first, and so may
+still be in time.
 
 ## Values
 

@@ -3,11 +3,6 @@
 ## Open questions
 - **What is a "party"?** The spec doesn't say. Here it's a lone traveler, or a family that's moving
   together. A desk's capacity and its row in the report count parties. All else counts people.
-- **Who wins when a wait and its timeout end in the same instant?** Here the wait does, so a party
-  whose desk comes free just as its patience runs out is served. But deadlines pass one at a time,
-  oldest wait first, so a wait is lost if only a younger one's giving up could have met it. In
-  `split { if member == 2 { collect bags within 10m } } regroup within 10m`, a late bag parts the
-  family, and with `member == 1` it doesn't. A `regroup`'s deadline could come last instead.
 - **When does a run end if the hall never empties?** Here it's at `stop at`. Without that, it's when
   nothing more can happen, or 24 hours after the last arrival. The report says which. Waits are
   only counted to the end, so a plan that strands people can show the shortest times, with a warning.
@@ -33,9 +28,13 @@
 LANGUAGE.md gives the language. These are the rest.
 
 - Within an instant, people take their steps, officers get desks, desks call parties, and tests that
-  are waited for are tried. Only when none of those can happen does a deadline pass, oldest first.
-- So a desk whose officer's `wait` ends just as it comes free calls nobody, and `within 0s` gets a
-  desk that's free. If the officer is waiting for a test, with a limit or not, the desk calls first.
+  are waited for are tried. Only when none of those can happen does a deadline pass.
+- So a wait beats its timeout in a tie: a party whose desk comes free just as its patience runs out
+  is served, and `within 0s` gets a desk that's free.
+- Deadlines pass one at a time, oldest wait first, except that a `regroup`'s only passes when no
+  other kind is due. So a straggler who gives up on a bag just as the `regroup` runs out is in time.
+- A desk whose officer's `wait` ends just as it comes free calls nobody. If the officer is waiting
+  for a test, with a limit or not, the desk calls first.
 - Of the steps in one instant, officers come on duty first, and then parties arrive. The rest are
   taken in the order that they were scheduled.
 - Officers who want the same kind of desk get one in the order that they asked.

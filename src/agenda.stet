@@ -1,7 +1,7 @@
 // The event clock: what is due to happen, and in which order.
 
-// Within an instant, a lower rank comes first.
-pub data Due { time: Int, rank: Int = 0 }
+// Within an instant, a lower stage comes first, and within a stage, a lower rank.
+pub data Due { time: Int, stage: Int = 0, rank: Int = 0 }
 
 type Entry<T> { due: Due, serial: Int, event: T }
 
@@ -18,12 +18,15 @@ pub type Agenda<T> { pub readonly now: Int, entries: Heap<Entry<T>>, next_serial
 
 fn comes_before<T>(a: Entry<T>, b: Entry<T>) -> Bool {
   if a.due.time != b.due.time { return a.due.time < b.due.time }
+  if a.due.stage != b.due.stage { return a.due.stage < b.due.stage }
   if a.due.rank != b.due.rank { return a.due.rank < b.due.rank }
 
   a.serial < b.serial
 }
 
-spec fn Entry.place_in_order(self) -> (Int, Int, Int) { (@due.time, @due.rank, @serial) }
+spec fn Entry.place_in_order(self) -> (Int, Int, Int, Int) {
+  (@due.time, @due.stage, @due.rank, @serial)
+}
 
 pub spec fn Agenda.has(self, time: Int, event: T) -> Bool {
   opaque

@@ -64,9 +64,12 @@ fn Simulation.begin_wait(edit self, leader: Size, cause: Cause, patience: Patien
   wait = Wait { leader, travelers, cause, since: now, deadline, otherwise: patience.otherwise }
   @hall.begin_wait(wait.topic(), travelers, now)
   ticket = @waits.begin(wait)
-  if deadline is some(at) { set_deadline(edit @agenda, ticket, at, :time_out(ticket)) }
+  if deadline is some(at) {
+    set_deadline(edit @agenda, ticket, cause, at, :time_out(ticket))
+  }
+
   if first_check is some(at) {
-    set_deadline(edit @agenda, ticket, at, :check_for_stall(ticket, at - now))
+    set_deadline(edit @agenda, ticket, cause, at, :check_for_stall(ticket, at - now))
   }
 
   ticket
@@ -102,10 +105,18 @@ fn end_wait(
 }
 
 // Deadlines come after everything else in their instant, so that a wait which ends just as its
-// time runs out is a success. The oldest wait's is first, so those who switch lines together keep
-// their order.
-fn set_deadline(edit agenda: Agenda<Happening>, ticket: Ticket, at: Int, happening: Happening) {
-  agenda.add(Due { time: at, rank: 1 + ticket }, happening)
+// time runs out is a success. A regroup's comes last of all, since a straggler who gives up on
+// something else may yet be back in time. Otherwise the oldest wait's is first, so those who switch
+// lines together keep their order.
+fn set_deadline(
+  edit agenda: Agenda<Happening>,
+  ticket: Ticket,
+  cause: Cause,
+  at: Int,
+  happening: Happening,
+) {
+  stage = if cause is :family(_) { 2 } else { 1 }
+  agenda.add(Due { time: at, stage, rank: ticket }, happening)
 }
 
 fn Simulation.satisfy(edit self, ticket: Ticket) {
@@ -160,7 +171,7 @@ fn Simulation.check_for_stall(edit self, ticket: Ticket, tolerance: Int) {
   :line(line) = wait.cause else panic("only a line can stall")
   deadline = @hall.lines[line].moved_at + tolerance
   if deadline > @now() {
-    set_deadline(edit @agenda, ticket, deadline, :check_for_stall(ticket, tolerance))
+    set_deadline(edit @agenda, ticket, wait.cause, deadline, :check_for_stall(ticket, tolerance))
   } else if end_wait(edit @waits, edit @hall, ticket, :stalled, @agenda.now) is some(ended) {
     @give_up(ended, :stalled)
   }
