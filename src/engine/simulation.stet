@@ -98,6 +98,9 @@ type Simulation {
 
   claim is_everyone_in_a_party(@people, @census)
 
+  // Even a run that's refused never makes more travelers than a day may have.
+  claim @people.count(person => person.role is not :officer) <= @travelers <= 2_000_000
+
 // It can't read the real clock or real randomness, so the same arguments always give the same day.
 pub fn run(program: Program, seed: Int, watch: Watch) -> Day uses nothing {
   // At no moment does the record show a desk with more parties than the scripts allow it.

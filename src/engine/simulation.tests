@@ -104,3 +104,22 @@ test "a loop that waits for a drawn time ends at that time" {
 
   expect story(script, "A").last() == "07:31:52 goes off duty"
 }
+
+type Few = Int where 1 <= it <= 4
+type Groups = List<(Few, Few)> where it.size <= 4
+
+test "the flight that takes a day over 2000000 travelers is refused" (
+  groups: Groups,
+  surplus: u64,
+) {
+  room = 2_000_000 - groups.sum(((count, size)) => count * size)
+  too_many = i128(room) + 1 + surplus
+  group = each("{too_many} t", "{too_many} t of 2", "1 t of {too_many}", "pick({too_many}) t")
+  var script = "traveler t \{ }\n"
+  for index, (count, size) in groups {
+    script.add("flight E{index} at 06:00 \{ {count} t of {size} }\n")
+  }
+
+  expect complaint(script + "flight F at 05:00 \{ {group} }; flight G at 07:00 \{ 1 t }")
+    == "F takes the day over its limit of 2000000 travelers"
+}

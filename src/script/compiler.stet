@@ -35,6 +35,11 @@ type Compiler {
 }
 
 pub fn compile(sources: [Source]) -> Program {
+  claim if succeeds {
+    result.banks.sum(bank => bank.count) <= 100_000
+      and result.teams.sum(team => team.count) <= 100_000
+  }
+
   var tokens = List<Token>()
   for index, source in sources { tokens.append(lexer.tokenize(source.text, index)) }
 

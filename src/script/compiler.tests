@@ -90,3 +90,36 @@ test "mistakes in settings" {
 test "a setting can name a line" {
   expect complaint("line north; line south; setting usual = north; set usual = south") == "accepted"
 }
+
+type Surplus = Int where -2 <= it <= 2
+type Counts = List<u8?> where it.size <= 6
+
+test "desks and officers are each refused at the declaration that takes them over 100000" (
+  counts: Counts,
+  surplus: Surplus,
+  large_at: u8,
+) {
+  (keyword, rest, other_kind) = each(
+    ("desk", "serves q", `officer other count 100000 at 06:00 { }`),
+    ("officer", `at 06:00 { }`, "desk other count 100000 serves q"),
+  )
+
+  // A declaration with no count makes one.
+  var all = counts.map(count => count.map(number => Int(number)))
+  all.insert(Int(large_at) % (all.size + 1), 100_000 + surplus - all.sum(count => count else 1))
+  var sources: List<Source> = [Source { name: "others", text: "line q; {other_kind}" }]
+  var total = 0, first_over: Int? = none
+  for index, count in all {
+    total += count else 1
+    if total > 100_000 and first_over is none { first_over = sources.size }
+    words = count.map(number => "count {number}") else ""
+    sources.push(Source { name: "{index}", text: "{keyword} n{index} {words} {rest}" })
+  }
+
+  _ = compile(sources) catch e {
+    expect e.place.source == first_over and e.message.contains(" 100000 {keyword}s")
+    return
+  }
+
+  expect first_over is none
+}
