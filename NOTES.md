@@ -7,8 +7,6 @@
   nothing more can happen, or 24 hours after the last arrival. The report says which. Waits are
   only counted to the end, so a plan that strands people can show the shortest times, with a warning.
   Counting them through those 24 hours would rank it last instead.
-- **How large can a hall be?** Here there's no limit, so a count with a few zeros too many runs out
-  of memory, where it could be refused.
 
 ## Rules that must always hold
 1. A desk never serves more parties than its capacity.
@@ -23,6 +21,7 @@
 9. Every plan faces the same flights, families and bags, unless it changes the flights itself or a
    setting that they use.
 10. `shortest` never picks a line with no open desk while a listed line has one.
+11. A day that's over README.md's limits is refused, in no more memory than a day at the limits.
 
 ## Other rules
 LANGUAGE.md gives the language. These are the rest.
@@ -53,6 +52,8 @@ LANGUAGE.md gives the language. These are the rest.
 - A time that has passed means now. A negative duration or count stops the run as a mistake.
 - So does going around loops over 10,000 times while no time passes.
 - Blocks and parentheses nest up to 200 deep, and a chain such as `a + b + c` up to 1,000 operators.
+- The limits count all who are declared, even those who would come after `stop at`. The mistake is
+  at the name of the first flight, desk or officer that goes over, in the order of the files.
 - What's due exactly at `stop at` still happens.
 - A limit or a late bag that nobody is waiting for any more doesn't keep a run going.
 - The report's times include those who gave up, and those who were still waiting, up to the end.

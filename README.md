@@ -55,6 +55,9 @@ If a plan left anyone in the hall, a warning follows, since their waits were cut
 It exits with 1 for a mistake in a script, 2 for a bad command line, file or name, 3 if the output
 couldn't be written, 102 if memory ran out, and 141 if the output's reader went away.
 
+A day may have at most 2,000,000 travelers, 100,000 officers and 100,000 desks. Each is a total over
+all declarations, and every member of a family counts. More is a mistake in the script.
+
 A million travelers take about 7 seconds and 650 MB. It's far slower if thousands are held at once
 by a `wait until` whose test differs for each of them: 2,000 take 0.2 seconds, and 16,000 take 30.
 
@@ -94,6 +97,10 @@ record into text. They don't show that a run ends, or that it never panics.
 - At every moment, the crowd in the whole hall is those who had arrived and not yet left. A peak is
   the highest level in its period. Means, and the crowds in areas, are only tested.
 
+**The limits** (src/cap.stet, src/script/compiler.stet, src/engine/simulation.stet). No script is
+accepted with more than 100,000 desks or officers, and no run makes more than 2,000,000 travelers,
+even on its way to being refused. That a day at the limits is accepted is only tested.
+
 **The clock** (src/agenda.stet) never runs backward or passes an event. It gives out the event that
 was due first, and loses none. That steps and arrivals are scheduled for the right times is only
 tested.
@@ -116,4 +123,4 @@ src/engine:
 - rounding.tests checks that a script and the clock agree about made-up times and durations.
 
 test/large.sh compares a million travelers with queueing theory. test/deep.sh checks that very long
-or deep scripts are run or refused.
+or deep scripts are run or refused, and test/limits.sh does so for days at and over the limits.

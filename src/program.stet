@@ -43,6 +43,7 @@ pub data Kind { name: Text, entry: Size }
 
 pub data Flight {
   name: Text,
+  place: Place,
   landing: Formula,
   unloading: Formula?,  // how long the parties take to get off
   bags: Formula?,       // how long after the landing a traveler's bags come out

@@ -51,10 +51,9 @@ fn Simulation.book_flight(edit self, index: Size, seed: Int) {
   unloading = draw_delay(flight.unloading, edit rng)
   first_seat = @people.size
   for group in flight.groups {
-    for _ in 0..group.count.draw(edit rng, value => value.as_count(0)) {
-      var size = 1
-      if group.size is some(formula) { size = formula.draw(edit rng, value => value.as_count(1)) }
-
+    for _ in 0..draw_travelers(flight, @travelers, group.count, 0, edit rng) {
+      size = draw_travelers(flight, @travelers, group.size, 1, edit rng)
+      @travelers += size
       leader = @people.size
       for member in 1..=size {
         name = "{flight.name}-{@people.size - first_seat + 1}"
@@ -69,9 +68,21 @@ fn Simulation.book_flight(edit self, index: Size, seed: Int) {
       arrival = landing + @people[leader].rng.between(0, unloading)
       @schedule(arrival, :arrive(leader))
       @last_arrival = max(@last_arrival, arrival)
-      @travelers += size
     }
   }
+}
+
+// Draws a number of parties or a party's size, and refuses it before anyone is made if the day has
+// no room for that many more travelers.
+fn draw_travelers(
+  flight: Flight,
+  so_far: Size,
+  formula: Formula?,
+  least: Size,
+  edit rng: random.Rng,
+) -> Size {
+  Cap.travelers.draw_count(so_far, formula, least, edit rng)
+    else fail Cap.travelers.exceeded(flight.name, flight.place)
 }
 
 // A flight that doesn't mention a delay has none.

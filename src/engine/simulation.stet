@@ -4,12 +4,13 @@ part bags, conditions, families, lines, officers, people, steps, waiting
 import fnv
 import random
 import /src/agenda { Agenda, Due }
+import /src/cap { Cap }
 import /src/census { Census, Stay }
 import /src/expression { BadValue, Expression, Scene, Type, Value }
 import /src/hall { Hall, Outcome, Topic, has_desks_of }
 import /src/journal { Cause, Entry, Event }
 import /src/post { Post }
-import /src/program { Action, DeskId, Formula, Patience, Piece, Program, Team, numbered }
+import /src/program { Action, DeskId, Flight, Formula, Patience, Piece, Program, Team, numbered }
 import /src/script/source { Mistake }
 import /src/time
 import /src/waits { Ticket, Waits }

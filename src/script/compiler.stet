@@ -1,6 +1,8 @@
 // Compiles scripts to a Program, in one pass over each declaration.
 part routines, statements, waiting
 
+import random
+import /src/cap { Cap }
 import /src/expression { Expression, Type }
 import /src/program {
   Action, Bank, Flight, Formula, Group, Instruction, Kind, Limit, Patience, Piece, Program, Team,
@@ -32,7 +34,11 @@ type Compiler {
   routines: List<Routine> = [],
   demands: Demands = Demands {},
   around: Around = Around {},
+  desks: Size = 0,  // how many have been declared so far
+  officers: Size = 0,
 }
+  claim @program.banks.sum(bank => bank.count) == @desks <= Cap.desks.most
+  claim @program.teams.sum(team => team.count) == @officers <= Cap.officers.most
 
 pub fn compile(sources: [Source]) -> Program {
   claim if succeeds {
@@ -161,23 +167,30 @@ fn Compiler.line(edit self) {
 // desk NAME [count COUNT] serves LINE, ... [capacity COUNT] [automatic]
 fn Compiler.desk(edit self) {
   name = @input.next()
-  count = @optional_count("count", 0)
+  count = @how_many(name, :desks, @desks)
   @input.demand("serves")
   var lines = List<Size>()
   while lines.is_empty() or @input.eat(",") {
     lines.push(@formula(:line, :fixed).fixed(value => value.as_thing()))
   }
 
-  capacity = @optional_count("capacity", 1)
+  capacity =
+    @optional_number("capacity").map(number => number.fixed(value => value.as_count(1))) else 1
   is_automatic = @input.eat("automatic")
   @program.banks.push(Bank { name: name.text, count, capacity, lines, is_automatic })
+  @desks += count
 }
 
-// Returns the count after a keyword, or 1 if the keyword isn't there.
-fn Compiler.optional_count(edit self, keyword: Str, least: Size) -> Size {
-  if not @input.eat(keyword) { return 1 }
+// [count COUNT]
+fn Compiler.how_many(edit self, name: Token, cap: Cap, so_far: Size) -> Size {
+  var unused = random.new(0)
+  cap.draw_count(so_far, @optional_number("count"), 0, edit unused)
+    else fail cap.exceeded(name.text, name.place)
+}
 
-  @formula(:number, :fixed).fixed(value => value.as_count(least))
+// Returns the number after a keyword, or none if the keyword isn't there.
+fn Compiler.optional_number(edit self, keyword: Str) -> Formula? {
+  if @input.eat(keyword) { @formula(:number, :fixed) } else { none }
 }
 
 // traveler NAME { STEPS }
@@ -190,11 +203,12 @@ fn Compiler.traveler(edit self) {
 // officer NAME [count COUNT] at TIME { STEPS }
 fn Compiler.officer(edit self) {
   name = @new_name(:officer)
-  count = @optional_count("count", 0)
+  count = @how_many(name, :officers, @officers)
   @input.demand("at")
   start = @formula(:time, :timetable)
   entry = @process(:officer, name.place)
   @program.teams.push(Team { name: name.text, count, start, entry })
+  @officers += count
 }
 
 // flight NAME at TIME [over DURATION] [bags after DURATION] { COUNT KIND [of SIZE] ... }
@@ -209,7 +223,7 @@ fn Compiler.flight(edit self) {
     bags = @formula(:duration, :timetable)
   }
 
-  var flight = Flight { name: name.text, landing, unloading, bags, groups: [] }
+  var flight = Flight { name: name.text, place: name.place, landing, unloading, bags, groups: [] }
   @input.demand("\{")
   while @input.has_line_in_block() {
     flight.groups.push(@group())
