@@ -26,6 +26,14 @@ const files: List<(Text, Text)> = [
       flight F at 06:00 over 5m bags after uniform(1h, 2h) { uniform(5, 15) t of pick(1, 2, 4) }
       `,
   ),
+  (
+    "gate",
+    `
+      setting least = 0s; line q; desk gate serves q automatic
+      traveler t { claim q { wait uniform(least, 5m) } }; flight F at 06:00 { 3 t }
+      `,
+  ),
+  ("hasty", "set least = 0s - 30s"),
   ("families", "flight H at 09:00 \{ 3 t of 3 }"),
   ("empty", ""),
   ("typo", "traveler u \{\n  wait 5\n}"),
@@ -189,6 +197,17 @@ test "compare warns of each plan for just the days on which run does" (first: u1
     }
 
     expect output.contains(warning) == has_warned
+  })
+}
+
+test "compare names the plan and the day on which a mistake stopped it" with scenarios {
+  with_tool(() => {
+    mistake = run_command("run gate hasty --seed 14").stderr
+    expect mistake.starts_with("gate:2:24: a time or a duration can't be negative here")
+    expect run_command("compare gate -p empty -p hasty --seed 12 --days 5") == CommandResult {
+      exit_code: 1,
+      stderr: "{mistake}That was with hasty, on the day with seed 14.\n",
+    }
   })
 }
 
