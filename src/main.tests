@@ -34,6 +34,13 @@ const files: List<(Text, Text)> = [
       `,
   ),
   ("hasty", "set least = 0s - 30s"),
+  ("bad_step", `traveler u { wait pick(1m, 1m, -1m) }; flight G at 07:00 { 1 u }`),
+  (
+    "bad_test",
+    `traveler u { let n = pick(0, 1, 1); wait until 1 / n > 0 }; flight G at 07:00 { 1 u }`,
+  ),
+  ("bad_shift", `officer Ana at 06:00 - pick(0h, 0h, 7h) { }`),
+  ("bad_count", `flight G at 07:00 { pick(1, 1, 2000001) t }`),
   ("families", "flight H at 09:00 \{ 3 t of 3 }"),
   ("empty", ""),
   ("typo", "traveler u \{\n  wait 5\n}"),
@@ -208,6 +215,29 @@ test "compare names the plan and the day on which a mistake stopped it" with sce
       exit_code: 1,
       stderr: "{mistake}That was with hasty, on the day with seed 14.\n",
     }
+  })
+}
+
+test "run stops at the same mistake with the plan and seed that compare names" (
+  any_seed: u32,
+  days: FewDays,
+  is_near_last_seed: Bool,
+) with scenarios {
+  first = if is_near_last_seed { u32.max_value() - any_seed % 3 } else { any_seed }
+  plan = each("bad_step", "bad_test", "bad_shift", "bad_count")
+  with_tool(() => {
+    compared = run_command("compare lucky -p empty -p {plan} -p early --seed {first} --days {days}")
+    for day in 0..days {
+      seed = (Int(first) + day) % (1 << 32)
+      alone = run_command("run lucky {plan} --seed {seed}")
+      if alone.exit_code == 0 { continue }
+
+      stderr = "{alone.stderr}That was with {plan}, on the day with seed {seed}.\n"
+      expect compared == CommandResult { exit_code: 1, stderr }
+      return
+    }
+
+    expect compared.exit_code == 0
   })
 }
 
