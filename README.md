@@ -50,7 +50,8 @@ Mean of 20 days                fixed.hall     on_call.hall
   officer hours at desks             26.0             18.5
 ```
 
-If a plan left anyone in the hall, a warning follows, since their waits were cut short.
+If a plan left anyone in the hall, a warning follows, since their waits were cut short. If a mistake
+stops one of the days, the message names the plan and the seed, so that you can `run` that day.
 
 It exits with 1 for a mistake in a script, 2 for a bad command line, file or name, 3 if the output
 couldn't be written, 102 if memory ran out, and 141 if the output's reader went away.

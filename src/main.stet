@@ -48,8 +48,8 @@ fn read_sources(files: [cli.File], settings: [Text]) -> List<Source> {
 }
 
 // Compiles the sources for `work`, and shows where any mistake is, whenever it's found.
-fn with_program<T: Owned>(sources: [Source], work: fn(Program) -> T fails Mistake) -> T {
-  work(compiler.compile(sources)) catch mistake {
+fn with_program<T: Owned>(sources: [Source], work: fn(Program) -> T fails Mistake | Failure) -> T {
+  work(compiler.compile(sources)) catch Mistake(mistake) {
     fail Failure.bad_script(mistake.describe(sources))
   }
 }
@@ -68,10 +68,16 @@ fn answer(options: Options) -> Text {
 
 fn compare(scripts: [cli.File], request: Compare, options: Options) -> Text {
   trials = request.plans.map(plan => {
-    days = with_program(read_sources(scripts + [plan], options.set), program => {
+    sources = read_sources(scripts + [plan], options.set)
+    days = with_program(sources, program => {
       List.filled_by(request.days, index => {
         seed = comparison.seed_of_day(options.seed, index)
-        comparison.score(program, simulation.run(program, seed, :nobody))
+        day = simulation.run(program, seed, :nobody) catch mistake {
+          occasion = "That was with {plan.text()}, on the day with seed {seed}."
+          fail Failure.bad_script("{mistake.describe(sources)}\n{occasion}")
+        }
+
+        comparison.score(program, day)
       })
     })
 
