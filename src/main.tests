@@ -41,6 +41,18 @@ const files: List<(Text, Text)> = [
   ),
   ("bad_shift", `officer Ana at 06:00 - pick(0h, 0h, 7h) { }`),
   ("bad_count", `flight G at 07:00 { pick(1, 1, 2000001) t }`),
+  (
+    "booths",
+    `
+      line q; desk booth count 2 serves q; stop at 07:00
+      traveler t { claim q { wait 2m } }; flight F at 06:00 { 4 t }
+      `,
+  ),
+  ("one", `officer Ana at 06:00 { open booth { wait until 07:00 } }`),
+  (
+    "team",
+    `setting staff = 1; officer team count staff at 06:00 { open booth { wait until 07:00 } }`,
+  ),
   ("families", "flight H at 09:00 \{ 3 t of 3 }"),
   ("empty", ""),
   ("typo", "traveler u \{\n  wait 5\n}"),
@@ -238,6 +250,23 @@ test "run stops at the same mistake with the plan and seed that compare names" (
     }
 
     expect compared.exit_code == 0
+  })
+}
+
+test "compare applies a --set with the plan that has the setting" with scenarios {
+  with_tool(() => {
+    expect run_command("compare booths -p one -p team --days 2 --set staff=2").stdout == `
+      Mean of 2 days                    one         team
+        mean time in lines               3m           1m
+        90% of people within             6m           2m
+          on the worst day      6m (seed 1)  2m (seed 1)
+        mean time in the hall            5m           3m
+        peak crowd                      4.0          4.0
+        gave up on a line               0.0          0.0
+        still in the hall               0.0          0.0
+        officer hours at desks          1.0          2.0
+
+      `
   })
 }
 
