@@ -1,5 +1,5 @@
 // These tests run the real main on a simulated machine.
-import server/scenarios { CommandResult, run_command, start_command }
+import server/scenarios { CommandResult, run_command, start_command, write_file }
 
 const files: List<(Text, Text)> = [
   ("people", `traveler t { note "hello"; wait uniform(1m, 1h) }`),
@@ -53,6 +53,7 @@ const files: List<(Text, Text)> = [
     "team",
     `setting staff = 1; officer team count staff at 06:00 { open booth { wait until 07:00 } }`,
   ),
+  ("two_staff", "set staff = 2"),
   ("families", "flight H at 09:00 \{ 3 t of 3 }"),
   ("empty", ""),
   ("typo", "traveler u \{\n  wait 5\n}"),
@@ -267,6 +268,61 @@ test "compare applies a --set with the plan that has the setting" with scenarios
         officer hours at desks          1.0          2.0
 
       `
+  })
+}
+
+// A setting that's declared is 0, and --set gives it this value.
+table Knob  | hours: Int {
+  shift     | 1
+  shift_end | 2
+  overlap   | 4
+}
+
+type Plans = List<Set<Knob>> where 1 <= it.size <= 3
+
+// An officer is at a desk for as many hours as the plan's settings add up to.
+fn plan_with(knobs: Set<Knob>) -> Text {
+  settings = knobs.map(knob => "setting {knob} = 0\n").join("")
+  hours = knobs.map(knob => " + {knob} * 1h").join("")
+  "{settings}officer Ana at 06:00 \{ open booth \{ wait 0h{hours} } }"
+}
+
+test "each --set reaches just the plans that have it, and is refused if none does" (
+  plans: Plans,
+  changed: Set<Knob>,
+) with scenarios {
+  with_tool(() => {
+    write_file("hall", "line q; desk booth serves q; stop at 20:00")
+    var command = "compare hall --days 1"
+    for index, knobs in plans {
+      write_file("plan{index}", plan_with(knobs))
+      command.add(" -p plan{index}")
+    }
+
+    for knob in changed { command.add(" --set {knob}={knob.hours}") }
+    result = run_command(command)
+    if changed.keys().first_where(knob => not plans.any(knobs => knobs.has(knob)))
+        is some(unknown) {
+      expect result == run_command("run hall --set {unknown}={unknown.hours}")
+      expect result.exit_code == 1
+    } else {
+      expect result.exit_code == 0
+      expect row_of(result.stdout, "officer hours")[4..] == plans.map(knobs => {
+        "{knobs.intersection(changed).keys().sum(knob => knob.hours)}.0"
+      })
+    }
+  })
+}
+
+test "compare is as strict as run about a set in a file, and a --set's value" with scenarios {
+  with_tool(() => {
+    expect run_command("compare booths two_staff -p team -p one --set staff=1").stderr
+      .starts_with(`two_staff:1:5: no setting is named "staff"`)
+
+    set = each("staff=2m", "staff", "staff=", "=2", "booth=2", "staff=$")
+    refusal = run_command("run booths team --set {set}")
+    expect refusal.exit_code == 1
+    expect run_command("compare booths -p one -p team --set {set}") == refusal
   })
 }
 
