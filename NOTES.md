@@ -62,7 +62,6 @@ LANGUAGE.md gives the language. These are the rest.
 - Crowds are counted at the end of each instant. The timeline has each period's peaks, and its mean
   number of officers at desks.
 - `compare` takes one seed after another, and goes on from 0 after 4294967295.
-- It stops at the first mistake, going through the plans in order. One that's found before any day
-  is run names no plan or seed.
-- `compare` refuses a `--set` unless the setting is there with every plan.
+- It reads every plan's file first. Then it tries the plans in order, and stops at the first mistake.
+  One that's found while compiling a plan names no plan or seed.
 - Desk time is only counted until the run ends. To compare the cost of whole shifts, use `stop at`.

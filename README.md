@@ -50,6 +50,10 @@ Mean of 20 days                fixed.hall     on_call.hall
   officer hours at desks             26.0             18.5
 ```
 
+A `--set` applies with each plan that has the setting, such as `--set long_line=4` here, and the
+other plans run without it. It's refused if no plan has it. A `set` in a file always has to name a
+setting that's there.
+
 If a plan left anyone in the hall, a warning follows, since their waits were cut short. If a mistake
 stops one of the days, the message names the plan and the seed, so that you can `run` that day.
 

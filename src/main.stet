@@ -44,7 +44,11 @@ fn read_sources(files: [cli.File], settings: [Text]) -> List<Source> {
     Source { name: file.text(), text }
   })
 
-  scripts + settings.map(setting => Source { name: "--set", text: "set {setting}" })
+  scripts + setting_sources(settings)
+}
+
+fn setting_sources(settings: [Text]) -> List<Source> {
+  settings.map(setting => Source { name: "--set", text: "set {setting}" })
 }
 
 // Compiles the sources for `work`, and shows where any mistake is, whenever it's found.
@@ -66,25 +70,50 @@ fn answer(options: Options) -> Text {
   }
 }
 
-fn compare(scripts: [cli.File], request: Compare, options: Options) -> Text {
-  trials = request.plans.map(plan => {
-    sources = read_sources(scripts + [plan], options.set)
-    days = with_program(sources, program => {
-      List.filled_by(request.days, index => {
-        seed = comparison.seed_of_day(options.seed, index)
-        day = simulation.run(program, seed, :nobody) catch mistake {
-          occasion = "That was with {plan.text()}, on the day with seed {seed}."
-          fail Failure.bad_script("{mistake.describe(sources)}\n{occasion}")
-        }
+// A plan's sources begin with the scripts that all the plans share.
+type Plan { name: Text, sources: List<Source>, setting_names: List<Text> }
 
-        comparison.score(program, day)
-      })
+fn Plan.read(scripts: [cli.File], file: cli.File) -> Plan {
+  sources = read_sources(scripts + [file], [])
+  setting_names = compiler.setting_names(sources) catch mistake {
+    fail Failure.bad_script(mistake.describe(sources))
+  }
+
+  Plan { name: file.text(), sources, setting_names }
+}
+
+// `setting` is NAME=VALUE.
+fn Plan.has(self, setting: Str) -> Bool {
+  (name, _) = setting.cut('=')
+  @setting_names.has(name.trim())
+}
+
+fn compare(scripts: [cli.File], request: Compare, options: Options) -> Text {
+  plans = request.plans.map(file => Plan.read(scripts, file))
+  trials = plans.map(plan => {
+    // One that no plan has is left in, for the compiler to refuse.
+    settings = options.set.filter(setting => {
+      plan.has(setting) or not plans.any(other => other.has(setting))
     })
 
-    Trial { plan: plan.text(), days }
+    try_plan(plan.name, plan.sources + setting_sources(settings), options.seed, request.days)
   })
 
   comparison.text(trials, options.seed, request.days)
+}
+
+fn try_plan(plan: Str, sources: [Source], first_seed: Seed, days: Days) -> Trial {
+  scores = with_program(sources, program => List.filled_by(days, index => {
+    seed = comparison.seed_of_day(first_seed, index)
+    day = simulation.run(program, seed, :nobody) catch mistake {
+      occasion = "That was with {plan}, on the day with seed {seed}."
+      fail Failure.bad_script("{mistake.describe(sources)}\n{occasion}")
+    }
+
+    comparison.score(program, day)
+  }))
+
+  Trial { plan, days: scores }
 }
 
 fn main() -> u8 {

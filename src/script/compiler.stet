@@ -46,9 +46,7 @@ pub fn compile(sources: [Source]) -> Program {
       and result.teams.sum(team => team.count) <= 100_000
   }
 
-  var tokens = List<Token>()
-  for index, source in sources { tokens.append(lexer.tokenize(source.text, index)) }
-
+  tokens = tokens_of(sources)
   var compiler = Compiler { input: Cursor { tokens } }
   declarations = find_declarations(tokens).sorted_by(((each, _)) => Int(each))
 
@@ -70,6 +68,20 @@ pub fn compile(sources: [Source]) -> Program {
   }
 
   take compiler.program
+}
+
+// Returns the names of the settings without working them out, which may take a `set` to succeed.
+pub fn setting_names(sources: [Source]) -> List<Text> {
+  tokens = tokens_of(sources)
+  find_declarations(tokens)
+    .filter(((each, _)) => each is :setting)
+    .map(((_, at)) => tokens[at + 1].text)
+}
+
+fn tokens_of(sources: [Source]) -> List<Token> {
+  var tokens = List<Token>()
+  for index, source in sources { tokens.append(lexer.tokenize(source.text, index)) }
+  tokens
 }
 
 // Returns each declaration, with the position of its first token.
