@@ -54,6 +54,8 @@ const files: List<(Text, Text)> = [
     `setting staff = 1; officer team count staff at 06:00 { open booth { wait until 07:00 } }`,
   ),
   ("two_staff", "set staff = 2"),
+  ("one_traveler", `line q; traveler t { claim q { wait 1m } }; flight F at 06:00 { 1 t }`),
+  ("long_shift", `desk booth serves q; officer Ana at 06:00 { open booth { wait until 14:00 } }`),
   ("families", "flight H at 09:00 \{ 3 t of 3 }"),
   ("empty", ""),
   ("typo", "traveler u \{\n  wait 5\n}"),
@@ -81,6 +83,21 @@ test "a diary says if the run ended before its traveler left, or came" with scen
     expect lines[4..] == ["06:00:30  is still in the hall when the run ends"]
     expect run_command("diary G-1 flights people early")
       == CommandResult { stdout: "G-1: t, from G\n06:00:30  hasn't come yet when the run ends\n" }
+  })
+}
+
+test "an officer's diary says if the run ended during the shift" with scenarios {
+  with_tool(() => {
+    expect run_command("diary Ana one_traveler long_shift").stdout == `
+      Ana: officer
+      06:00:00  comes on duty
+      06:00:00  asks for a free booth desk
+      06:00:00  opens booth
+      06:00:00  spends 8h
+      06:00:00  calls F-1
+      06:01:00  is still on duty when the run ends
+
+      `
   })
 }
 
