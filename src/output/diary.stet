@@ -20,7 +20,11 @@ pub fn text(program: Program, day: Day, name: Str) -> Text? {
 
   end = time.to_second(day.end)
   if day.census.is_inside(who) { out.add("{end}  is still in the hall when the run ends\n") }
-  if day.journal.all(entry => entry.person != who) {
+  if day.journal.last_where(entry => entry.person == who) is some(last) {
+    if day.people[who].role is :officer and last.event is not :went_off_duty {
+      out.add("{end}  is still on duty when the run ends\n")
+    }
+  } else {
     out.add("{end}  hasn't come yet when the run ends\n")
   }
 
