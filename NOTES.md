@@ -1,12 +1,7 @@
 # Notes
 
 ## Open questions
-- **What is a "party"?** The spec doesn't say. Here it's a lone traveler, or a family that's moving
-  together. A desk's capacity and its row in the report count parties. All else counts people.
-- **When does a run end if the hall never empties?** Here it's at `stop at`. Without that, it's when
-  nothing more can happen, or 24 hours after the last arrival. The report says which. Waits are
-  only counted to the end, so a plan that strands people can show the shortest times, with a warning.
-  Counting them through those 24 hours would rank it last instead.
+None.
 
 ## Rules that must always hold
 1. A desk never serves more parties than its capacity.
@@ -26,6 +21,11 @@
 ## Other rules
 LANGUAGE.md gives the language. These are the rest.
 
+- A party is a lone traveler, or a family that's moving together. A desk's capacity and its row in
+  the report count parties. All else counts people.
+- If the hall never empties, a run ends at `stop at`. Without that, it ends when nothing more can
+  happen, or 24 hours after the last arrival. The report says which. Waits are only counted to the
+  end, so a plan that strands people can show the shortest times, with a warning.
 - Within an instant, people take their steps, officers get desks, desks call parties, and tests that
   are waited for are tried. Only when none of those can happen does a deadline pass.
 - So a wait beats its timeout in a tie: a party whose desk comes free just as its patience runs out
@@ -52,10 +52,10 @@ LANGUAGE.md gives the language. These are the rest.
 - A time that has passed means now. A negative duration or count stops the run as a mistake.
 - So does going around loops over 10,000 times while no time passes.
 - Blocks and parentheses nest up to 200 deep, and a chain such as `a + b + c` up to 1,000 operators.
-- The limits count all who are declared, even those who would come after `stop at`. The mistake is
-  at the name of the first flight, desk or officer that goes over, in the order of the files.
+- A day's limits count all who are declared, even those who would come after `stop at`. The mistake
+  is at the name of the first flight, desk or officer that goes over, in the order of the files.
 - What's due exactly at `stop at` still happens.
-- A limit or a late bag that nobody is waiting for any more doesn't keep a run going.
+- A wait's limit or a late bag that nobody is waiting for any more doesn't keep a run going.
 - The report's times include those who gave up, and those who were still waiting, up to the end.
   "Waits" counts each try, "Time in lines" adds up a person's tries, and "held" is `wait until TEST`.
 - Of relatives whose stays were the same, only the first is named among the longest stays.

@@ -64,14 +64,16 @@ couldn't be written, 102 if memory ran out, and 141 if the output's reader went 
 A day may have at most 2,000,000 travelers, 100,000 officers and 100,000 desks. Each is a total over
 all declarations, and every member of a family counts. More is a mistake in the script.
 
-A million travelers take about 7 seconds and 650 MB. It's far slower if thousands are held at once
-by a `wait until` whose test differs for each of them: 2,000 take 0.2 seconds, and 16,000 take 30.
+A million travelers take about 3 seconds and 520 MB. A day at all three limits, with every officer at
+a desk, takes about 20 seconds and 1.1 GB. It's far slower if thousands are held at once by a
+`wait until` whose test differs for each of them: 2,000 take 0.2 seconds, and 16,000 take 30.
 
 ## What's proved, and what's tested
 
 The proofs hold for any script and seed, at every step of the engine. They're about the record of a
-run, from which the report is made. They stop short of reading the scripts, and of turning that
-record into text. They don't show that a run ends, or that it never panics.
+run, from which the report is made. Apart from the limits, they stop short of reading the scripts,
+and they don't cover turning that record into text. They don't show that a run ends, or that it
+never panics.
 
 **Desks** (src/desk.stet, src/post.stet, and the claims in src/engine/simulation.stet)
 - At no moment does a desk serve more parties than the capacity that it was declared with, or any
@@ -94,7 +96,8 @@ record into text. They don't show that a run ends, or that it never panics.
 **Choosing a line** (src/expression.stet)
 - `shortest` picks one of the listed lines, and never one with no open desk while another has one.
   It only picks the `except` line over another if it has an open desk and the other doesn't.
-- Only tested: which desks serve a line, and that the line that's picked has the fewest people.
+- Only tested: which desks serve a line, that the line that's picked has the fewest people, and that
+  the script's lines are passed on as it lists them.
 
 **The head count** (src/census.stet, src/engine/people.stet, src/gauge.stet)
 - Arrivals always equal departures plus those inside, and nobody is counted twice.
@@ -103,9 +106,10 @@ record into text. They don't show that a run ends, or that it never panics.
 - At every moment, the crowd in the whole hall is those who had arrived and not yet left. A peak is
   the highest level in its period. Means, and the crowds in areas, are only tested.
 
-**The limits** (src/cap.stet, src/script/compiler.stet, src/engine/simulation.stet). No script is
-accepted with more than 100,000 desks or officers, and no run makes more than 2,000,000 travelers,
-even on its way to being refused. That a day at the limits is accepted is only tested.
+**The limits** (src/cap.stet, src/script/compiler.stet, src/engine/simulation.stet)
+- No script is accepted with more than 100,000 desks or 100,000 officers.
+- No run makes more than 2,000,000 travelers, even on its way to being refused.
+- Only tested: that a day at the limits is accepted, and which declaration is blamed.
 
 **The clock** (src/agenda.stet) never runs backward or passes an event. It gives out the event that
 was due first, and loses none. That steps and arrivals are scheduled for the right times is only
