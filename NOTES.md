@@ -1,7 +1,7 @@
 # Notes
 
 ## Open questions
-None.
+- Is a target's share of `100.004%` a mistake, or is it rounded to 100% first? Today it's a mistake.
 
 ## Rules that must always hold
 1. A desk never serves more parties than its capacity.
@@ -17,6 +17,11 @@ None.
    setting that they use.
 10. `shortest` never picks a line with no open desk while a listed line has one.
 11. A day that's over README.md's limits is refused, in no more memory than a day at the limits.
+12. The choice that `search` names cheapest meets every target on enough days, and no choice that
+    does so costs less, even where more officers do worse.
+13. Nobody who's still in the hall when the run ends is in time for a target.
+14. Declaring a target never changes the day, and `run`, `compare` and `search` agree on whether it
+    was met.
 
 ## Other rules
 LANGUAGE.md gives the language. These are the rest.
@@ -64,4 +69,15 @@ LANGUAGE.md gives the language. These are the rest.
 - `compare` takes one seed after another, and goes on from 0 after 4294967295.
 - It reads every plan's file first. Then it tries the plans in order, and stops at the first mistake.
   One that's found while compiling a plan names no plan or seed.
-- Desk time is only counted until the run ends. To compare the cost of whole shifts, use `stop at`.
+- Time at desks and on duty is only counted until the run ends. To compare the cost of whole shifts,
+  use `stop at`.
+- `target` and `in` aren't reserved, so they can still be names. A target can't share its name with
+  another declaration, but can with a variable.
+- A share that's halfway between two hundredths of a percent is rounded up. An error below a
+  trillionth is ignored, so `100% - 90% - 10%` is 0%.
+- A kind or a line that a target lists twice counts once.
+- In `compare`, targets with the same name share a row, and each plan is judged by its own.
+- `search` checks its command line before it reads a file. Then it tries the choices in order, and
+  stops at the first mistake. One in a value names the choice and the seed, which is the first if no
+  day could begin. One in the scripts' wording, names or types names neither.
+- A `--vary` wins over a `set` in a file. Its ends are written in digits, and have to be below 2^63.
