@@ -49,7 +49,10 @@ Mean of 20 days                fixed.hall     on_call.hall
   gave up on a line                  11.5              0.5
   still in the hall                   0.0              0.0
   officer hours at desks             26.0             18.5
+  officer hours on duty              28.0             36.0
 ```
+
+Duty runs from coming on until going off or the run's end, so it includes breaks and all waiting.
 
 A `--set` applies with each plan that has the setting, such as `--set long_line=4` here, and the
 other plans run without it. It's refused if no plan has it. A `set` in a file always has to name a

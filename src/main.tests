@@ -142,6 +142,7 @@ test "compare sets plans side by side" with scenarios {
         gave up on a line               0.0          1.0
         still in the hall               0.0          0.0
         officer hours at desks          0.0          0.1
+        officer hours on duty           0.0          0.1
 
       `
 
@@ -283,6 +284,7 @@ test "compare applies a --set with the plan that has the setting" with scenarios
         gave up on a line               0.0          0.0
         still in the hall               0.0          0.0
         officer hours at desks          1.0          2.0
+        officer hours on duty           1.0          2.0
 
       `
   })

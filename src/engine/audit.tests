@@ -2,6 +2,7 @@
 // nothing but the diaries.
 import /src/hall { Outcome, Tally, Topic }
 import /src/journal { Cause, Entry }
+import /src/output/figures
 import /src/output/report
 import /src/program { DeskId, Program }
 import ./made_up
@@ -194,6 +195,19 @@ test "the diaries of any script keep the rules" (seed: u32) {
   }
 
   audit.check_figures(day)
+}
+
+test "the time on duty is what the officers' diaries add up to" (seed: u32) {
+  day = simulation.run(made_up.program(seed), seed, :everybody)
+  shifts = day.journal.filter(entry => entry.event is :came_on_duty).map(came => {
+    went = day.journal.first_where(entry => {
+      entry.person == came.person and entry.event is :went_off_duty
+    })
+
+    (went?.time else day.end) - came.time
+  })
+
+  expect figures.duty_time(day) == shifts.sum()
 }
 
 test "reading a diary doesn't change the day" (seed: u32, chosen: u8) {

@@ -80,6 +80,7 @@ fn Simulation.go_off_duty(edit self, officer: Size) -> Flow {
     return @close_desk(officer)
   }
 
+  @on_duty.add(@agenda.now, -1)
   @record(officer, :went_off_duty)
   :yield
 }

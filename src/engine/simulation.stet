@@ -7,6 +7,7 @@ import /src/agenda { Agenda, Due }
 import /src/cap { Cap }
 import /src/census { Census, Stay }
 import /src/expression { BadValue, Expression, Scene, Type, Value }
+import /src/gauge { Gauge }
 import /src/hall { Hall, Outcome, Topic, has_desks_of }
 import /src/journal { Cause, Entry, Event }
 import /src/post { Post }
@@ -35,6 +36,7 @@ pub data Day {
   people: List<Person>,
   census: Census,
   hall: Hall,
+  on_duty: Gauge,  // how many officers, whether or not they're at a desk
   journal: List<Entry>,
 }
 
@@ -55,6 +57,7 @@ type Simulation {
   vigils: List<Vigil> = [],
   reunions: List<Reunion> = [],
   census: Census = Census.new(),
+  on_duty: Gauge = Gauge.new(),
   journal: List<Entry> = [],
   travelers: Size = 0,  // how many the flights bring in all
   last_arrival: Int = 0,
@@ -148,8 +151,8 @@ pub fn run(program: Program, seed: Int, watch: Watch) -> Day uses nothing {
   (ending, end) = simulation.run_to_end()
   simulation.tally_unfinished_waits(end)
   simulation.check_head_count()
-  Simulation { people, census, hall, journal, .. } = take simulation
-  Day { start: min(first_event, end), end, ending, people, census, hall, journal }
+  Simulation { people, census, hall, on_duty, journal, .. } = take simulation
+  Day { start: min(first_event, end), end, ending, people, census, hall, on_duty, journal }
 }
 
 fn Simulation.now(self) -> Int { @agenda.now }
@@ -220,6 +223,7 @@ fn Simulation.handle_next(edit self) {
   match @agenda.advance() else panic("an event is due") {
     :arrive(leader) => @arrive(leader)
     :report_for_duty(officer) => {
+      @on_duty.add(@agenda.now, 1)
       @record(officer, :came_on_duty)
       @resume(officer)
     }

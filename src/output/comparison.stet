@@ -3,7 +3,7 @@ import /src/engine/simulation { Day }
 import /src/program { Program }
 import /src/time
 import ./figures { Spread }
-import ./layout { Row, cut_short_warning, ratio, table_text }
+import ./layout { Row, cut_short_warning, mean_hours, ratio, table_text }
 
 // What is kept of each day.
 pub type Score {
@@ -13,6 +13,7 @@ pub type Score {
   gave_up: Int,
   still_inside: Int,
   officer_time: i128,
+  duty_time: i128,
 }
 
 pub data Trial { plan: Text, days: List<Score> }
@@ -29,6 +30,7 @@ pub fn score(program: Program, day: Day) -> Score {
     gave_up: day.hall.lines.sum(line => line.tally.gave_up),
     still_inside: day.census.inside,
     officer_time: figures.officer_time(program, day, day.start, day.end),
+    duty_time: figures.duty_time(day),
   }
 }
 
@@ -46,7 +48,10 @@ pub fn text(trials: [Trial], first_seed: u32, days: Int) -> Text {
     row("gave up on a line", trials, scores => mean(scores, day => day.gave_up)),
     row("still in the hall", trials, scores => mean(scores, day => day.still_inside)),
     row("officer hours at desks", trials, scores => {
-      ratio(scores.sum(day => day.officer_time), i128(scores.size) * time.hour, 1)
+      mean_hours(scores.sum(day => day.officer_time), scores.size)
+    }),
+    row("officer hours on duty", trials, scores => {
+      mean_hours(scores.sum(day => day.duty_time), scores.size)
     }),
   ]
 

@@ -29,9 +29,30 @@ test "every figure of three days that were worked out by hand" {
       gave up on a line                0.0
       still in the hall                0.3
       officer hours at desks           0.2
+      officer hours on duty            0.2
 
     With one booth, the hall didn't empty on 1 of 3 days.
     The times of those who are still there only run to the end.
 
     `
+}
+
+test "duty includes breaks and waiting, and ends with the shift or the run" {
+  (officers, minutes) = each(
+    (`officer A at 06:00 { open booth { wait 10m }; wait 20m; open booth { wait 5m } }`, 35),
+    (`officer A count 2 at 06:00 { open booth { wait 10m } }`, 10 + 20),
+    (`officer A at 06:00 { open booth { wait 1m; leave } }`, 4),  // The desk finishes its party.
+    (`officer A at 06:15 { wait until waiting(all) > 1 }`, 45),
+    (`officer A at 06:50 { wait 1h }; officer B at 07:01 { wait 1h }`, 10),
+    (`officer A at 05:00 { wait 30m }; officer B at 06:00 { }`, 30),
+  )
+
+  script = `
+    line all; desk booth serves all; stop at 07:00
+    traveler t { claim all { wait 4m } }; flight F at 06:00 { 1 t }
+
+    `
+
+  program = compiler.compile([Source { name: "test", text: script + officers }])
+  expect score(program, simulation.run(program, 1, :nobody)).duty_time == minutes * time.minute
 }

@@ -59,6 +59,9 @@ pub fn officer_time(program: Program, day: Day, from: Int, to: Int) -> i128 {
   total
 }
 
+// Returns the time that officers were on duty, all added together.
+pub fn duty_time(day: Day) -> i128 { day.on_duty.total(day.start, day.end) }
+
 test "a spread" {
   expect spread([]) is none
   expect spread([7]) == Spread { mean: 7, median: 7, ninetieth: 7, worst: 7 }

@@ -1,5 +1,6 @@
 // Lays figures out as text.
 import unicode
+import /src/time
 
 pub type Row = List<Text>
 
@@ -19,3 +20,6 @@ pub fn table_text(heading: Row, rows: [Row]) -> Text {
 pub fn ratio(part: i128, whole: i128, places: u8) -> Text {
   if whole == 0 { "-" } else { (F64(part) / F64(whole)).to_fixed(places) }
 }
+
+// Formats a total time as hours a day.
+pub fn mean_hours(total: i128, days: Int) -> Text { ratio(total, i128(days) * time.hour, 1) }
