@@ -20,10 +20,26 @@ Parts in [brackets] can be left out.
 | `setting NAME = VALUE` | A named value of any type, which can use the settings before it. |
 | `set NAME = VALUE` | Another value for a setting, as in a plan. It too can only use the settings before that `setting`. The last wins, and `--set` comes after every file. |
 | `stop at TIME` | The end of the run, which is otherwise when the last traveler leaves. |
+| `target NAME = SHARE [of KIND, …] within DURATION [in LINE, …]` | A promise about time in lines, which the reports check. |
 
 A group is `120 resident`, for lone travelers, or `15 family of pick(2, 3, 4)`, where each family
 draws its size. A family follows its script as one party. Travelers are numbered in the order that
 their flight lists them, from BA117-1.
+
+## Targets
+
+```
+target border = 95% of visitor, family within 45m in north, south
+```
+
+- Without `of` it covers every kind, and without `in` every line.
+- It counts each person of those kinds who arrived. With `in`, it omits those who left the hall
+  without joining one of those lines.
+- A person is in time if their tries at those lines add up to at most DURATION. But anyone still in
+  the hall when the run ends is late, as is anyone who gave up their last try at those lines.
+- It's met if at least SHARE are in time, or nobody counts. SHARE runs from 0% to 100%. It's rounded
+  to a hundredth of a percent, and then compared exactly.
+- SHARE and DURATION can use settings, but not chance.
 
 ## Steps
 

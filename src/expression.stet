@@ -103,6 +103,17 @@ pub fn Value.as_count(self, least: Size) -> Size {
   rounded.to_int(least, 1 << 53) else fail BadValue { message: "this is too large to count" }
 }
 
+// In hundredths of a percent.
+pub type Share = Int where 0 <= it <= 10_000
+
+// Floats are a little off for a share such as 66.665% or 100% - 90% - 10%, and that mustn't decide
+// how it's rounded or whether it's in range. So it's first taken to the nearest trillionth.
+pub fn Value.as_share(self) -> Share {
+  trillionths = (@as_amount() * 1.0e12).round().to_int(0, 1_000_000_000_000)
+    else fail BadValue { message: "a share runs from 0% to 100%" }
+  (trillionths + 50_000_000) / 100_000_000
+}
+
 // Returns the parts that depend on who is asking.
 pub fn Expression.personal_parts(self) -> List<Expression> {
   match self {

@@ -2,7 +2,7 @@
 // so a process can be put aside as just a position in that list and its variables.
 import random
 import ./desk { Capacity }
-import ./expression { BadValue, Expression, Scene, Type, Value }
+import ./expression { BadValue, Expression, Scene, Share, Type, Value }
 import ./script/source { Mistake, Place }
 
 pub data Program {
@@ -13,6 +13,7 @@ pub data Program {
   kinds: List<Kind> = [],
   flights: List<Flight> = [],
   teams: List<Team> = [],
+  targets: List<Target> = [],
   stop: Int? = none,
 }
 
@@ -55,6 +56,10 @@ pub data Group { kind: Size, count: Formula, size: Formula? }
 
 // Officers who follow the same steps.
 pub data Team { name: Text, count: Size, start: Formula, entry: Size }
+
+// A promise that a share of people spend no longer than `within` in lines. If `kinds` or `lines` is
+// none, it covers them all.
+pub data Target { name: Text, share: Share, kinds: List<Size>?, within: Int, lines: List<Size>? }
 
 pub data Instruction { action: Action, place: Place }
 

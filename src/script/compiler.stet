@@ -5,7 +5,8 @@ import random
 import /src/cap { Cap }
 import /src/expression { Expression, Type }
 import /src/program {
-  Action, Bank, Flight, Formula, Group, Instruction, Kind, Limit, Patience, Piece, Program, Team,
+  Action, Bank, Flight, Formula, Group, Instruction, Kind, Limit, Patience, Piece, Program, Target,
+  Team,
 }
 import ./cursor { Cursor }
 import ./formulas { Context, Meaning, Names, Parser, Typed }
@@ -13,7 +14,18 @@ import ./lexer { Token }
 import ./source { Mistake, Place, Source }
 
 // Declarations are compiled in this order, so that it doesn't matter which file each is in.
-type Declaration = area | line | set | setting | stop | desk | routine | traveler | officer | flight
+type Declaration =
+  | area
+  | line
+  | set
+  | setting
+  | stop
+  | desk
+  | routine
+  | traveler
+  | officer
+  | flight
+  | target
 
 const reserved: List<Text> = [
   "and", "at", "by", "claim", "collect", "do", "else", "enter", "except", "false", "if", "leave",
@@ -123,6 +135,7 @@ fn Compiler.declaration(edit self, declaration: Declaration) {
     :traveler => @traveler()
     :officer => @officer()
     :flight => @flight()
+    :target => @target()
   }
 
   @input.end_line()
@@ -181,16 +194,22 @@ fn Compiler.desk(edit self) {
   name = @input.next()
   count = @how_many(name, :desks, @desks)
   @input.demand("serves")
-  var lines = List<Size>()
-  while lines.is_empty() or @input.eat(",") {
-    lines.push(@formula(:line, :fixed).fixed(value => value.as_thing()))
-  }
-
+  lines = @lines()
   capacity =
     @optional_number("capacity").map(number => number.fixed(value => value.as_count(1))) else 1
   is_automatic = @input.eat("automatic")
   @program.banks.push(Bank { name: name.text, count, capacity, lines, is_automatic })
   @desks += count
+}
+
+// LINE, ...
+fn Compiler.lines(edit self) -> List<Size> {
+  var lines = List<Size>()
+  while lines.is_empty() or @input.eat(",") {
+    lines.push(@formula(:line, :fixed).fixed(value => value.as_thing()))
+  }
+
+  lines
 }
 
 // [count COUNT]
@@ -247,11 +266,37 @@ fn Compiler.flight(edit self) {
 
 fn Compiler.group(edit self) -> Group {
   count = @formula(:number, :timetable)
+  kind = @kind()
+  size = if @input.eat("of") { @formula(:number, :timetable) } else { none }
+  Group { kind, count, size }
+}
+
+fn Compiler.kind(edit self) -> Size {
   name = @input.word("a kind of traveler")
   some(:kind(kind)) =
     @names.get(name.text) else fail name.mistake("no kind of traveler is named \"{name.text}\"")
-  size = if @input.eat("of") { @formula(:number, :timetable) } else { none }
-  Group { kind, count, size }
+  kind
+}
+
+// KIND, ...
+fn Compiler.kinds(edit self) -> List<Size> {
+  var kinds: List<Size> = [@kind()]
+  while @input.eat(",") { kinds.push(@kind()) }
+  kinds
+}
+
+// target NAME = SHARE [of KIND, ...] within DURATION [in LINE, ...]
+//
+// Neither `target` nor `in` is reserved, since older scripts may use them as names.
+fn Compiler.target(edit self) {
+  name = @new_name(:target)
+  @input.demand("=")
+  share = @formula(:number, :fixed).fixed(value => value.as_share())
+  kinds = if @input.eat("of") { @kinds() } else { none }
+  @input.demand("within")
+  within = @formula(:duration, :fixed).fixed(value => value.as_milliseconds())
+  lines = if @input.eat("in") { @lines() } else { none }
+  @program.targets.push(Target { name: name.text, share, kinds, within, lines })
 }
 
 fn Compiler.unused_name(edit self) -> Token {

@@ -91,6 +91,69 @@ test "a setting can name a line" {
   expect complaint("line north; line south; setting usual = north; set usual = south") == "accepted"
 }
 
+const small_hall = `line a; line b; traveler t { }; traveler u { }; setting most = 90%; `
+
+fn targets_in(text: Str) -> List<Target> { compile([Source { name: "s", text }]).targets }
+
+test "targets keep their order, and can use what's declared after them" {
+  script = `
+    target strict = most + 5% of u, t within 2 * limit in usual, a
+    target loose = 0 within 0s
+    setting limit = 1m; setting usual = b
+
+    `
+
+  expect targets_in(script + small_hall) == [
+    Target { name: "strict", share: 9500, kinds: [1, 0], within: 120_000, lines: [1, 0] },
+    Target { name: "loose", share: 0, kinds: none, within: 0, lines: none },
+  ]
+}
+
+test "every share in thousandths of a percent is rounded to the nearest hundredth, and a half up" {
+  for thousandths in 0..=100_000 by 5 {
+    share = "{thousandths / 1000}.{(thousandths % 1000).zero_pad(3)}%"
+    expect targets_in("target x = {share} within 1m")[0].share == (thousandths + 5) / 10
+  }
+
+  expect targets_in("target x = 66.6649% within 1m")[0].share == 6666
+  expect targets_in("target x = 2 / 3 within 1m")[0].share == 6667
+  expect targets_in("target x = 100% - 90% - 10% within 1m")[0].share == 0
+}
+
+test "mistakes in targets" {
+  (target, message) = each(
+    ("x = 100.001% within 1m", "a share runs from 0% to 100%"),
+    ("x = -0.001% within 1m", "a share runs from 0% to 100%"),
+    ("x = 95 within 1m", "a share runs from 0% to 100%"),
+    ("x = most within -1s", "a time or a duration can't be negative here"),
+    ("x = most within 06:00", "expected a duration, but this is a time"),
+    ("x = 1m within 1m", "expected a number, but this is a duration"),
+    ("x = pick(0, 1) within 1m", `"pick" can't be used in a value that's fixed before the run`),
+    ("x = 1 within pick(1m)", `"pick" can't be used in a value that's fixed before the run`),
+    ("x = most of t, a within 1m", `no kind of traveler is named "a"`),
+    ("x = most within 1m in a, c", `nothing is named "c"`),
+    ("x = most within 1m in t", `"t" isn't a value`),
+    ("x = most in a", `expected "within", but found "in"`),
+    ("x = x within 1m", `"x" isn't a value`),
+    ("a = most within 1m", `something is already named "a"`),
+    ("x = 1 within 1m; target x = 1 within 2m", `something is already named "x"`),
+    ("within = 1 within 1m", `"within" is a word of the language`),
+  )
+
+  expect complaint("{small_hall}target {target}") == message
+}
+
+test "the words of a target can still be names" {
+  expect complaint(
+    each(
+      `line in; setting target = 1m; target x = 1 within target in in`,
+      `setting in = 1m; line target; target x = 1 within in in target`,
+      `traveler target { let in = 1; in = 2 }; target in = 1 of target within 1m`,
+      `routine in(target: number) { target = 2 }; target target = 1 within 1m`,
+    )
+  ) == "accepted"
+}
+
 type Surplus = Int where -2 <= it <= 2
 type Counts = List<u8?> where it.size <= 6
 

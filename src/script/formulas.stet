@@ -34,6 +34,7 @@ pub type Meaning =
   | routine(Size)
   | flight
   | officer
+  | target
 
 pub type Names = Map<Text, Meaning>
 
@@ -183,7 +184,7 @@ fn Parser.parse_named(self, edit input: Cursor) -> Typed {
   match @names.get(name.text) else fail name.mistake("nothing is named \"{name.text}\"") {
     :constant(value, value_type) => Typed { expression: :constant(value), value_type }
     :variable(slot, value_type) => Typed { expression: :variable(slot), value_type }
-    :kind(_) | :routine(_) | :flight | :officer =>
+    :kind(_) | :routine(_) | :flight | :officer | :target =>
       fail name.mistake("\"{name.text}\" isn't a value")
   }
 }
