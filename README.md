@@ -34,7 +34,8 @@ flight BA117 at 06:10 over 10m bags after uniform(15m, 40m) { 30 family of pick(
     ../tmp/customs compare terminal.hall morning.hall --plan fixed.hall --plan on_call.hall
 
 - `run` reports waiting times, how busy each desk was, crowding by place and over time, and the
-  names of those who stayed longest.
+  names of those who stayed longest. If the scripts declare [targets](LANGUAGE.md#targets), it begins
+  with whether each was met. Their percentages are rounded down.
 - `diary` prints all that happened to one traveler or officer. It says so if they're still in the
   hall, or still on duty, when the run ends.
 - `compare` runs each plan on the same 20 days (or `--days N`), and sets them side by side:

@@ -7,7 +7,8 @@ pub type Person {
   pub readonly name: Text,
   pub readonly role: Role,
   pub readonly time_in_lines: Int = 0,
-  pub readonly member: Size,  // which of the family this is, from 1
+  pub readonly line_times: List<LineTime> = [],  // only kept if there are targets
+  pub readonly member: Size,                     // which of the family this is, from 1
   rng: random.Rng,
   bags_at: Int = 0,
   is_watched: Bool = false,

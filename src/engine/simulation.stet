@@ -10,6 +10,7 @@ import /src/expression { BadValue, Expression, Scene, Type, Value }
 import /src/gauge { Gauge }
 import /src/hall { Hall, Outcome, Topic, has_desks_of }
 import /src/journal { Cause, Entry, Event }
+import /src/line_times { LineTime, add_try }
 import /src/post { Post }
 import /src/program { Action, DeskId, Flight, Formula, Patience, Piece, Program, Team, numbered }
 import /src/script/source { Mistake }

@@ -151,7 +151,7 @@ fn Simulation.give_up(edit self, wait: Wait, outcome: Outcome) {
 // Writes in the diaries how a wait has just ended.
 fn Simulation.conclude(edit self, wait: Wait, outcome: Outcome) {
   waited = @now() - wait.since
-  @add_time_in_line(wait, @now())
+  @add_time_in_line(wait, outcome, @now())
   @record(
     wait.leader,
     if outcome is :met {
@@ -177,11 +177,17 @@ fn Simulation.check_for_stall(edit self, ticket: Ticket, tolerance: Int) {
   }
 }
 
-fn Simulation.add_time_in_line(edit self, wait: Wait, ended_at: Int) {
-  if wait.cause is not :line(_) { return }
+fn Simulation.add_time_in_line(edit self, wait: Wait, outcome: Outcome, ended_at: Int) {
+  :line(line) = wait.cause else return
+  spent = LineTime {
+    line,
+    waited: ended_at - wait.since,
+    gave_up: outcome is :timed_out | :stalled,
+  }
 
   for member in copy @people[wait.leader].party {
-    @people[member].time_in_lines += ended_at - wait.since
+    @people[member].time_in_lines += spent.waited
+    if not @program.targets.is_empty() { add_try(edit @people[member].line_times, spent) }
   }
 }
 
@@ -201,7 +207,7 @@ fn Simulation.tally_unfinished_waits(edit self, end: Int) {
     invariant every other, _ in @waits.pending { tickets[at..].has(other) }
 
     wait = end_wait(edit @waits, edit @hall, ticket, :cut_short, end) else panic("it's going on")
-    @add_time_in_line(wait, end)
+    @add_time_in_line(wait, :cut_short, end)
   }
 }
 

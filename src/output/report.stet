@@ -6,6 +6,7 @@ import /src/time
 import ./crowding
 import ./figures { Visit }
 import ./layout { Row, cut_short_warning, ratio, table_text }
+import ./targets
 
 const longest_stays_shown = 5
 const spread_heading: Row = ["mean", "median", "90%", "worst"]
@@ -14,6 +15,7 @@ pub fn text(program: Program, day: Day) -> Text {
   visits = figures.visits(day)
   sections = [
     summary(day),
+    target_table(program, day),
     by_kind("Time in the hall", program, visits, visit => visit.in_hall),
     by_kind("Time in lines", program, visits, visit => visit.in_lines),
     waits(program, day),
@@ -41,6 +43,25 @@ fn summary(day: Day) -> Text {
   if census.inside > 0 { out.add(cut_short_warning) }
 
   out + "\n"
+}
+
+fn target_table(program: Program, day: Day) -> Text {
+  rows = program.targets.map(target => {
+    attained = targets.attainment(target, day)
+    percent = percent_rounded_down(attained.in_time, attained.people)
+    met = if attained.meets(target) { "yes" } else { "no" }
+    row: Row = [target.name, "{attained.people}", "{attained.in_time}", percent, met]
+    row
+  })
+
+  table_text(["Targets", "people", "in time", "% in time", "met"], rows)
+}
+
+fn percent_rounded_down(part: Int, whole: Int) -> Text {
+  if whole == 0 { return "-" }
+
+  tenths = 1000 * part / whole
+  "{tenths / 10}.{tenths % 10}"
 }
 
 fn spread_cells(take durations: List<Int>) -> Row {

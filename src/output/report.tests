@@ -90,6 +90,67 @@ test "a desk is as busy as the share of its places that are taken" {
   expect report_on(script).contains("\n  gate        1   10m      25\n")
 }
 
+test "targets come after the summary, and their shares are compared exactly" {
+  script = `
+    line q
+    line red
+    desk booth serves q automatic
+    desk channel serves red automatic
+    traveler resident { claim q { wait 2m } }
+    traveler family { claim q { wait 2m }; claim red { wait 3m } }
+    flight F at 06:00 { 2 resident; 2 family of 2 }
+    target strict = 66.67% within 4m
+    target looser = 66.66% within 4m
+    target passports = 100% of family within 6m in q
+    target customs = 75% of resident, family within 0s in red
+    target unused = 100% of resident within 0s in red
+    `
+
+  expect report_on(script).starts_with(`
+    From 06:00 to 06:12, when the last traveler left.
+    6 arrived = 6 left + 0 still in the hall
+
+    Targets      people  in time  % in time  met
+      strict          6        4       66.6   no
+      looser          6        4       66.6  yes
+      passports       4        4      100.0  yes
+      customs         4        2       50.0   no
+      unused          0        0          -  yes
+
+    Time in the hall
+    `)
+}
+
+test "those who gave up or are still in the hall are late" {
+  script = `
+    line gates
+    line q
+    desk gate serves gates
+    desk booth serves q automatic
+    traveler patient { claim gates within 1m { wait 1m } else { claim q { wait 1m } } }
+    traveler hasty { claim gates within 1m { wait 1m } }
+    traveler slow { wait 1h; claim q { wait 1m } }
+    flight F at 06:00 { 1 patient; 1 hasty; 1 slow }
+    stop at 06:05
+    target anywhere = 50% within 30m
+    target booths = 50% within 0s in q
+    target egates = 1% within 30m in gates
+    `
+
+  expect report_on(script).starts_with(`
+    From 06:00 to 06:05, when the scripts say to stop.
+    3 arrived = 2 left + 1 still in the hall
+    The times of those who are still there only run to the end.
+
+    Targets     people  in time  % in time  met
+      anywhere       3        1       33.3   no
+      booths         2        1       50.0  yes
+      egates         3        0        0.0   no
+
+    Time in the hall
+    `)
+}
+
 test "a day with nobody in it" {
   expect report_on("")
     == "From 00:00 to 00:00, when the last traveler left.\n0 arrived = 0 left + 0 still in the hall\n"
