@@ -54,6 +54,7 @@ Mean of 20 days                fixed.hall     on_call.hall
 ```
 
 Duty runs from coming on until going off or the run's end, so it includes breaks and all waiting.
+Each target adds a row, `days that met NAME`, with `-` for a plan that lacks it.
 
 A `--set` applies with each plan that has the setting, such as `--set long_line=4` here, and the
 other plans run without it. It's refused if no plan has it. A `set` in a file always has to name a

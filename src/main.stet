@@ -103,17 +103,19 @@ fn compare(scripts: [cli.File], request: Compare, options: Options) -> Text {
 }
 
 fn try_plan(plan: Str, sources: [Source], first_seed: Seed, days: Days) -> Trial {
-  scores = with_program(sources, program => List.filled_by(days, index => {
-    seed = comparison.seed_of_day(first_seed, index)
-    day = simulation.run(program, seed, :nobody) catch mistake {
-      occasion = "That was with {plan}, on the day with seed {seed}."
-      fail Failure.bad_script("{mistake.describe(sources)}\n{occasion}")
-    }
+  with_program(sources, program => {
+    scores = List.filled_by(days, index => {
+      seed = comparison.seed_of_day(first_seed, index)
+      day = simulation.run(program, seed, :nobody) catch mistake {
+        occasion = "That was with {plan}, on the day with seed {seed}."
+        fail Failure.bad_script("{mistake.describe(sources)}\n{occasion}")
+      }
 
-    comparison.score(program, day)
-  }))
+      comparison.score(program, day)
+    })
 
-  Trial { plan, days: scores }
+    Trial { plan, targets: program.targets.map(target => target.name), days: scores }
+  })
 }
 
 fn main() -> u8 {

@@ -345,6 +345,70 @@ test "compare is as strict as run about a set in a file, and a --set's value" wi
   })
 }
 
+test "compare counts the days that met each target" with scenarios {
+  with_tool(() => {
+    write_file(
+      "hall.hall",
+      `
+        line q
+        desk booth count 2 serves q
+        setting target = 6m
+        traveler t { claim q { wait 1m } }
+        flight F at 06:00 { 100 t }
+        stop at 09:00
+        target seven = 7% within target
+        target most = 90% within 1h
+        `,
+    )
+
+    write_file(
+      "one.hall",
+      `
+        officer Ana at 06:00 {
+          open booth { wait until 08:00 }
+          wait 30m
+        }
+        `,
+    )
+
+    write_file(
+      "two.hall",
+      `
+        officer team count 3 at 06:00 { open booth { wait until 10:00 } }
+        officer Ben at 09:30 { wait 1h }
+        target everyone = 100% within 49m
+        `,
+    )
+
+    expect run_command("compare hall.hall -p one.hall -p two.hall --days 3").stdout == `
+      Mean of 3 days                  one.hall      two.hall
+        mean time in lines              49m30s        24m30s
+        90% of people within             1h29m           44m
+          on the worst day      1h29m (seed 1)  44m (seed 1)
+        mean time in the hall           50m30s        25m30s
+        peak crowd                       100.0         100.0
+        gave up on a line                  0.0           0.0
+        still in the hall                  0.0           0.0
+        officer hours at desks             2.0           6.0
+        officer hours on duty              2.5           9.0
+        days that met seven                  3             3
+        days that met most                   0             3
+        days that met everyone               -             3
+
+      `
+  })
+}
+
+test "compare matches targets by name, in order of first appearance" with scenarios {
+  with_tool(() => {
+    write_file("first", "target z = 1 within 6m; target y = 1 within 5m")
+    write_file("second", "target x = 1 within 6m; target y = 1 within 6m; target z = 1 within 0s")
+    rows = run_command("compare booths one -p empty -p first -p second --days 2").stdout.lines()
+    expect rows[10..].map(row => row.words().list().join(" "))
+      == ["days that met z - 2 0", "days that met y - 0 2", "days that met x - - 2"]
+  })
+}
+
 const examples = embed "../examples/"
 
 test "the examples run, with either plan, and empty the hall" with scenarios {

@@ -4,6 +4,7 @@ import /src/program { Program }
 import /src/time
 import ./figures { Spread }
 import ./layout { Row, cut_short_warning, mean_hours, ratio, table_text }
+import ./targets
 
 // What is kept of each day.
 pub type Score {
@@ -14,9 +15,10 @@ pub type Score {
   still_inside: Int,
   officer_time: i128,
   duty_time: i128,
+  met: List<Bool>,  // for each of the plan's targets
 }
 
-pub data Trial { plan: Text, days: List<Score> }
+pub data Trial { plan: Text, targets: List<Text>, days: List<Score> }
 
 // The seeds go on from 0 after the last, so that each is one that the command line accepts.
 pub fn seed_of_day(first_seed: u32, index: Int) -> u32 { first_seed +% u32.wrap(index) }
@@ -31,6 +33,7 @@ pub fn score(program: Program, day: Day) -> Score {
     still_inside: day.census.inside,
     officer_time: figures.officer_time(program, day, day.start, day.end),
     duty_time: figures.duty_time(day),
+    met: program.targets.map(target => targets.is_met(target, day)),
   }
 }
 
@@ -53,10 +56,20 @@ pub fn text(trials: [Trial], first_seed: u32, days: Int) -> Text {
     row("officer hours on duty", trials, scores => {
       mean_hours(scores.sum(day => day.duty_time), scores.size)
     }),
-  ]
+  ] + target_rows(trials)
 
   heading = ["Mean of {days.with_noun("day", "days")}"] + trials.map(trial => trial.plan)
   "{(table_text(heading, rows) + warning(trials)).trim_end()}\n"
+}
+
+fn target_rows(trials: [Trial]) -> List<Row> {
+  names = Set.of(trials.flat_map(trial => trial.targets))
+  names.map(name => ["days that met {name}"] + trials.map(trial => days_that_met(trial, name)))
+}
+
+fn days_that_met(trial: Trial, target: Text) -> Text {
+  index = trial.targets.find(target) else return "-"
+  "{trial.days.count(day => day.met[index])}"
 }
 
 // A plan that strands people can have the shortest times of all, as its runs end sooner.

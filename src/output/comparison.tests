@@ -19,7 +19,7 @@ fn score_with(travelers: Int) -> Score {
 // The desk shuts after 9m, 12m and 9m.
 test "every figure of three days that were worked out by hand" {
   days = [score_with(2), score_with(4), score_with(1)]
-  expect text([Trial { plan: "one booth", days }], 5, 3) == `
+  expect text([Trial { plan: "one booth", targets: [], days }], 5, 3) == `
     Mean of 3 days               one booth
       mean time in lines             4m10s
       90% of people within          11m20s
