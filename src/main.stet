@@ -2,6 +2,7 @@
 import cli
 import io
 import system
+import ./choices
 import ./engine/simulation
 import ./output/comparison { Trial }
 import ./output/diary
@@ -83,10 +84,7 @@ fn Plan.read(scripts: [cli.File], file: cli.File) -> Plan {
 }
 
 // `setting` is NAME=VALUE.
-fn Plan.has(self, setting: Str) -> Bool {
-  (name, _) = setting.cut('=')
-  @setting_names.has(name.trim())
-}
+fn Plan.has(self, setting: Str) -> Bool { @setting_names.has(choices.setting_name(setting)) }
 
 fn compare(scripts: [cli.File], request: Compare, options: Options) -> Text {
   plans = request.plans.map(file => Plan.read(scripts, file))
