@@ -2,11 +2,12 @@
 import cli
 import io
 import system
-import ./choices
-import ./engine/simulation
+import ./choices { Choice }
+import ./engine/simulation { Day }
 import ./output/comparison { Trial }
 import ./output/diary
 import ./output/report
+import ./output/search { Candidate }
 import ./program { Program }
 import ./script/compiler
 import ./script/source { Mistake, Source }
@@ -22,18 +23,27 @@ type Command =
   | run(scripts: Scripts)               // report one day's waiting times and crowding
   | diary(who: Text, scripts: Scripts)  // print all that happens to one person, such as BA117-12
   | compare(scripts: Scripts, Compare)  // try staffing plans on the same travelers, over many days
+  | search(scripts: Scripts, Search)    // find the cheapest settings that meet the scripts' targets
 
 data Compare {
   plans: Scripts,   // a script to add to the others. Give this once for each plan
   days: Days = 20,  // how many days to try, with one seed after another
 }
 
+data Search {
+  vary: Ranges,     // a setting, and the whole numbers to try. Give this once for each setting
+  days: Days = 20,  // how many days to try, with one seed after another
+  meet: Days?,      // on how many of them every target has to be met, if not all
+} where (meet else days) <= days, "--meet can't be more than the number of days"
+
 type Days = u32 where it >= 1
+type Ranges = List<Text> where it.size > 0
 type Scripts = List<cli.File> where it.size > 0
 type Seed = u32
 
 Options is cli.Cli { command as "COMMAND", set as "--set NAME=VALUE" }
 Compare is cli.Cli { plans as "-p --plan FILE" }
+Search is cli.Cli { vary as "--vary NAME=LOW..HIGH" }
 
 // Each case holds the message for the user.
 type Failure = bad_script(Text) | bad_request(Text)
@@ -45,11 +55,11 @@ fn read_sources(files: [cli.File], settings: [Text]) -> List<Source> {
     Source { name: file.text(), text }
   })
 
-  scripts + setting_sources(settings)
+  scripts + setting_sources("--set", settings)
 }
 
-fn setting_sources(settings: [Text]) -> List<Source> {
-  settings.map(setting => Source { name: "--set", text: "set {setting}" })
+fn setting_sources(option: Str, settings: [Text]) -> List<Source> {
+  settings.map(setting => Source { name: option, text: "set {setting}" })
 }
 
 // Compiles the sources for `work`, and shows where any mistake is, whenever it's found.
@@ -68,6 +78,7 @@ fn answer(options: Options) -> Text {
       diary.text(program, simulation.run(program, options.seed, :person(who)), who)
     }) else fail Failure.bad_request("nobody is named \"{who}\". {diary.naming}")
     :compare(scripts, request) => compare(scripts, request, options)
+    :search(scripts, request) => search_choices(scripts, request, options)
   }
 }
 
@@ -94,7 +105,8 @@ fn compare(scripts: [cli.File], request: Compare, options: Options) -> Text {
       plan.has(setting) or not plans.any(other => other.has(setting))
     })
 
-    try_plan(plan.name, plan.sources + setting_sources(settings), options.seed, request.days)
+    sources = plan.sources + setting_sources("--set", settings)
+    try_plan(plan.name, sources, options.seed, request.days)
   })
 
   comparison.text(trials, options.seed, request.days)
@@ -104,16 +116,50 @@ fn try_plan(plan: Str, sources: [Source], first_seed: Seed, days: Days) -> Trial
   with_program(sources, program => {
     scores = List.filled_by(days, index => {
       seed = comparison.seed_of_day(first_seed, index)
-      day = simulation.run(program, seed, :nobody) catch mistake {
-        occasion = "That was with {plan}, on the day with seed {seed}."
-        fail Failure.bad_script("{mistake.describe(sources)}\n{occasion}")
-      }
-
-      comparison.score(program, day)
+      comparison.score(program, run_day(program, sources, plan, seed))
     })
 
     Trial { plan, targets: program.targets.map(target => target.name), days: scores }
   })
+}
+
+// Runs one of many days, so a mistake has to say which. `label` names the plan or the choice.
+fn run_day(program: Program, sources: [Source], label: Str, seed: Seed) -> Day {
+  simulation.run(program, seed, :nobody) catch mistake {
+    occasion = "That was with {label}, on the day with seed {seed}."
+    fail Failure.bad_script("{mistake.describe(sources)}\n{occasion}")
+  }
+}
+
+fn search_choices(scripts: [cli.File], request: Search, options: Options) -> Text {
+  all = choices.list(request.vary, options.set) catch e { fail Failure.bad_request(e.message) }
+  sources = read_sources(scripts, options.set)
+  candidates = all.map(choice => try_choice(choice, sources, options.seed, request.days))
+  search.text(candidates, request.days, request.meet else request.days)
+}
+
+fn try_choice(choice: Choice, common: [Source], first_seed: Seed, days: Days) -> Candidate {
+  sources = common + setting_sources("--vary", choice.settings)
+  with_program(sources, program => {
+    check_searchable(program)
+    var candidate = Candidate { label: choice.label() }
+    for index in 0..days {
+      seed = comparison.seed_of_day(first_seed, index)
+      candidate.add_day(program, run_day(program, sources, choice.label(), seed))
+    }
+
+    candidate
+  })
+}
+
+// Without a time to stop, a choice that ended the run early would be charged for less duty.
+fn check_searchable(program: Program) {
+  var missing = List<Str>()
+  if program.targets.is_empty() { missing.push(`"target"`) }
+  if program.stop is none { missing.push(`"stop at"`) }
+  if not missing.is_empty() {
+    fail Failure.bad_script("customs: can't search scripts that have no {missing.join(" and no ")}")
+  }
 }
 
 fn main() -> u8 {

@@ -57,6 +57,42 @@ const files: List<(Text, Text)> = [
   ("one_traveler", `line q; traveler t { claim q { wait 1m } }; flight F at 06:00 { 1 t }`),
   ("long_shift", `desk booth serves q; officer Ana at 06:00 { open booth { wait until 14:00 } }`),
   ("families", "flight H at 09:00 \{ 3 t of 3 }"),
+  (
+    "shifts",
+    `
+      line q
+      desk booth count 4 serves q
+      setting early = 1
+      setting late = 1
+      setting promise = 5m
+      traveler t { claim q { wait 2m } }
+      flight F at 06:40 { 6 t }
+      officer a count early at 06:00 { open booth { wait until 07:00 } }
+      officer b count late at 06:30 { open booth { wait until 07:30 } }
+      `,
+  ),
+  ("stop", "stop at 08:00"),
+  ("border", "target border = 100% within promise"),
+  (
+    "annex",
+    `
+      line fast
+      line slow
+      desk booth serves fast
+      desk annex count 2 serves slow
+      setting staff = 1
+      traveler t {
+        let mine = shortest(fast, slow)
+        claim mine { if mine == fast { wait 1m } else { wait 10m } }
+      }
+      flight F at 06:05 { 4 t }
+      officer team count staff at 06:00 {
+        if member == 1 { open booth { wait until 06:30 } } else { open annex { wait until 06:30 } }
+      }
+      stop at 07:00
+      target border = 100% within 3m
+      `,
+  ),
   ("empty", ""),
   ("typo", "traveler u \{\n  wait 5\n}"),
   ("negative", "traveler u \{ wait -1m }\nflight H at 07:00 \{ 1 u }"),
@@ -406,6 +442,137 @@ test "compare matches targets by name, in order of first appearance" with scenar
     rows = run_command("compare booths one -p empty -p first -p second --days 2").stdout.lines()
     expect rows[10..].map(row => row.words().list().join(" "))
       == ["days that met z - 2 0", "days that met y - 0 2", "days that met x - - 2"]
+  })
+}
+
+test "search lists every choice, and names the first of the cheapest" with scenarios {
+  with_tool(() => {
+    result = run_command("search shifts stop border --vary early=0..2 --vary late=0..1 --days 2")
+    expect result.exit_code == 0 and result.stdout == `
+      Over 2 days       hours on duty  days met
+        early=0 late=0            0.0         0
+        early=0 late=1            1.0         0
+        early=1 late=0            1.0         0
+        early=1 late=1            2.0         2
+        early=2 late=0            2.0         2
+        early=2 late=1            3.0         2
+
+      Cheapest with 2 or more days met: early=1 late=1
+
+      `
+  })
+}
+
+test "search says if no choice meets the targets" with scenarios {
+  with_tool(() => {
+    result = run_command("search shifts stop border --vary late=0..1 --set promise=3m59s --meet 18")
+    expect result.exit_code == 0 and result.stdout == `
+      Over 20 days  hours on duty  days met
+        late=0                1.0         0
+        late=1                2.0         0
+
+      No choice has 18 or more days met.
+
+      `
+  })
+}
+
+test "search finds the cheapest choice where more officers do worse" with scenarios {
+  with_tool(() => {
+    result = run_command("search annex --vary staff=0..3 --days 3 --meet 2")
+    expect result.exit_code == 0 and result.stdout == `
+      Over 3 days  hours on duty  days met
+        staff=0              0.0         0
+        staff=1              0.5         3
+        staff=2              1.0         0
+        staff=3              1.5         3
+
+      Cheapest with 2 or more days met: staff=1
+
+      `
+  })
+}
+
+test "search compares the time on duty before it's rounded" with scenarios {
+  with_tool(() => {
+    write_file("close", `setting n = 0; officer A at 06:00 { wait 1h - n * 0.001s }`)
+    expect run_command("search close stop border --vary n=0..1 --days 1 shifts").stdout == `
+      Over 1 day  hours on duty  days met
+        n=0                 3.0         1
+        n=1                 3.0         1
+
+      Cheapest with 1 or more days met: n=1
+
+      `
+  })
+}
+
+test "run, compare and search agree on which days met the targets" (any_seed: u32, days: FewDays)
+    with scenarios {
+  first = if any_seed % 2 == 0 { any_seed } else { u32.max_value() - any_seed % 3 }
+  with_tool(() => {
+    write_file(
+      "hall",
+      `
+        line q; desk booth count 3 serves q; setting staff = 9; set staff = 8; stop at 06:30
+        traveler t { claim q within 9m { wait uniform(1m, 5m) } }
+        flight F at 06:00 over 10m { 8 t of pick(1, 2) }
+        officer team count staff at 06:00 { open booth { wait uniform(10m, 40m) } }
+        target most = 50% within 1m; target all = 100% within 5m
+        `,
+    )
+
+    options = "--seed {first} --days {days}"
+    searched = run_command("search hall --vary staff=1..3 {options}").stdout
+    for staff in 1..=3 {
+      verdicts = List.filled_by(days, day => {
+        seed = (Int(first) + day) % (1 << 32)
+        report = run_command("run hall --set staff={staff} --seed {seed}").stdout
+        ["  most ", "  all "].map(target => row_of(report, target)[4] == "yes")
+      })
+
+      compared = run_command("compare hall -p empty --set staff={staff} {options}").stdout
+      expect row_of(compared, "met most")[4] == "{verdicts.count(met => met[0])}"
+      expect row_of(compared, "met all")[4] == "{verdicts.count(met => met[1])}"
+      expect row_of(searched, "staff={staff}")[1..]
+        == [row_of(compared, "on duty")[4], "{verdicts.count(met => met[0] and met[1])}"]
+    }
+  })
+}
+
+test "search says whether it lacks a target or a time to stop" with scenarios {
+  (scripts, missing) = each(
+    ("shifts stop", `"target"`),
+    ("shifts border", `"stop at"`),
+    ("shifts", `"target" and no "stop at"`),
+  )
+
+  with_tool(() => {
+    expect run_command("search {scripts} --vary late=0..1") == CommandResult {
+      exit_code: 1,
+      stderr: "customs: can't search scripts that have no {missing}\n",
+    }
+  })
+}
+
+test "a bad search exits with 2" with scenarios {
+  (options, words) = each(
+    ("", "--vary"),
+    ("--vary late=1", "NAME=LOW..HIGH"),
+    ("--vary late=-1..1", "from 0 up"),
+    ("--vary late=1..0", "lower end first"),
+    ("--vary late=0..1 --vary late=2..3", "varied twice"),
+    ("--vary late=0..1 --set late=1", "both --vary and --set"),
+    ("--vary early=1..40 --vary late=0..25", "at most 1000 choices"),
+    ("--vary late=0..1 --meet 0", "--meet"),
+    ("--vary late=0..1 --meet 21", "--meet"),
+    ("--vary late=0..1 --meet 3 --days 2", "--meet"),
+    ("--vary late=0..1 --days 0", "--days"),
+  )
+
+  with_tool(() => {
+    result = run_command("search shifts stop border {options}")
+    expect result.exit_code == 2 and result.stdout == "" and result.stderr.contains(words)
   })
 }
 
