@@ -33,5 +33,6 @@ pub fn Cap.draw_count(
 
 // Blames the declaration that has this name and place.
 pub fn Cap.exceeded(self, name: Str, place: Place) -> Mistake {
-  Mistake { place, message: "{name} takes the day over its limit of {@most} {@name}" }
+  message = "{name} takes the day over its limit of {@most} {@name}"
+  Mistake { place, message, is_in_value: true }
 }

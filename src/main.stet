@@ -126,9 +126,12 @@ fn try_plan(plan: Str, sources: [Source], first_seed: Seed, days: Days) -> Trial
 // Runs one of many days, so a mistake has to say which. `label` names the plan or the choice.
 fn run_day(program: Program, sources: [Source], label: Str, seed: Seed) -> Day {
   simulation.run(program, seed, :nobody) catch mistake {
-    occasion = "That was with {label}, on the day with seed {seed}."
-    fail Failure.bad_script("{mistake.describe(sources)}\n{occasion}")
+    fail Failure.bad_script("{mistake.describe(sources)}\n{occasion(label, seed)}")
   }
+}
+
+fn occasion(label: Str, seed: Seed) -> Text {
+  "That was with {label}, on the day with seed {seed}."
 }
 
 fn search_choices(scripts: [cli.File], request: Search, options: Options) -> Text {
@@ -140,16 +143,26 @@ fn search_choices(scripts: [cli.File], request: Search, options: Options) -> Tex
 
 fn try_choice(choice: Choice, common: [Source], first_seed: Seed, days: Days) -> Candidate {
   sources = common + setting_sources("--vary", choice.settings)
-  with_program(sources, program => {
-    check_searchable(program)
-    var candidate = Candidate { label: choice.label() }
-    for index in 0..days {
-      seed = comparison.seed_of_day(first_seed, index)
-      candidate.add_day(program, run_day(program, sources, choice.label(), seed))
+  label = choice.label()
+  program = compiler.compile(sources) catch mistake {
+    var message = mistake.describe(sources)
+    if mistake.place.source >= common.size {
+      message.add("\nOnly a setting that's a number can be varied.")
+    } else if mistake.is_in_value {
+      message.add("\n{occasion(label, first_seed)}")
     }
 
-    candidate
-  })
+    fail Failure.bad_script(message)
+  }
+
+  check_searchable(program)
+  var candidate = Candidate { label }
+  for index in 0..days {
+    seed = comparison.seed_of_day(first_seed, index)
+    candidate.add_day(program, run_day(program, sources, label, seed))
+  }
+
+  candidate
 }
 
 // Without a time to stop, a choice that ended the run early would be charged for less duty.

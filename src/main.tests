@@ -555,6 +555,48 @@ test "search says whether it lacks a target or a time to stop" with scenarios {
   })
 }
 
+test "search only varies a setting that's a number" with scenarios {
+  name = each("promise", "booth", "border", "nothing", "late#", "late late")
+  with_tool(() => {
+    result = run_command("search shifts stop border --vary early=0..1 --vary '{name}=0..1'")
+    expect result.exit_code == 1 and result.stderr.starts_with("--vary:1:")
+    expect result.stderr.contains("set {name}=0\n")
+    expect result.stderr.ends_with("\nOnly a setting that's a number can be varied.\n")
+  })
+}
+
+test "search names the choice and the seed of a mistake that may depend on them" with scenarios {
+  (script, late, seed) = each(
+    ("desk d serves q capacity 2 - late", 2, 12),
+    ("setting each = 1 / (1 - late)", 1, 12),
+    ("target x = late * 50% within 1m", 3, 12),
+    ("desk d count late * 50000 serves q", 2, 12),
+    (`flight G at 07:00 { 1 - late t }`, 2, 12),
+    (`officer Ana at 06:00 { wait uniform(0s - late * 30s, 5m) }`, 1, 19),
+  )
+
+  with_tool(() => {
+    write_file("slip", script)
+    scripts = "shifts stop border slip"
+    alone = run_command("run {scripts} --set late={late} --seed {seed}")
+    expect alone.exit_code == 1
+    expect run_command("search {scripts} --vary early=1..2 --vary late=0..3 --seed 12")
+      == CommandResult {
+        exit_code: 1,
+        stderr: "{alone.stderr}That was with early=1 late={late}, on the day with seed {seed}.\n",
+      }
+  })
+}
+
+test "search reports a mistake in the wording as run does" with scenarios {
+  slip = each("typo", "--set ned=1", "--set promise=1")
+  with_tool(() => {
+    refusal = run_command("run shifts stop border {slip}")
+    expect refusal.exit_code == 1
+    expect run_command("search shifts stop border {slip} --vary late=0..1") == refusal
+  })
+}
+
 test "a bad search exits with 2" with scenarios {
   (options, words) = each(
     ("", "--vary"),

@@ -100,7 +100,7 @@ pub fn Formula.draw<T: Owned>(
   convert: fn(Value) -> T fails BadValue,
 ) -> T {
   convert(@expression.evaluate(Scene {}, edit rng)) catch e {
-    fail Mistake { place: @place, message: e.message }
+    fail Mistake { place: @place, message: e.message, is_in_value: true }
   }
 }
 

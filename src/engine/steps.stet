@@ -52,6 +52,7 @@ fn Simulation.blame(self, leader: Size, step: Size, problem: BadValue) -> Mistak
   Mistake {
     place: @program.code[step].place,
     message: "{problem.message} ({@people[leader].name}, at {time.to_second(@now())})",
+    is_in_value: true,
   }
 }
 

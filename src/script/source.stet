@@ -8,7 +8,11 @@ pub data Source { name: Text, text: Text }
 pub data Place { source: Size, offset: Size }
 
 // Something wrong with a script, found either as it's read or as it runs.
-pub data Mistake { place: Place, message: Text }
+pub data Mistake {
+  place: Place,
+  message: Text,
+  is_in_value: Bool = false,  // and not in the wording, so it may depend on the settings
+}
 
 // Returns the place as FILE:LINE:COLUMN.
 pub fn Place.describe(self, sources: [Source]) -> Text {
