@@ -63,7 +63,31 @@ setting that's there.
 If a plan left anyone in the hall, a warning follows, since their waits were cut short. If a mistake
 stops one of the days, the message names the plan and the seed, so that you can `run` that day.
 
-It exits with 1 for a mistake in a script, 2 for a bad command line, file or name, 3 if the output
+`search` finds the cheapest staffing that keeps your promises. The scripts need a `target` and a
+`stop at`. Each `--vary` tries every whole number in its range as that setting, and each combination
+is a choice, of which there can be 1000. They all run on the same days, with `--days`, `--seed` and
+`--set` as in `compare`. A day is met if all targets are, and `--meet` says how many days have to be,
+by default all. Still in examples/:
+
+    ../tmp/customs search terminal.hall morning.hall promises.hall teams.hall --vary north_staff=1..3 --vary south_staff=2..3 --meet 18
+
+```
+Over 20 days                   hours on duty  days met
+  north_staff=1 south_staff=2           16.0         0
+  north_staff=1 south_staff=3           20.0         5
+  north_staff=2 south_staff=2           20.0        15
+  north_staff=2 south_staff=3           24.0        20
+  north_staff=3 south_staff=2           24.0        19
+  north_staff=3 south_staff=3           28.0        20
+
+Cheapest with 18 or more days met: north_staff=2 south_staff=3
+```
+
+Hours are the mean per day. The cheapest has the least time on duty, before rounding. A tie goes to
+more days met, and then to the first listed. If no choice qualifies, it says so, and still exits
+with 0. A mistake that may depend on the choice or the day names the choice and the seed.
+
+The command exits with 1 for a mistake in a script, 2 for a bad command line, file or name, 3 if the output
 couldn't be written, 102 if memory ran out, and 141 if the output's reader went away.
 
 A day may have at most 2,000,000 travelers, 100,000 officers and 100,000 desks. Each is a total over

@@ -619,18 +619,30 @@ test "a bad search exits with 2" with scenarios {
 }
 
 const examples = embed "../examples/"
+const readme: [u8] = embed "../README.md"
+
+fn with_examples(scene: fn()) {
+  disk = examples.map(((name, bytes)) => (name[..], bytes[..]))
+  scenarios.run(main, autostart: false, files: disk, scene)
+}
 
 test "the examples run, with either plan, and empty the hall" with scenarios {
-  scenarios.run(
-    main,
-    autostart: false,
-    files: examples.map(((name, bytes)) => (name[..], bytes[..])),
-    () => {
-      plan = each("fixed.hall", "on_call.hall")
-      result = run_command("run terminal.hall morning.hall {plan} --set load=10%")
-      expect result.exit_code == 0 and result.stdout.contains(" left + 0 still in the hall")
-    },
-  )
+  with_examples(() => {
+    plan = each("fixed.hall", "on_call.hall")
+    result = run_command("run terminal.hall morning.hall {plan} --set load=10%")
+    expect result.exit_code == 0 and result.stdout.contains(" left + 0 still in the hall")
+  })
+}
+
+test "the search in README.md prints what's shown there" with scenarios {
+  set_time_limit(120s)
+  text = readme.utf8_lossy()
+  (_, some(rest)) = text.cut_text("../tmp/customs search ") else panic("it has a search")
+  (arguments, _) = rest.cut('\n')
+  with_examples(() => {
+    result = run_command("search {arguments}")
+    expect result.exit_code == 0 and text.contains("{arguments}\n\n```\n{result.stdout}```")
+  })
 }
 
 test "a mistake in a script exits with 1, and shows its line" with scenarios {

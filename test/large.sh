@@ -42,3 +42,17 @@ END
 timeout 60 "$PROGRAM" run crush.hall > report
 expect_line ' left \+ 0 still in the hall$'
 expect_line '^  room +[0-9.]+ +5000 '
+
+# A search with as many choices as there can be. Nobody waits once there's a desk for everyone.
+cat > search.hall <<'END'
+line q; desk booth count 100 serves q; stop at 08:00
+setting early = 0; setting late = 0
+traveler t { claim q { wait about(2m, 1m) } }
+flight F at 06:40 { 50 t }
+officer a count early at 06:00 { open booth { wait until 07:30 } }
+officer b count late at 06:30 { open booth { wait until 07:30 } }
+target nobody_waits = 100% within 0s
+END
+"$PROGRAM" search search.hall --vary early=1..40 --vary late=0..24 > report
+[ "$(grep -c '^  early=' report)" = 1000 ]
+expect_line '^Cheapest with 20 or more days met: early=26 late=24$'
