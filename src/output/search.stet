@@ -15,6 +15,27 @@ pub fn Candidate.add_day(edit self, program: Program, day: Day) {
 
 // More officers can do worse, so this looks at every candidate.
 fn cheapest(candidates: [Candidate], days_needed: Int) -> Size? {
+  claim (result is none) == candidates.all(each => each.days_met < days_needed)
+
+  // The one that's named qualifies, and none that qualifies costs less.
+  claim if result is some(best) {
+    best < candidates.size
+      and candidates[best].days_met >= days_needed
+      and every other in candidates {
+        if other.days_met >= days_needed { candidates[best].duty_time <= other.duty_time }
+      }
+  }
+
+  // A tie goes to more days met, and then to the first listed.
+  claim if result is some(best) {
+    every at, other in candidates {
+      if other.duty_time == candidates[best].duty_time {
+        other.days_met < candidates[best].days_met
+          or (other.days_met == candidates[best].days_met and best <= at)
+      }
+    }
+  }
+
   best = try candidates.find_min_by(each => {
     (each.days_met < days_needed, each.duty_time, -each.days_met)
   })
