@@ -87,15 +87,17 @@ Hours are the mean per day. The cheapest has the least time on duty, before roun
 more days met, and then to the first listed. If no choice qualifies, it says so, and still exits
 with 0. A mistake that may depend on the choice or the day names the choice and the seed.
 
-The command exits with 1 for a mistake in a script, 2 for a bad command line, file or name, 3 if the output
-couldn't be written, 102 if memory ran out, and 141 if the output's reader went away.
+Every command exits with 1 for a mistake in a script, 2 for a bad command line, file or name, 3 if
+the output couldn't be written, 102 if memory ran out, and 141 if the output's reader went away.
 
 A day may have at most 2,000,000 travelers, 100,000 officers and 100,000 desks. Each is a total over
 all declarations, and every member of a family counts. More is a mistake in the script.
 
-A million travelers take about 3 seconds and 520 MB. A day at all three limits, with every officer at
-a desk, takes about 20 seconds and 1.1 GB. It's far slower if thousands are held at once by a
-`wait until` whose test differs for each of them: 2,000 take 0.2 seconds, and 16,000 take 30.
+A million travelers take about 3 seconds and 550 MB, or 600 MB with targets. A day at all three
+limits, with every officer at a desk, takes about 20 seconds and 1.1 GB. It's far slower if thousands
+are held at once by a `wait until` whose test differs for each of them: 2,000 take 0.2 seconds, and
+16,000 take 30. A search runs every day of every choice, one at a time, so 1000 choices for the
+examples' hall take a minute or so.
 
 ## What's proved, and what's tested
 
@@ -144,6 +146,19 @@ never panics.
 was due first, and loses none. That steps and arrivals are scheduled for the right times is only
 tested.
 
+**Targets** (src/output/targets.stet)
+- Only those who have left the hall are in time. Everyone of a target's kinds who is still there
+  counts against it.
+- Given how many count and how many are in time, it's met exactly when they make up its share.
+- Only tested: reading and rounding the share, how those who left are judged by their tries, that
+  a target doesn't change the day, and that `run`, `compare` and `search` agree.
+
+**The search** (src/output/search.stet)
+- Given each choice's time on duty and days met, the cheapest has enough days met, and no choice that
+  has enough costs less. A tie goes to more days met, and then to the first listed. There is a
+  cheapest whenever any choice has enough.
+- Only tested: that every choice is tried on the same days, and adding up its duty and its days met.
+
 The compiler checks that a run can't read the real clock, real randomness or anything else outside.
 
 **Checked as it runs,** with a panic if not: nobody arrives or leaves twice, or leaves without
@@ -161,5 +176,8 @@ src/engine:
 - fairness.tests checks that made-up staffing plans all face the same flights, families and bags.
 - rounding.tests checks that a script and the clock agree about made-up times and durations.
 
-test/large.sh compares a million travelers with queueing theory. test/deep.sh checks that very long
-or deep scripts are run or refused, and test/limits.sh does so for days at and over the limits.
+src/output/targets.tests works out made-up targets from the diaries, and compares the figures.
+
+test/large.sh compares a million travelers with queueing theory, and runs a search of 1000 choices.
+test/deep.sh checks that very long or deep scripts are run or refused, and test/limits.sh does so for
+days at and over the limits.
