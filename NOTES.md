@@ -1,11 +1,12 @@
 # Notes
 
 ## Open questions
-- Is a target's share of `100.004%` a mistake, or is it rounded to 100% first? Today it's a mistake.
+None.
 
 ## Rules that must always hold
 1. A desk never serves more parties than its capacity.
-2. A closing desk finishes the parties that it has, and calls nobody new.
+2. A closing desk finishes the parties that it has, and calls nobody new, whether it's closed by its
+   officer or by an outage.
 3. A wait that races a timeout has exactly one outcome: nobody is both served and gives up.
 4. Arrivals always equal departures plus the people still in the hall.
 5. The clock never runs backward, and never jumps over an event.
@@ -22,6 +23,8 @@
 13. Nobody who's still in the hall when the run ends is in time for a target.
 14. Declaring a target never changes the day, and `run`, `compare` and `search` agree on whether it
     was met.
+15. No party is called to a desk during its outage.
+16. A script without outages gives the answers that it gave before there were any.
 
 ## Other rules
 LANGUAGE.md gives the language. These are the rest.
@@ -31,8 +34,9 @@ LANGUAGE.md gives the language. These are the rest.
 - If the hall never empties, a run ends at `stop at`. Without that, it ends when nothing more can
   happen, or 24 hours after the last arrival. The report says which. Waits are only counted to the
   end, so a plan that strands people can show the shortest times, with a warning.
-- Within an instant, people take their steps, officers get desks, desks call parties, and tests that
-  are waited for are tried. Only when none of those can happen does a deadline pass.
+- Within an instant, outages begin and end first, all together. Then people take their steps,
+  officers get desks, desks call parties, and tests that are waited for are tried. Only when none of
+  those can happen does a deadline pass.
 - So a wait beats its timeout in a tie: a party whose desk comes free just as its patience runs out
   is served, and `within 0s` gets a desk that's free.
 - Deadlines pass one at a time, oldest wait first, except that a `regroup`'s only passes when no
@@ -74,10 +78,18 @@ LANGUAGE.md gives the language. These are the rest.
 - `target` and `in` aren't reserved, so they can still be names. A target can't share its name with
   another declaration, but can with a variable.
 - A share that's halfway between two hundredths of a percent is rounded up. An error below a
-  trillionth is ignored, so `100% - 90% - 10%` is 0%.
+  trillionth is ignored, so `100% - 90% - 10%` is 0%. One over 100% is a mistake, even `100.004%`.
 - A kind or a line that a target lists twice counts once.
 - In `compare`, targets with the same name share a row, and each plan is judged by its own.
 - `search` checks its command line before it reads a file. Then it tries the choices in order, and
   stops at the first mistake. One in a value names the choice and the seed, which is the first if no
   day could begin. One in the scripts' wording, names or types names neither.
 - A `--vary` wins over a `set` in a file. Its ends are written in digits, and have to be below 2^63.
+- A desk that's finishing its parties in an outage counts as open in the report until they're done,
+  but not for `staffed` or `shortest`. If the outage ends first, it's open again with those parties.
+- A run in which people are stranded ends at the last step that anyone takes, whatever outages follow.
+  But it goes on for its 24 hours if a desk has an outage to begin or end after those, and someone is
+  in one of that desk's lines, or is waiting for a test that uses `staffed` or `shortest`.
+- `outage`, `from` and `to` aren't reserved. An outage's desk can be given by a setting.
+- In `search`, an outage that ends before it begins is a mistake in a value. One at the wrong desk is
+  a mistake in a name.
