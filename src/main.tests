@@ -570,6 +570,7 @@ test "search names the choice and the seed of a mistake that may depend on them"
     ("desk d serves q capacity 2 - late", 2, 12),
     ("setting each = 1 / (1 - late)", 1, 12),
     ("target x = late * 50% within 1m", 3, 12),
+    ("desk d serves q automatic; outage d from 07:00 + late * 1m to 07:01", 2, 12),
     ("desk d count late * 50000 serves q", 2, 12),
     (`flight G at 07:00 { 1 - late t }`, 2, 12),
     (`officer Ana at 06:00 { wait uniform(0s - late * 30s, 5m) }`, 1, 19),
@@ -657,6 +658,36 @@ test "a mistake in a script exits with 1, and shows its line" with scenarios {
     expect failed.stderr.starts_with(
       "negative:1:14: a time or a duration can't be negative here (H-1"
     )
+  })
+}
+
+test "a mistake in an outage is shown at that declaration" with scenarios {
+  (outage, column, message) = each(
+    (
+      "outage booth from 07:00 to 08:00",
+      8,
+      "booth needs an officer, and only an automatic desk can have an outage",
+    ),
+    ("outage gate from 22:00 to 02:00", 1, "this outage ends before it begins"),
+  )
+
+  with_tool(() => {
+    write_file(
+      "hall.hall",
+      """
+        line passports
+        desk gate serves passports automatic
+        desk booth serves passports
+        traveler resident \{ claim passports \{ wait 1m } }
+        flight A at 06:00 \{ 1 resident }
+        {outage}
+        """,
+    )
+
+    expect run_command("run hall.hall") == CommandResult {
+      exit_code: 1,
+      stderr: "hall.hall:6:{column}: {message}\n  {outage}\n  {"^".pad_start(column)}\n",
+    }
   })
 }
 

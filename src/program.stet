@@ -3,6 +3,7 @@
 import random
 import ./desk { Capacity }
 import ./expression { BadValue, Expression, Scene, Share, Type, Value }
+import ./outages { Outages }
 import ./script/source { Mistake, Place }
 
 pub data Program {
@@ -21,7 +22,14 @@ pub data Program {
 pub data Formula { expression: Expression, place: Place }
 
 // Desks that are all alike. Each calls from the first of its lines that has anyone in it.
-pub data Bank { name: Text, count: Size, capacity: Capacity, lines: List<Size>, is_automatic: Bool }
+pub data Bank {
+  name: Text,
+  count: Size,
+  capacity: Capacity,
+  lines: List<Size>,
+  is_automatic: Bool,
+  outages: Outages = Outages.new(),  // Only automatic desks have any.
+}
 
 pub fn Program.banks_serving(self, line: Size) -> List<Size> {
   List.filled_by(@banks.size, bank => Size(bank)).filter(bank => @banks[bank].lines.has(line))

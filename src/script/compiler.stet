@@ -4,6 +4,7 @@ part routines, statements, waiting
 import random
 import /src/cap { Cap }
 import /src/expression { Expression, Type }
+import /src/outages { Outage, Outages }
 import /src/program {
   Action, Bank, Flight, Formula, Group, Instruction, Kind, Limit, Patience, Piece, Program, Target,
   Team,
@@ -26,6 +27,7 @@ type Declaration =
   | officer
   | flight
   | target
+  | outage
 
 const reserved: List<Text> = [
   "and", "at", "by", "claim", "collect", "do", "else", "enter", "except", "false", "if", "leave",
@@ -44,6 +46,7 @@ type Compiler {
   next_slot: Size = 0,
   overrides: List<Override> = [],  // those whose setting hasn't been compiled yet
   routines: List<Routine> = [],
+  outages: Map<Size, List<Outage>> = Map(),  // by bank
   demands: Demands = Demands {},
   around: Around = Around {},
   desks: Size = 0,  // how many have been declared so far
@@ -77,6 +80,10 @@ pub fn compile(sources: [Source]) -> Program {
 
   if compiler.overrides.first() is some(unused) {
     fail unused.name.mistake("no setting is named \"{unused.name.text}\"")
+  }
+
+  for bank, declared in compiler.outages {
+    compiler.program.banks[bank].outages = Outages.of(declared)
   }
 
   take compiler.program
@@ -136,6 +143,7 @@ fn Compiler.declaration(edit self, declaration: Declaration) {
     :officer => @officer()
     :flight => @flight()
     :target => @target()
+    :outage => @outage(keyword)
   }
 
   @input.end_line()
@@ -297,6 +305,30 @@ fn Compiler.target(edit self) {
   within = @formula(:duration, :fixed).fixed(value => value.as_milliseconds())
   lines = if @input.eat("in") { @lines() } else { none }
   @program.targets.push(Target { name: name.text, share, kinds, within, lines })
+}
+
+// outage DESK from TIME to TIME
+//
+// None of these words is reserved, since older scripts may use them as names.
+fn Compiler.outage(edit self, keyword: Token) {
+  desk = @formula(:desk, :fixed)
+  bank = desk.fixed(value => value.as_thing())
+  if not @program.banks[bank].is_automatic {
+    name = @program.banks[bank].name
+    message = "{name} needs an officer, and only an automatic desk can have an outage"
+    fail Mistake { place: desk.place, message }
+  }
+
+  @input.demand("from")
+  from = @formula(:time, :fixed).fixed(value => value.as_milliseconds())
+  @input.demand("to")
+  to = @formula(:time, :fixed).fixed(value => value.as_milliseconds())
+  if to < from {
+    message = "this outage ends before it begins"
+    fail Mistake { place: keyword.place, message, is_in_value: true }
+  }
+
+  @outages.get_or_insert(bank, []).push(Outage { from, to })
 }
 
 fn Compiler.unused_name(edit self) -> Token {

@@ -123,6 +123,7 @@ test "every share in thousandths of a percent is rounded to the nearest hundredt
 test "mistakes in targets" {
   (target, message) = each(
     ("x = 100.001% within 1m", "a share runs from 0% to 100%"),
+    ("x = 100.004% within 1m", "a share runs from 0% to 100%"),
     ("x = -0.001% within 1m", "a share runs from 0% to 100%"),
     ("x = 95 within 1m", "a share runs from 0% to 100%"),
     ("x = most within -1s", "a time or a duration can't be negative here"),
@@ -150,6 +151,61 @@ test "the words of a target can still be names" {
       `setting in = 1m; line target; target x = 1 within in in target`,
       `traveler target { let in = 1; in = 2 }; target in = 1 of target within 1m`,
       `routine in(target: number) { target = 2 }; target target = 1 within 1m`,
+    )
+  ) == "accepted"
+}
+
+const gate_hall = `line a; desk booth serves a; desk gate serves a automatic; traveler t { }; `
+
+test "outages go to their own desks, from any file, and can use what's declared after them" {
+  program = compile([
+    Source {
+      name: "a",
+      text: "outage gate from 00:05 to 00:05 + down; outage usual from t1 to t2",
+    },
+    Source { name: "b", text: gate_hall + "desk kiosk serves a automatic; setting down = 1m" },
+    Source { name: "c", text: "setting usual = kiosk; setting t1 = 00:02; setting t2 = 25:00" },
+    Source { name: "d", text: "outage gate from 00:00 to 00:01; set down = 2m" },
+  ])
+
+  expect program.banks.map(bank => bank.outages) == [
+    Outages.new(),
+    Outages.of([Outage { from: 0, to: 60_000 }, Outage { from: 300_000, to: 420_000 }]),
+    Outages.of([Outage { from: 120_000, to: 90_000_000 }]),
+  ]
+}
+
+test "mistakes in outages" {
+  not_automatic = "booth needs an officer, and only an automatic desk can have an outage"
+  not_fixed = `"pick" can't be used in a value that's fixed before the run`
+  (outage, message) = each(
+    ("gate from 07:00 to 07:00", "accepted"),
+    ("gate from 07:00 to 07:00 - 0.001s", "this outage ends before it begins"),
+    ("booth from 07:00 to 08:00", not_automatic),
+    ("booth from 07:00 to 07:00", not_automatic),
+    ("a from 07:00 to 08:00", "expected a desk, but this is a line"),
+    ("t from 07:00 to 08:00", `"t" isn't a value`),
+    ("door from 07:00 to 08:00", `nothing is named "door"`),
+    ("pick(gate) from 07:00 to 08:00", not_fixed),
+    ("gate from pick(07:00) to 08:00", not_fixed),
+    ("gate from 07:00 to pick(08:00)", not_fixed),
+    ("gate from 07:00 to 40m", "expected a time, but this is a duration"),
+    ("gate from 01:00 - 2h to 08:00", "a time or a duration can't be negative here"),
+    ("gate at 07:00", `expected "from", but found "at"`),
+    ("gate from 07:00", `expected "to", but found the end of the file`),
+    ("gate from 07:00 to 08:00 daily", `expected the end of the line, but found "daily"`),
+  )
+
+  expect complaint("{gate_hall}outage {outage}") == message
+}
+
+test "the words of an outage can still be names" {
+  expect complaint(
+    each(
+      `line to; desk from serves to automatic; outage from from 01:00 to 02:00`,
+      `line outage; desk to serves outage automatic; setting from = 01:00; outage to from from to from`,
+      `routine outage(from: time) { let to = from; to = now }; traveler t { do outage(now) }`,
+      `traveler t { let outage = 1; outage = 2 }`,
     )
   ) == "accepted"
 }
