@@ -96,3 +96,10 @@ pub fn Agenda.advance(edit self) -> T? {
   @now = entry.due.time
   take entry.event
 }
+
+// Moves the clock on to a time that no event comes before.
+pub fn Agenda.skip_to(edit self, time: Int) {
+  require time >= @now and time <= (@next_due()?.time else time)
+
+  @now = time
+}

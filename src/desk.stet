@@ -35,6 +35,14 @@ pub fn Desk.open(edit self) {
   @state = :open
 }
 
+// Unlike `open`, this doesn't wait for a closing desk to finish. It keeps the parties that it has.
+pub fn Desk.switch_on(edit self) {
+  require @state is not :open
+  claim @state is :open and @parties == old @parties
+
+  @state = :open
+}
+
 // Stops calling parties. The desk is closed once those that it has are done.
 pub fn Desk.close(edit self) {
   require @state is :open

@@ -124,6 +124,13 @@ pub fn Expression.personal_parts(self) -> List<Expression> {
   }
 }
 
+// Whether its value can change just because a desk opens or closes.
+pub fn Expression.asks_about_desks(self) -> Bool {
+  :apply(operation, operands) = self else return false
+  operation is :staffed | :shortest | :shortest_except
+    or operands.any(operand => operand.asks_about_desks())
+}
+
 pub fn Expression.evaluate(self, scene: Scene, edit rng: random.Rng) -> Value {
   match self {
     :constant(value) => value

@@ -38,6 +38,14 @@ pub fn Post.open(edit self, officer: Size?, now: Int) {
   take_readings(@desk, edit @staffed, edit @serving, now)
 }
 
+// Opens an automatic desk, which may still be finishing a party from before its outage.
+pub fn Post.switch_on(edit self, now: Int) {
+  claim @desk.state is :open and @desk.parties == old @desk.parties
+
+  @desk.switch_on()
+  take_readings(@desk, edit @staffed, edit @serving, now)
+}
+
 pub fn Post.admit(edit self, party: Size, now: Int) {
   proved require @desk.has_room()
   claim @desk.parties == old @desk.parties + [party] and @officer == old @officer

@@ -46,7 +46,12 @@ fn Simulation.wake_watcher(edit self) -> Bool {
 
 fn Simulation.test_holds(edit self, step: Size, ticket: Ticket) -> Bool {
   program = @program
-  :await(test, _) = program.code[step].action else panic("a vigil is at a `wait until`")
+  test = test_at(program, step)
   leader = @waits.get(ticket)?.leader else panic("waits that have ended were just removed")
   @evaluate(leader, test).as_truth() catch problem { fail @blame(leader, step, problem) }
+}
+
+fn test_at(program: Program, step: Size) -> read Expression {
+  :await(test, _) = program.code[step].action else panic("a vigil is at a `wait until`")
+  test
 }

@@ -1,13 +1,6 @@
 // Travelers join lines, are called to desks, and step away from them.
 part of simulation
 
-fn Simulation.open_automatic_desks(edit self) {
-  for index, bank in @program.banks {
-    if not bank.is_automatic { continue }
-    for edit post in @hall.banks[index].posts { post.open(none, 0) }
-  }
-}
-
 fn Simulation.join_line(edit self, leader: Size, line: Size, patience: Patience) {
   people_ahead = @hall.lines[line].length.level()
   ticket = @begin_wait(leader, :line(line), patience)

@@ -1,5 +1,5 @@
 // Runs a Program, by jumping from one event to the next.
-part bags, conditions, families, lines, officers, people, steps, waiting
+part automatic, bags, conditions, families, lines, officers, people, steps, waiting
 
 import fnv
 import random
@@ -133,8 +133,12 @@ pub fn run(program: Program, seed: Int, watch: Watch) -> Day uses nothing {
   claim never uses Simulation.give_up except [Simulation.handle_next]
   claim never uses Post.admit except [Simulation.call_party]
 
-  // A desk that has shut stays shut until an officer is given it.
-  claim never uses Post.open except [Simulation.open_automatic_desks, Simulation.seat_officers]
+  // A desk that has shut stays shut until an officer is given it, or its outage ends.
+  claim never uses Post.open except [Simulation.seat_officers]
+  claim never uses Post.switch_on except [
+    Simulation.open_automatic_desks,
+    Simulation.follow_outages,
+  ]
 
   // A party's turn at a desk only ends by a step in its own script.
   claim never uses Post.finish except [Simulation.release_desk]
@@ -169,16 +173,26 @@ fn Simulation.run_to_end(edit self) -> (Ending, Int) {
   claim if succeeds { @limits_are_after(result.1) }
 
   limit = @program.stop else (@last_arrival + overtime)
+  var outage_change = @next_outage_change()
   loop {
     @finish_instant()
     if @program.stop is none and @census.departures == @travelers { return (:emptied, @now()) }
-    if not (@agenda.next_due() is some(due) and due.time <= limit) { break }
 
-    @handle_next()
+    next = @agenda.next_due()?.time
+    if outage_change is some(at) and at <= limit and at <= (next else limit) {
+      @follow_outages(at)
+      outage_change = @next_outage_change()
+    } else if next is some(at) and at <= limit {
+      @handle_next()
+    } else {
+      break
+    }
   }
 
   if @program.stop is not none { return (:stopped, limit) }
-  if @agenda.any(happening => @still_matters(happening)) { return (:out_of_time, limit) }
+  if @agenda.any(happening => @still_matters(happening)) or @outages_still_matter() {
+    return (:out_of_time, limit)
+  }
 
   (:stuck, @last_activity)
 }
