@@ -619,6 +619,251 @@ test "a bad search exits with 2" with scenarios {
   })
 }
 
+fn expect_output(scripts: [(Str, Str)], command: Str, stdout: Str) {
+  disk = scripts.map(((name, text)) => (name, text.bytes))
+  scenarios.run(main, autostart: false, files: disk, () => {
+    expect run_command(command) == CommandResult { exit_code: 0, stdout }
+  })
+}
+
+test "run doesn't count a desk as open during its outage" with scenarios {
+  hall = `
+    line gates
+    desk gate count 2 serves gates automatic
+    traveler resident { claim gates { wait 2m } }
+    flight A at 06:00 { 2 resident }
+    flight B at 06:15 { 3 resident }
+    outage gate from 06:10 to 06:30
+
+    `
+
+  output = `
+    From 06:00 to 06:34, when the last traveler left.
+    5 arrived = 5 left + 0 still in the hall
+
+    Time in the hall  people    mean  median  90%  worst
+      resident             5  11m24s     17m  19m    19m
+
+    Time in lines  people   mean  median  90%  worst
+      resident          5  9m24s     15m  17m    17m
+
+    Waits         done  gave up  unfinished   mean  median  90%  worst
+      line gates     5        0           0  9m24s     15m  17m    17m
+
+    Desks     parties  open  % busy
+      gate-1        3   14m      43
+      gate-2        2   14m      29
+
+    Crowding          mean  peak     at
+      the whole hall   1.7     3  06:15
+      line gates       1.4     3  06:15
+
+    Timeline  officers  in the hall  in lines  █ in lines  ░ elsewhere
+      06:00        0.0            2         0  ░░░░░░░░░░░░░░░░░░░░░░░░░░░
+      06:02        0.0            0         0
+      06:04        0.0            0         0
+      06:06        0.0            0         0
+      06:08        0.0            0         0
+      06:10        0.0            0         0
+      06:12        0.0            0         0
+      06:14        0.0            3         3  ████████████████████████████████████████
+      06:16        0.0            3         3  ████████████████████████████████████████
+      06:18        0.0            3         3  ████████████████████████████████████████
+      06:20        0.0            3         3  ████████████████████████████████████████
+      06:22        0.0            3         3  ████████████████████████████████████████
+      06:24        0.0            3         3  ████████████████████████████████████████
+      06:26        0.0            3         3  ████████████████████████████████████████
+      06:28        0.0            3         3  ████████████████████████████████████████
+      06:30        0.0            3         1  ██████████████░░░░░░░░░░░░░░░░░░░░░░░░░░
+      06:32        0.0            1         0  ░░░░░░░░░░░░░░
+
+    Longest stays     in the hall  in lines
+      B-3 (resident)          19m       17m
+      B-1 (resident)          17m       15m
+      B-2 (resident)          17m       15m
+      A-1 (resident)           2m        0s
+      A-2 (resident)           2m        0s
+
+    `
+
+  expect_output([("hall.hall", hall)], "run hall.hall", output)
+}
+
+test "outages that overlap or touch act as one, whatever the names" with scenarios {
+  hall = `
+    outage outage from from to to
+    outage outage from 06:15 to 06:25
+    outage outage from to + 5m to 06:40
+    setting from = 06:10
+    setting to = 06:20
+    line gates
+    desk outage serves gates automatic
+    traveler resident { claim gates { wait 2m } }
+    flight A at 06:00 { 1 resident }
+    flight B at 06:10 { 2 resident }
+
+    `
+
+  output = `
+    B-2: resident, from B
+    06:10:00  arrives
+    06:10:00  joins line gates, with 1 ahead
+    06:42:00  is called to outage after 32m
+    06:42:00  spends 2m
+    06:44:00  is done at outage
+    06:44:00  leaves the hall
+
+    `
+
+  expect_output([("hall.hall", hall)], "diary B-2 hall.hall", output)
+}
+
+test "staffed doesn't count a desk that's out, for as long as a setting says" with scenarios {
+  hall = `
+    line gates
+    line passports
+    desk gate count 3 serves gates automatic
+    desk booth serves passports
+    setting down = 0m
+    outage gate from 07:00 to 07:00 + down
+    traveler resident {
+      note "gates working:", staffed(gate)
+      claim gates within 12m { wait 20s } else {
+        claim passports { wait 1m }
+      }
+      wait 30m
+      note "gates working:", staffed(gate)
+    }
+    officer Ana at 06:00 { open booth { wait until 08:00 } }
+    flight A at 07:05 { 2 resident }
+
+    `
+
+  output = `
+    A-2: resident, from A
+    07:05:00  arrives
+    07:05:00  "gates working: 0"
+    07:05:00  joins line gates, with 1 ahead
+    07:17:00  gives up on line gates after 12m
+    07:17:00  joins line passports, with 0 ahead
+    07:18:00  is called to booth after 1m
+    07:18:00  spends 1m
+    07:19:00  is done at booth
+    07:19:00  spends 30m
+    07:49:00  "gates working: 3"
+    07:49:00  leaves the hall
+
+    `
+
+  expect_output([("hall.hall", hall)], "diary A-2 hall.hall --set down=40m", output)
+}
+
+test "run starts and ends with its travelers, and not with its outages" with scenarios {
+  hall = `
+    line gates
+    desk gate serves gates automatic
+    traveler resident { claim gates { wait 1m } }
+    flight A at 06:00 { 2 resident }
+    outage gate from 05:00 to 06:03
+    outage gate from 07:00 to 09:00
+
+    `
+
+  output = `
+    From 06:00 to 06:05, when the last traveler left.
+    2 arrived = 2 left + 0 still in the hall
+
+    Time in the hall  people   mean  median  90%  worst
+      resident             2  4m30s      4m   5m     5m
+
+    Time in lines  people   mean  median  90%  worst
+      resident          2  3m30s      3m   4m     4m
+
+    Waits         done  gave up  unfinished   mean  median  90%  worst
+      line gates     2        0           0  3m30s      3m   4m     4m
+
+    Desks   parties  open  % busy
+      gate        2    2m     100
+
+    Crowding          mean  peak     at
+      the whole hall   1.8     2  06:00
+      line gates       1.4     2  06:00
+
+    Timeline  officers  in the hall  in lines  █ in lines  ░ elsewhere
+      06:00        0.0            2         2  ████████████████████████████████████████
+      06:01        0.0            2         2  ████████████████████████████████████████
+      06:02        0.0            2         2  ████████████████████████████████████████
+      06:03        0.0            2         1  ████████████████████░░░░░░░░░░░░░░░░░░░░
+      06:04        0.0            1         0  ░░░░░░░░░░░░░░░░░░░░
+
+    Longest stays     in the hall  in lines
+      A-2 (resident)           5m        4m
+      A-1 (resident)           4m        3m
+
+    `
+
+  expect_output([("hall.hall", hall)], "run hall.hall", output)
+}
+
+const mixed_hall = `
+  line passports
+  desk gate count 2 serves passports automatic
+  desk booth count 3 serves passports
+  setting staff = 1
+  traveler resident { claim passports { wait 5m } }
+  officer team count staff at 06:00 { open booth { wait until 08:00 } }
+  flight A at 06:30 { 4 resident }
+  target quick = 100% within 5m
+  stop at 08:00
+
+  `
+
+test "compare charges no officer hours for an outage" with scenarios {
+  output = `
+    Mean of 2 days              fine.hall  failure.hall
+      mean time in lines            1m15s         7m30s
+      90% of people within             5m           15m
+        on the worst day      5m (seed 1)  15m (seed 1)
+      mean time in the hall         6m15s        12m30s
+      peak crowd                      4.0           4.0
+      gave up on a line               0.0           0.0
+      still in the hall               0.0           0.0
+      officer hours at desks          2.0           2.0
+      officer hours on duty           2.0           2.0
+      days that met quick               2             0
+
+    `
+
+  expect_output(
+    [
+      ("hall.hall", mixed_hall),
+      ("fine.hall", "outage gate from 06:30 to 06:30"),
+      ("failure.hall", "outage gate from 06:20 to 07:20"),
+    ],
+    "compare hall.hall -p fine.hall -p failure.hall --days 2",
+    output,
+  )
+}
+
+test "search finds the staffing that gets through an outage" with scenarios {
+  output = `
+    Over 2 days  hours on duty  days met
+      staff=0              0.0         0
+      staff=1              2.0         0
+      staff=2              4.0         2
+      staff=3              6.0         2
+
+    Cheapest with 2 or more days met: staff=2
+
+    `
+
+  expect_output(
+    [("hall.hall", mixed_hall), ("failure.hall", "outage gate from 06:20 to 07:20")],
+    "search hall.hall failure.hall --vary staff=0..3 --days 2",
+    output,
+  )
+}
+
 const examples = embed "../examples/"
 const readme: [u8] = embed "../README.md"
 
