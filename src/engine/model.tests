@@ -10,8 +10,13 @@ type OneOrTwo = Int where 1 <= it <= 2
 type FamilySize = Int where 1 <= it <= 3
 type Side = east | west | north
 
-// An officer opens it for two stints, with a break between them.
-data Booth { side: Side, backup: Side?, capacity: OneOrTwo, start: Minute, stint: Span, rest: Span }
+data Downtime { from: Minute, length: Minute }
+type Downtimes = List<Downtime> where it.size <= 4
+
+// An officer opens a desk for two stints, with a break between them.
+type Staffing = officer(start: Minute, stint: Span, rest: Span) | automatic(Downtimes)
+
+data Booth { side: Side, backup: Side?, capacity: OneOrTwo, staffing: Staffing }
 
 type Choice = line(Side) | shortest
 type Limit = unlimited | within(Minute) | by(Minute)
@@ -31,7 +36,7 @@ data Party {
   stall: Span?,
 }
 
-type Booths = List<Booth> where it.size <= 3
+type Booths = List<Booth> where it.size <= 5
 type Parties = List<Party> where it.size <= 14
 
 const last_minute = 59
@@ -62,10 +67,20 @@ fn Party.steps(self) -> Text {
 fn script_for(booths: [Booth], parties: [Party]) -> Text {
   var script = "line east; line west; line north; stop at 00:{last_minute}\n"
   for index, booth in booths {
-    stint = "open d{index} \{ wait {booth.stint}m }"
     backup = booth.backup.map(side => ", {side}") else ""
-    script.add("desk d{index} serves {booth.side}{backup} capacity {booth.capacity}\n")
-    script.add("officer o{index} at 00:0{booth.start} \{ {stint}; wait {booth.rest}m; {stint} }\n")
+    script.add("desk d{index} serves {booth.side}{backup} capacity {booth.capacity}")
+    match booth.staffing {
+      :officer(start, stint, rest) => {
+        open = "open d{index} \{ wait {stint}m }"
+        script.add("\nofficer o{index} at 00:0{start} \{ {open}; wait {rest}m; {open} }\n")
+      }
+      :automatic(downtimes) => {
+        script.add(" automatic\n")
+        for down in downtimes {
+          script.add("outage d{index} from 00:0{down.from} to 00:0{down.from} + {down.length}m\n")
+        }
+      }
+    }
   }
 
   for index, party in parties {
@@ -85,18 +100,36 @@ data Group { party: Int, members: List<Int> }
 // One with no `line` is waiting for the family.
 data Waiter { group: Group, line: Side?, since: Int, is_second_try: Bool = false }
 
-type Duty = off(until: Int) | on(until: Int) | finishing | home
+type Duty = off(until: Int) | on(until: Int) | finishing | home | working | out
 data Counter { booth: Booth, duty: Duty, stints: Int = 0, serving: List<(Group, Int)> = [] }
 
+fn Counter.new(booth: Booth) -> Counter {
+  Counter { booth, duty: if booth.staffing is :officer(start, _, _) { :off(start) } else { :out } }
+}
+
+fn Counter.is_open(self) -> Bool { @duty is :on(_) | :working }
+
 fn Counter.room(self) -> Int {
-  if @duty is :on(_) { @booth.capacity - @serving.size } else { 0 }
+  if @is_open() { @booth.capacity - @serving.size } else { 0 }
+}
+
+fn Counter.check_for_outage(edit self, now: Int) {
+  :automatic(downtimes) = @booth.staffing else return
+  is_out = downtimes.any(down => down.from <= now < down.from + down.length)
+  @duty = if is_out { :out } else { :working }
+}
+
+fn Counter.open_if_due(edit self, now: Int) {
+  :officer(_, stint, _) = @booth.staffing else return
+  if @duty == :off(now) { @duty = :on(now + stint) }
 }
 
 fn Counter.close_if_due(edit self, now: Int) {
+  :officer(_, _, rest) = @booth.staffing else return
   if @duty == :on(now) { @duty = :finishing }
   if @duty is :finishing and @serving.is_empty() {
     @stints += 1
-    @duty = if @stints == 2 { :home } else { :off(now + @booth.rest) }
+    @duty = if @stints == 2 { :home } else { :off(now + rest) }
   }
 }
 
@@ -115,7 +148,7 @@ fn Party.splits(self) -> Bool { @style is :split(_) and @size > 1 }
 fn Model.choose(self, choice: Choice, avoided: Side?) -> Side {
   if choice is :line(side) { return side }
 
-  staffed = Side.all.filter(side => @counters_for(side).any(counter => counter.duty is :on(_)))
+  staffed = Side.all.filter(side => @counters_for(side).any(counter => counter.is_open()))
   eligible = Side.all.filter(side => staffed.is_empty() or staffed.has(side))
   others = eligible.filter(side => side != avoided)
   candidates = if others.is_empty() { eligible } else { others }
@@ -188,6 +221,8 @@ fn Model.is_fed_up(self, waiter: Waiter) -> Bool {
 }
 
 fn Model.play_minute(edit self) {
+  for edit counter in @counters { counter.check_for_outage(@now) }
+
   parties = @parties
   for index, party in parties {
     if party.arrival != @now or party.splits() { continue }
@@ -208,9 +243,7 @@ fn Model.play_minute(edit self) {
     for member in 0..party.size { @join(Group { party: index, members: [member] }) }
   }
 
-  for edit counter in @counters {
-    if counter.duty == :off(@now) { counter.duty = :on(@now + counter.booth.stint) }
-  }
+  for edit counter in @counters { counter.open_if_due(@now) }
 
   loop {
     for booth in 0..@counters.size { @call_from(@counters[booth].booth.side, booth) }
@@ -231,7 +264,7 @@ fn Model.play_minute(edit self) {
 fn modeled_fates(booths: [Booth], parties: [Party]) -> List<Fate> {
   var model = Model {
     parties,
-    counters: booths.map(booth => Counter { booth, duty: :off(booth.start) }),
+    counters: booths.map(booth => Counter(booth)),
     fates: parties.map(party => List.filled(party.size, Fate {})),
     away: parties.map(party => Int(party.size)),
   }
@@ -257,7 +290,8 @@ fn compare(booths: [Booth], parties: [Party]) {
   }
 
   for who, stay in day.census.stays { fates[who].left = stay.left.map(left => left / time.minute) }
-  expect fates[booths.size..] == modeled_fates(booths, parties)
+  officers = booths.count(booth => booth.staffing is :officer(_, _, _))
+  expect fates[officers..] == modeled_fates(booths, parties)
 }
 
 test "everyone lines up, is called and leaves as the model says" (
@@ -275,18 +309,25 @@ fn any_limit(edit rng: Rng) -> Limit {
   }
 }
 
+fn any_downtimes(edit rng: Rng) -> Downtimes {
+  List.filled_by(rng.below(5), _ => Downtime { from: rng.below(9), length: rng.below(5) })
+}
+
 // Generated lists tend to be short, and these halls are always crowded.
 test "a crowded hall does as the model says" (seed: u32) {
   var rng = random.new(seed)
+  has_gates = each(false, true)
   for _ in 0..5 {
     sides = rng.between(2, 3)
     booths = List.filled_by(3, _ => Booth {
       side: Side.all[rng.below(sides)],
       backup: if rng.chance(0.5) { Side.all[rng.below(sides)] } else { none },
       capacity: rng.between(1, 2),
-      start: rng.below(9),
-      stint: rng.between(1, 5),
-      rest: rng.between(1, 5),
+      staffing: if has_gates and rng.chance(0.6) {
+        :automatic(any_downtimes(edit rng))
+      } else {
+        :officer(rng.below(9), rng.between(1, 5), rng.between(1, 5))
+      },
     })
 
     parties = List.filled_by(14, _ => Party {
