@@ -2,6 +2,7 @@
 // nothing but the diaries.
 import /src/hall { Outcome, Tally, Topic }
 import /src/journal { Cause, Entry }
+import /src/outages { Outage }
 import /src/output/figures
 import /src/output/report
 import /src/program { DeskId, Program }
@@ -14,6 +15,7 @@ const whole_party = 12
 // The hall as the diaries tell it.
 type Audit {
   program: read Program,
+  outages: List<Outage>,  // of the automatic desks
   inside: Set<Size> = Set(),
   party_sizes: Map<Size, Int> = Map(),
   waiting: Map<Size, Cause> = Map(),
@@ -30,9 +32,15 @@ type Audit {
 // One traveler's wait.
 data Finished { person: Size, topic: Topic, outcome: Outcome, duration: Int }
 
-fn Audit.has_room(self, desk: DeskId) -> Bool {
-  bank = @program.banks[desk.bank]
-  (bank.is_automatic or @open.has(desk)) and (@loads.get(desk) else 0) < bank.capacity * whole_party
+fn Audit.is_open(self, desk: DeskId, now: Int) -> Bool {
+  if @program.banks[desk.bank].is_automatic { return not made_up.is_out(@outages, now) }
+
+  @open.has(desk)
+}
+
+fn Audit.has_room(self, desk: DeskId, now: Int) -> Bool {
+  capacity = @program.banks[desk.bank].capacity
+  @is_open(desk, now) and (@loads.get(desk) else 0) < capacity * whole_party
 }
 
 fn Audit.begin(edit self, person: Size, cause: Cause) {
@@ -122,7 +130,7 @@ fn Audit.read(edit self, entry: Entry) {
     :called(desk, _) => {
       some(:line(line)) = @waiting.get(person) else panic("someone was called from no line")
       expect @lines[line][0] == person and @program.banks[desk.bank].lines.has(line)
-      expect @has_room(desk)
+      expect @has_room(desk, entry.time)
       _ = @end(person)
       @loads.get_or_insert(desk, 0) += share
       @calls.get_or_insert(desk, 0) += share
@@ -152,11 +160,13 @@ fn Audit.check_end_of_instant(self, day: Day, now: Int) {
   for bank, plan in @program.banks {
     for number in 0..plan.count {
       desk = DeskId { bank, number }
-      if @has_room(desk) { expect plan.lines.all(line => @lines[line].is_empty()) }
+      if @has_room(desk, now) { expect plan.lines.all(line => @lines[line].is_empty()) }
 
       post = day.hall.post(desk)
-      expect post.serving.peak(now, now).level * whole_party == (@loads.get(desk) else 0)
-      expect (post.staffed.peak(now, now).level == 1) == (plan.is_automatic or @manned.has(desk))
+      load = @loads.get(desk) else 0
+      expect post.serving.peak(now, now).level * whole_party == load
+      expect (post.staffed.peak(now, now).level == 1)
+        == if plan.is_automatic { @is_open(desk, now) or load > 0 } else { @manned.has(desk) }
     }
   }
 
@@ -168,12 +178,15 @@ fn Audit.check_end_of_instant(self, day: Day, now: Int) {
 test "the diaries of any script keep the rules" (seed: u32) {
   program = made_up.program(seed)
   day = simulation.run(program, seed, :everybody)
-  var audit = Audit { program }
+  var audit = Audit { program, outages: made_up.outages(seed) }
   for index, entry in day.journal {
     audit.read(entry)
     next = day.journal.get(index + 1)?.time else day.end
     expect next >= entry.time
     if next > entry.time { audit.check_end_of_instant(day, entry.time) }
+    for at in made_up.outage_times(audit.outages, entry.time, next) {
+      audit.check_end_of_instant(day, at)
+    }
   }
 
   audit.check_end_of_instant(day, day.end)

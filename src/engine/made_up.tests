@@ -1,6 +1,7 @@
 // Makes up scripts that use the whole language. Just before each wait, a script notes the terms of
 // that wait, so that its diaries say when it should end.
 import random { Rng }
+import /src/outages { Outage }
 import /src/program { Program }
 import /src/script/compiler
 import /src/script/source { Source }
@@ -11,6 +12,7 @@ pub table Test | formula: Str {
   room         | "crowd(x) < 3 + size"
   staffed      | "staffed(booth) >= member"
   quiet        | "waiting(a) == 0"
+  gate_open    | "staffed(gate) > 0"
 }
 
 pub data Terms { within: Int?, by: Int?, stall: Int?, test: Test?, has_else: Bool }
@@ -108,7 +110,7 @@ fn Author.traveler_steps(edit self, depth: Int, is_split: Bool) -> Text {
     patient = Clause {}
     limit = @limit()
     stall = @rng.between(1, 3)
-    test = Test.all[@rng.below(3)]
+    test = Test.all[@rng.below(Test.all.size)]
     steps.add(match kind {
       0 => "enter pick(x, y); wait {@minutes()}"
       1 => patient.wait(join, service)
@@ -157,12 +159,37 @@ fn Author.setting(edit self) -> Text {
     """
 }
 
+// The gate's outages, as they're declared. They often overlap, touch or are empty.
+pub fn outages(seed: Int) -> List<Outage> {
+  var rng = random.stream(seed, 1)
+  List.filled_by(rng.below(6), _ => {
+    from = rng.below(20) * time.minute
+    length = if rng.chance(0.1) { 30 * time.hour } else { rng.below(6) * time.minute }
+    Outage { from, to: from + length }
+  })
+}
+
+pub fn is_out(outages: [Outage], now: Int) -> Bool {
+  outages.any(outage => outage.from <= now < outage.to)
+}
+
+// Returns the times between two others at which an outage begins or ends, in order.
+pub fn outage_times(outages: [Outage], after: Int, before: Int) -> List<Int> {
+  times = outages.map(outage => outage.from) + outages.map(outage => outage.to)
+  times.filter(at => after < at < before).sorted()
+}
+
 fn compile(text: Str) -> Program { compiler.compile([Source { name: "made up", text }]) }
 
 pub fn program(seed: Int) -> Program {
   var author = Author { rng: random.new(seed) }
+  failures = outages(seed).map(outage => {
+    "outage gate from {time.to_minute(outage.from)} to {time.to_minute(outage.to)}"
+  })
+
   compile("""
     {author.setting()}
+    {failures.join("; ")}
     traveler t {author.traveler_steps(5, false)}
     traveler u {author.traveler_steps(4, false)}
     {if author.rng.chance(0.3) { "stop at 00:12" } else { "" }}

@@ -1,6 +1,7 @@
 // Checks from the diaries of made-up scripts that every wait ends in the right way, at the right
 // time, and that whoever isn't waiting takes their next step exactly when it's due.
 import /src/journal { Cause, Entry, Event }
+import /src/outages { Outage }
 import /src/program { DeskId, Program }
 import ./made_up { Terms, Test }
 import ./simulation { Day }
@@ -31,6 +32,7 @@ data Figure {
 // The hall as the diaries tell it.
 type Referee {
   program: read Program,
+  outages: List<Outage>,  // of the gate
   people: List<Figure>,
   now: Int = 0,
   turns: Int = 0,
@@ -53,7 +55,7 @@ fn Referee.new(program: Program, day: Day, seed: Int) -> Referee {
     Figure { member: day.people[who].member, bags_at: bags_at[who], party: [who] }
   })
 
-  Referee { program, people }
+  Referee { program, outages: made_up.outages(seed), people }
 }
 
 fn Figure.is_waiting_for(self, cause: Cause) -> Bool {
@@ -62,10 +64,17 @@ fn Figure.is_waiting_for(self, cause: Cause) -> Bool {
 
 fn Figure.is_regrouping(self) -> Bool { @state is :waits(waiter) and waiter.cause is :family(_) }
 
+const gate = 2  // its bank
+
+fn Referee.is_gate_open(self, now: Int) -> Bool {
+  @program.banks[gate].count > 0 and not made_up.is_out(@outages, now)
+}
+
 fn Referee.has_room(self, desk: DeskId) -> Bool {
   bank = @program.banks[desk.bank]
   parties = @people.filter_map(figure => if figure.desk == desk { figure.party[0] } else { none })
-  (bank.is_automatic or @open.has(desk)) and Set.of(parties).size < bank.capacity
+  is_open = if bank.is_automatic { @is_gate_open(@now) } else { @open.has(desk) }
+  is_open and Set.of(parties).size < bank.capacity
 }
 
 fn Referee.desks(self, bank: Size) -> List<DeskId> {
@@ -77,6 +86,7 @@ fn Referee.holds(self, test: Test, figure: Figure) -> Bool {
     :room => @people.count(other => other.area == 0) < 3 + figure.party.size
     :staffed => @open.count(desk => desk.bank == 0) >= @people[figure.party[0]].member
     :quiet => not @people.any(other => other.is_waiting_for(:line(0)))
+    :gate_open => @is_gate_open(@now)
   }
 }
 
@@ -131,7 +141,21 @@ fn Referee.move_clock(edit self, to: Int) {
 
   expect @is_settled()
   expect @people.filter_map(figure => @due_at(figure)).all(time => time >= to)
+  for at in made_up.outage_times(@outages, @now, to) {
+    @now = at
+    expect @is_settled()
+  }
+
   @now = to
+}
+
+// Whether someone is in one of the gate's lines, and it has yet to close or open again.
+fn Referee.may_be_waiting_on_outage(self) -> Bool {
+  later = made_up.outage_times(@outages, @now, Int.max_value())
+  later.any(at => @is_gate_open(at) != @is_gate_open(@now))
+    and @program.banks[gate].lines.any(
+      line => @people.any(each => each.is_waiting_for(:line(line)))
+    )
 }
 
 fn Referee.begin(edit self, who: Size, cause: Cause) {
@@ -278,6 +302,7 @@ fn referee_day(seed: Int) -> Day {
   expect referee.is_settled() and not referee.people.any(figure => referee.is_due(figure))
   if day.ending is :stuck | :out_of_time {
     has_more_to_come = referee.people.any(figure => referee.due_at(figure) is not none)
+      or referee.may_be_waiting_on_outage()
     expect has_more_to_come == (day.ending is :out_of_time)
   }
 
