@@ -12,7 +12,7 @@ Parts in [brackets] can be left out.
 |-|-|
 | `area NAME` | A part of the hall whose crowding is reported. |
 | `line NAME` | A line. |
-| `desk NAME [count N] serves LINE, … [capacity N] [automatic]` | N desks, each serving `capacity` parties at once (1 by default) from the first of its lines that has anyone. An automatic desk is always open, and any other needs an officer. |
+| `desk NAME [count N] serves LINE, … [capacity N] [automatic]` | N desks, each serving `capacity` parties at once (1 by default) from the first of its lines that has anyone. An automatic desk is open except in an outage, and any other needs an officer. |
 | `traveler NAME { STEPS }` | A kind of traveler, who leaves the hall after the last step. |
 | `officer NAME [count N] at TIME { STEPS }` | An officer, or a team named NAME-1, NAME-2 and so on. A team of one is just NAME. |
 | `flight NAME at TIME [over DURATION] [bags after DURATION] { GROUPS }` | A flight. Its parties get off at random moments `over` that long. `bags after` counts from the landing, and is drawn for each traveler. |
@@ -21,6 +21,7 @@ Parts in [brackets] can be left out.
 | `set NAME = VALUE` | Another value for a setting, as in a plan. It too can only use the settings before that `setting`. The last wins, and `--set` comes after every file. |
 | `stop at TIME` | The end of the run, which is otherwise when the last traveler leaves. |
 | `target NAME = SHARE [of KIND, …] within DURATION [in LINE, …]` | A promise about time in lines, which the reports check. |
+| `outage DESK from TIME to TIME` | A time when the automatic desks of that name are out of order. |
 
 A group is `120 resident`, for lone travelers, or `15 family of pick(2, 3, 4)`, where each family
 draws its size. A family follows its script as one party. Travelers are numbered in the order that
@@ -40,6 +41,26 @@ target border = 95% of visitor, family within 45m in north, south
 - It's met if at least SHARE are in time, or nobody counts. SHARE runs from 0% to 100%. It's rounded
   to a hundredth of a percent, and then compared exactly.
 - SHARE and DURATION can use settings, but not chance.
+
+## Outages
+
+```
+outage gate from 07:00 to 07:40
+```
+
+- All desks of that name close at the first time. They call nobody new, but finish the parties that
+  they have. At the second they open again, and call whoever is waiting. Both happen before anything
+  else in that instant, so someone who joins at exactly 07:00 isn't called.
+- Meanwhile `staffed` and `shortest` don't count them, and the report doesn't count a desk as open
+  once its last party is done. An outage costs no officer hours.
+- A desk can have any number of outages, in any order. It's out while any of them lasts, so those
+  that overlap or touch act as one. One whose two times are equal does nothing.
+- The times can use settings, but not chance. The second can't be before the first, so one that goes
+  past midnight is `from 22:00 to 26:00`.
+- Only an automatic desk can have one.
+- It doesn't make a run start earlier, or keep it going once the last traveler has left.
+
+examples/gates_down.hall is a plan that has one.
 
 ## Steps
 

@@ -56,9 +56,14 @@ Mean of 20 days                fixed.hall     on_call.hall
 Duty runs from coming on until going off or the run's end, so it includes breaks and all waiting.
 Each target adds a row, `days that met NAME`, with `-` for a plan that lacks it.
 
-A `--set` applies with each plan that has the setting, such as `--set long_line=4` here, and the
-other plans run without it. It's refused if no plan has it. A `set` in a file always has to name a
-setting that's there.
+A plan can also take automatic desks out of service, with an [outage](LANGUAGE.md#outages). This
+shows what 40 minutes without the e-gates does to the same officers' morning:
+
+    ../tmp/customs compare terminal.hall morning.hall --plan fixed.hall --plan gates_down.hall
+
+A `--set` applies with each plan that has the setting, such as `--set down=1h` here, and the other
+plans run without it. It's refused if no plan has it. A `set` in a file always has to name a setting
+that's there.
 
 If a plan left anyone in the hall, a warning follows, since their waits were cut short. If a mistake
 stops one of the days, the message names the plan and the seed, so that you can `run` that day.
@@ -98,6 +103,9 @@ limits, with every officer at a desk, takes about 20 seconds and 1.1 GB. It's fa
 are held at once by a `wait until` whose test differs for each of them: 2,000 take 0.2 seconds, and
 16,000 take 30. A search runs every day of every choice, one at a time, so 1000 choices for the
 examples' hall take a minute or so.
+
+200,000 outages of two desks add under a second. Each desk keeps a record of its own, so 100 outages
+of 100,000 desks take 470 MB. 10,000 desks that are each declared with their own outage take 4 seconds.
 
 ## What's proved, and what's tested
 
@@ -168,7 +176,7 @@ open, and only finishes a party that it has.
 **Everything else is only tested,** including the language, the diaries and the reports. In
 src/engine:
 - model.tests compares the engine with a minute-by-minute model, which has families, desks with two
-  lines, `shortest`, limits and stalls.
+  lines, outages, `shortest`, limits and stalls.
 - outcomes.tests reads the diaries of made-up scripts, and checks that each kind of wait ends in the
   right way at the right time, and that whoever gives up takes the `else` steps.
 - audit.tests checks the same diaries for the order of lines and for idle desks, and against the
@@ -178,6 +186,7 @@ src/engine:
 
 src/output/targets.tests works out made-up targets from the diaries, and compares the figures.
 
-test/large.sh compares a million travelers with queueing theory, and runs a search of 1000 choices.
+test/large.sh compares a million travelers with queueing theory, and runs a search of 1000 choices
+and a day of 200,000 outages.
 test/deep.sh checks that very long or deep scripts are run or refused, and test/limits.sh does so for
 days at and over the limits.

@@ -872,11 +872,20 @@ fn with_examples(scene: fn()) {
   scenarios.run(main, autostart: false, files: disk, scene)
 }
 
-test "the examples run, with either plan, and empty the hall" with scenarios {
+test "the examples run, with each plan, and empty the hall" with scenarios {
   with_examples(() => {
-    plan = each("fixed.hall", "on_call.hall")
+    plan = each("fixed.hall", "on_call.hall", "gates_down.hall")
     result = run_command("run terminal.hall morning.hall {plan} --set load=10%")
     expect result.exit_code == 0 and result.stdout.contains(" left + 0 still in the hall")
+  })
+}
+
+test "the example of an outage is the fixed plan in all else" with scenarios {
+  with_examples(() => {
+    run = "run terminal.hall morning.hall --set load=10%"
+    fixed = run_command("{run} fixed.hall")
+    expect run_command("{run} gates_down.hall --set down=0m") == fixed
+    expect run_command("{run} gates_down.hall") != fixed
   })
 }
 

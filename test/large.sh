@@ -43,6 +43,19 @@ timeout 60 "$PROGRAM" run crush.hall > report
 expect_line ' left \+ 0 still in the hall$'
 expect_line '^  room +[0-9.]+ +5000 '
 
+# The gate is out for the first half of every minute, and those outages are declared last to first.
+cat > outages.hall <<'END'
+line q; desk gate serves q automatic
+traveler t { claim q { wait 30s } }
+flight F at 00:00 { 200000 t }
+END
+awk 'BEGIN { for (m = 199999; m >= 0; m--) print "outage gate from 00:00 + " m "m to 00:00:30 + " m "m" }' \
+  >> outages.hall
+echo 'stop at 4000:00' >> outages.hall
+timeout 60 "$PROGRAM" run outages.hall > report
+expect_line '^  line q +200000 +0 +0 .* 3333h19m30s$'
+expect_line '^  gate +200000 +2333h20m '
+
 # A search with as many choices as there can be. Nobody waits once there's a desk for everyone.
 cat > search.hall <<'END'
 line q; desk booth count 100 serves q; stop at 08:00
