@@ -118,7 +118,13 @@ never panics.
 - At no moment does a desk serve more parties than the capacity that it was declared with, or any
   while it's shut. That goes for the record of how busy it was, too.
 - Only an open desk takes a new party. Closing turns nobody away, and the desk shuts with its last
-  party. That its officer then goes on, and not before, is only tested.
+  party, unless its outage ends first. That its officer then goes on, and not before, is only tested.
+
+**Outages** (src/outages.stet, src/engine/automatic.stet, src/engine/lines.stet)
+- Given a desk's outages, in any order, it's out while any of them lasts, and at no other time.
+- While it's out, it isn't open and no party is called to it, from the outage's first instant.
+- Only tested: reading each outage and giving it to its desks, that they open again and call on time,
+  the report's figures for them, and when a run with outages starts and ends.
 
 **Waits** (src/waits.stet, src/engine/waiting.stet)
 - Every wait ends exactly once. In each row of the table of waits, those who are done, gave up or
@@ -170,8 +176,9 @@ tested.
 The compiler checks that a run can't read the real clock, real randomness or anything else outside.
 
 **Checked as it runs,** with a panic if not: nobody arrives or leaves twice, or leaves without
-arriving. Nothing is scheduled in the past. A desk is only opened if it's shut, only closed if it's
-open, and only finishes a party that it has.
+arriving. Nothing is scheduled in the past. An officer only opens a desk that's shut, and the end of
+an outage only one that's shut or closing. A desk is only closed if it's open, and only finishes a
+party that it has.
 
 **Everything else is only tested,** including the language, the diaries and the reports. In
 src/engine:

@@ -99,7 +99,9 @@ pub fn Agenda.advance(edit self) -> T? {
 
 // Moves the clock on to a time that no event comes before.
 pub fn Agenda.skip_to(edit self, time: Int) {
-  require time >= @now and time <= (@next_due()?.time else time)
+  proved require time >= @now and time <= (@next_due()?.time else time)
+  claim @now == time
+  claim every at: Int, event: T { @has(at, event) == (old self).has(at, event) }
 
   @now = time
 }

@@ -4,6 +4,15 @@
 // ends, and all that begin or end in one instant do so together.
 part of simulation
 
+spec fn is_out(plan: Bank, time: Int) -> Bool { plan.is_automatic and plan.outages.covers(time) }
+
+// Whether just the same desks are out at some other time as are out now.
+spec fn Simulation.has_same_outages_at(self, time: Int) -> Bool {
+  every plan in @program.banks {
+    plan.outages.covers(time) == plan.outages.covers(@agenda.now)
+  }
+}
+
 fn Simulation.open_automatic_desks(edit self) {
   for index, plan in @program.banks {
     if not plan.is_automatic or plan.outages.is_out(@agenda.now) { continue }
@@ -13,17 +22,50 @@ fn Simulation.open_automatic_desks(edit self) {
 
 // Returns when any desk's outage next begins or ends.
 fn Simulation.next_outage_change(self) -> Int? {
+  claim if result is some(change) { change > @now() }
+  claim every time: Int {
+    if @now() <= time and (if result is some(change) { time < change } else { true }) {
+      @has_same_outages_at(time)
+    }
+  }
+
   @program.banks.filter_map(plan => plan.outages.next_change(@now())).min()
 }
 
 // Moves the clock on, and closes or opens the desks whose outages begin or end then.
 fn Simulation.follow_outages(edit self, at: Int) {
-  for index, plan in @program.banks {
-    is_out = plan.outages.is_out(at)
-    if is_out == plan.outages.is_out(@agenda.now) { continue }
+  proved require at >= @now() and at <= (@agenda.next_due()?.time else at)
 
-    for edit post in @hall.banks[index].posts {
-      if is_out { _ = post.close(at) } else { post.switch_on(at) }
+  // The desks whose outage has ended are all open.
+  claim every index, plan in @program.banks {
+    if plan.outages.covers(old @now()) and not plan.outages.covers(at) {
+      every post in @hall.banks[index].posts { post.desk.state is :open }
+    }
+  }
+
+  for index, plan in @program.banks {
+    invariant every other, bank in @hall.banks {
+      if is_out(@program.banks[other], if other < index { at } else { @agenda.now }) {
+        every post in bank.posts { post.desk.state is not :open }
+      }
+    }
+
+    invariant every other, done in @program.banks[..index] {
+      if done.outages.covers(@agenda.now) and not done.outages.covers(at) {
+        every post in @hall.banks[other].posts { post.desk.state is :open }
+      }
+    }
+
+    goes_out = plan.outages.is_out(at)
+    if goes_out == plan.outages.is_out(@agenda.now) { continue }
+
+    for number in 0..plan.count {
+      invariant every done in 0..number {
+        (@hall.banks[index].posts[done].desk.state is :open) == not goes_out
+      }
+
+      edit post = @hall.banks[index].posts[number]
+      if goes_out { _ = post.close(at) } else { post.switch_on(at) }
     }
   }
 

@@ -35,6 +35,9 @@ fn Simulation.call_party(edit self, line: Size, desk: DeskId) -> Bool {
 
   claim Post.admit.calls.size <= 1
 
+  // No party is called to a desk during its outage.
+  claim if is_out(@program.banks[desk.bank], old @now()) { Post.admit never called }
+
   // It calls someone unless the desk has no room, or nobody is left in the line.
   claim if result {
     @hall.post(desk).desk.parties.size == (old @hall).post(desk).desk.parties.size + 1

@@ -12,7 +12,9 @@ import /src/hall { Hall, Outcome, Topic, has_desks_of }
 import /src/journal { Cause, Entry, Event }
 import /src/line_times { LineTime, add_try }
 import /src/post { Post }
-import /src/program { Action, DeskId, Flight, Formula, Patience, Piece, Program, Team, numbered }
+import /src/program {
+  Action, Bank, DeskId, Flight, Formula, Patience, Piece, Program, Team, numbered,
+}
 import /src/script/source { Mistake }
 import /src/time
 import /src/waits { Ticket, Waits }
@@ -78,6 +80,18 @@ type Simulation {
     if @hall.has_desk(id) {
       @people.count(person => person.desk == id) <= @hall.post(id).desk.parties.size
     }
+  }
+
+  // No desk is open during its outage.
+  claim every index, bank in @hall.banks {
+    if is_out(@program.banks[index], @agenda.now) {
+      every post in bank.posts { post.desk.state is not :open }
+    }
+  }
+
+  // No officer can be given a desk that may be in an outage.
+  claim every index, bank in @hall.banks {
+    if @program.banks[index].is_automatic { bank.officers.is_empty() }
   }
 
   claim is_all_counted(@waits, @hall) and @hall.lines_add_up()
@@ -175,6 +189,13 @@ fn Simulation.run_to_end(edit self) -> (Ending, Int) {
   limit = @program.stop else (@last_arrival + overtime)
   var outage_change = @next_outage_change()
   loop {
+    invariant if outage_change is some(change) { change > @now() }
+    invariant every time: Int {
+      if @now() <= time and (if outage_change is some(change) { time < change } else { true }) {
+        @has_same_outages_at(time)
+      }
+    }
+
     @finish_instant()
     if @program.stop is none and @census.departures == @travelers { return (:emptied, @now()) }
 
@@ -210,6 +231,7 @@ fn Simulation.still_matters(self, happening: Happening) -> Bool {
 // order of events within the instant. A deadline only passes when nothing else can happen.
 fn Simulation.finish_instant(edit self) {
   claim if succeeds { @limits_are_after(@now()) }
+  claim @now() == old @now()
 
   loop {
     if @agenda.next_due() == Due { time: @now() } {
@@ -222,6 +244,10 @@ fn Simulation.finish_instant(edit self) {
 }
 
 fn Simulation.handle_next(edit self) {
+  // Any outage that affects the next event has already begun or ended.
+  proved require if @agenda.next_due() is some(due) { @has_same_outages_at(due.time) }
+  claim if (old @agenda).next_due() is some(due) { @now() == due.time }
+
   // A timeout, or anything else that comes too late to end its wait, does nothing at all.
   claim if (old @agenda).next_event() is some(next) and not (old self).still_matters(next) {
     identical(self, Simulation { ..old self, agenda: @agenda })
