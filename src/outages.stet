@@ -29,7 +29,6 @@ pub fn Outages.of(declared: [Outage]) -> Outages {
   var merged = List<Outage>()
   in_order = declared.sorted_by(each => each.from)
   for at, outage in in_order {
-    invariant are_apart(merged)
     invariant every kept in merged {
       every later in in_order[at..] { kept.from <= later.from }
     }

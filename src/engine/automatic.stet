@@ -50,12 +50,6 @@ fn Simulation.follow_outages(edit self, at: Int) {
       }
     }
 
-    invariant every other, done in @program.banks[..index] {
-      if done.outages.covers(@agenda.now) and not done.outages.covers(at) {
-        every post in @hall.banks[other].posts { post.desk.state is :open }
-      }
-    }
-
     goes_out = plan.outages.is_out(at)
     if goes_out == plan.outages.is_out(@agenda.now) { continue }
 

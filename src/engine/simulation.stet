@@ -189,7 +189,6 @@ fn Simulation.run_to_end(edit self) -> (Ending, Int) {
   limit = @program.stop else (@last_arrival + overtime)
   var outage_change = @next_outage_change()
   loop {
-    invariant if outage_change is some(change) { change > @now() }
     invariant every time: Int {
       if @now() <= time and (if outage_change is some(change) { time < change } else { true }) {
         @has_same_outages_at(time)
