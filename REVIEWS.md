@@ -1,0 +1,82 @@
+# Reviews
+
+## 2027-01-07, at 71ab553
+
+Four bugs, worst first. None is in the engine's rules for desks, waits, families or outages.
+
+**Tried:** README.md's examples. 6,000 made-up scripts with outages, families, limits and stalls,
+whose diaries were checked against the outages, the head count, the waits, a target and the duty
+hours in `run`, `compare` and `search`: all agreed, and none panicked. Ties at an outage's two ends.
+Files that are piped, linked, empty, repeated or cut short, CR LF, a byte order mark, and a full
+disk. Very large times and capacities, bad ranges, and days at the limits.
+
+The commands below are run in examples/.
+
+### 1. `compare` gives a piped script to the first plan only, without warning
+
+    cat morning.hall | customs compare terminal.hall /dev/stdin promises.hall -p fixed.hall -p gates_down.hall
+
+- **Right:** the same table as with morning.hall named directly, in which gates_down.hall meets
+  `border` on 13 days and `residents` on 0. Or else a refusal. NOTES.md's rule 9 says that every plan
+  faces the same flights, and `run` accepts a piped script.
+- **It did:** exit 0, with no travelers for gates_down.hall, which costs 0.0 officer hours and meets
+  both targets on all 20 days. `<(cat morning.hall)` does the same, as a generated timetable would.
+  A named pipe with one writer hadn't finished after 20 seconds.
+
+The wrong figures can also look quite normal. This sets a plan against itself, and gives a mean time
+in lines of 17m55s in one column and 6m38s in the other. Both should be 17m55s:
+
+    echo 'set load = 150%' | customs compare terminal.hall morning.hall /dev/stdin -p fixed.hall -p fixed.hall
+
+### 2. A day at the limits takes 7 minutes if people have to queue
+
+    line q
+    desk b count 100000 serves q
+    officer o count 100000 at 06:00 { open b { wait until 20:00 } }
+    traveler t { claim q { wait about(1m, 20s) } }
+    flight F at 06:00 over 10m { 2000000 t }
+
+- **Right:** README.md says that a day at all three limits, with every officer at a desk, takes about
+  20 seconds. The one slow case that it names is `wait until TEST`, which this doesn't use.
+- **It did:** `run` took 435 seconds. With `wait 1m` and no `over 10m`, it takes 8. Only very large
+  halls suffer: a million travelers who queue for 1,000 desks take 6 seconds.
+
+### 3. Percentages that add up exactly are refused, or compare wrongly
+
+    setting residents = 80%; setting visitors = 20%
+    traveler t { if chance(100% - residents - visitors) { wait 1m } }
+    flight F at 06:00 { 1 t }
+
+- **Right:** that's a chance of 0%, so the day runs, as it does with 70% and 30%. NOTES.md says of a
+  target's share that `100% - 90% - 10%` is 0%.
+- **It did:** exit 1, with "a chance runs from 0% to 100%". So do `chance(100% - 90% - 10%)` and
+  `chance(33% + 56% + 11%)`. And `if 10% + 20% <= 30%` takes its `else`, without warning.
+
+### 4. The order of the files decides whether a variable's name is allowed
+
+    a.hall:  officer Ana at 06:00 { let relief = 10m; wait relief }
+    b.hall:  officer relief at 07:00 { }
+
+- **Right:** the same answer in either order, since LANGUAGE.md says that declarations can be in any
+  order, and only makes exceptions for settings and routines.
+- **It did:** `run a.hall b.hall` runs, but `run b.hall a.hall` exits with 1: `something is already
+  named "relief"`. The same goes for a traveler's variable that has the name of another kind.
+
+### For the owner to decide
+
+These aren't counted as bugs, but each could mislead or stop a user.
+
+- **`search` doesn't warn of people left in the hall,** as `run` and `compare` do. With only
+  `target residents = 90% of resident within 15m`, teams.hall, `--set south_staff=0` and
+  `--vary north_staff=0..2`, it names `north_staff=0`, which strands 604 of 1,014 on the first day.
+- **Flights after `stop at` are left out without a word.** Targets don't count their travelers, and
+  a target that counts nobody is met. So `stop at 05:00`, with one flight at 06:00, meets every one.
+- **A night shift can vanish.** `officer night at 22:00 { open b { wait until 06:00 } }` goes off
+  duty at 22:00, since a time that has passed means now. It needs `30:00`. The same slip in an outage
+  is reported as a mistake.
+- **Stranded people who keep retrying use a lot of memory.** 1,000 travelers in a line that nobody
+  serves, with `within 1s` and `retry`, take 3.1 GB and 12 seconds. A day at the limits takes 1.1 GB.
+- **A count that's exactly halfway can round either way.** `115% * 110 t` brings 126 travelers, but
+  `126.5 t` brings 127.
+- **Some names are refused:** Chloé with its accent as a separate character, and राहुल.
+- **A file whose lines end in CR alone is read as empty** if it begins with a comment.
