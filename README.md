@@ -109,34 +109,38 @@ of 100,000 desks take 470 MB. 10,000 desks that are each declared with their own
 
 ## What's proved, and what's tested
 
-The proofs hold for any script and seed, at every step of the engine. They're about the record of a
-run, from which the report is made. Apart from the limits, they stop short of reading the scripts,
-and they don't cover turning that record into text. They don't show that a run ends, or that it
-never panics.
+The rules below are proved for any script and seed. They're about what happens in a run, and how
+people are counted. No proof covers these, which are only tested:
+- reading the files, and turning the scripts into the day that's run
+- the waiting times and hours in the reports, and printing any result
+- that a run ends, and never panics
 
 **Desks** (src/desk.stet, src/post.stet, and the claims in src/engine/simulation.stet)
 - At no moment does a desk serve more parties than the capacity that it was declared with, or any
   while it's shut. That goes for the record of how busy it was, too.
-- Only an open desk takes a new party. Closing turns nobody away, and the desk shuts with its last
-  party, unless its outage ends first. That its officer then goes on, and not before, is only tested.
+- Only an open desk takes a new party. A closing desk finishes the parties that it has, and then
+  shuts, unless its outage ends first.
+- Only tested: that a desk calls from its own lines, first come, first served, and that its officer
+  stays until it has shut.
 
 **Outages** (src/outages.stet, src/engine/automatic.stet, src/engine/lines.stet)
 - Given a desk's outages, in any order, it's out while any of them lasts, and at no other time.
-- While it's out, it isn't open and no party is called to it, from the outage's first instant.
-- Only tested: reading each outage and giving it to its desks, that they open again and call on time,
-  the report's figures for them, and when a run with outages starts and ends.
+- No party is called to it while it's out, from the outage's first instant. It still finishes the
+  parties that it has.
+- Only tested: that each outage goes to the desks that it names, that they open again and call on
+  time, how long the report says they were open, and when a run with outages starts and ends.
 
 **Waits** (src/waits.stet, src/engine/waiting.stet)
 - Every wait ends exactly once. In each row of the table of waits, those who are done, gave up or
   are unfinished add up to those who began.
-- A party is only served, and an officer only gets a desk, by ending their wait. A timeout that comes
-  after that does nothing.
-- Nobody waits past a `within` or a `by`, even at the end of the run. Nobody times out before it,
-  except in a `regroup`, where the family gives up together.
+- No wait ends both ways: a party that has been called, or an officer who has got a desk, can't then
+  time out. One who has given up isn't called or given a desk for that wait.
+- Nobody waits past a `within` or a `by`, even at the end of the run. Nobody gives up before it,
+  except on a line that has stalled, or in a `regroup`, where the family gives up together.
 - A line's length is those who have joined it, less those who were called or gave up.
 - Only tested: working out the limit from the script, when a stall or a `regroup` runs out, that a
-  wait is met as soon as it can be and no sooner, who wins a tie, and that nobody is in two waits at
-  once.
+  wait is met as soon as it can be and no sooner, who wins a tie, that people go on with their steps
+  afterward, and that nobody is in two waits at once.
 
 **Choosing a line** (src/expression.stet)
 - `shortest` picks one of the listed lines, and never one with no open desk while another has one.
@@ -145,16 +149,17 @@ never panics.
   the script's lines are passed on as it lists them.
 
 **The head count** (src/census.stet, src/engine/people.stet, src/gauge.stet)
-- Arrivals always equal departures plus those inside, and nobody is counted twice.
-- A party is counted in whole when it arrives, and out when it leaves. Until then each traveler is
-  in exactly one party, however the family splits and regroups.
+- Arrivals always equal departures plus those inside.
+- All of a party's members are counted in when it arrives, and out when it leaves. Until then each
+  traveler is in exactly one party, however the family splits and regroups.
 - At every moment, the crowd in the whole hall is those who had arrived and not yet left. A peak is
   the highest level in its period. Means, and the crowds in areas, are only tested.
 
 **The limits** (src/cap.stet, src/script/compiler.stet, src/engine/simulation.stet)
-- No script is accepted with more than 100,000 desks or 100,000 officers.
+- No day is run with more than 100,000 desks or 100,000 officers.
 - No run makes more than 2,000,000 travelers, even on its way to being refused.
-- Only tested: that a day at the limits is accepted, and which declaration is blamed.
+- Only tested: that a larger day is refused and not cut down to fit, that a day at the limits is
+  accepted, and which declaration is blamed.
 
 **The clock** (src/agenda.stet) never runs backward or passes an event. It gives out the event that
 was due first, and loses none. That steps and arrivals are scheduled for the right times is only
@@ -173,9 +178,9 @@ tested.
   cheapest whenever any choice has enough.
 - Only tested: that every choice is tried on the same days, and adding up its duty and its days met.
 
-The compiler checks that a run can't read the real clock, real randomness or anything else outside.
+Stet checks that a run can't read the real clock, real randomness or anything else outside.
 
-**Checked as it runs,** with a panic if not: nobody arrives or leaves twice, or leaves without
+**Checked as it runs,** with a panic if not: nobody is counted in or out twice, or leaves without
 arriving. Nothing is scheduled in the past. An officer only opens a desk that's shut, and the end of
 an outage only one that's shut or closing. A desk is only closed if it's open, and only finishes a
 party that it has.
