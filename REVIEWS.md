@@ -80,3 +80,73 @@ These aren't counted as bugs, but each could mislead or stop a user.
   `126.5 t` brings 127.
 - **Some names are refused:** Chloé with its accent as a separate character, and राहुल.
 - **A file whose lines end in CR alone is read as empty** if it begins with a comment.
+
+## 2027-01-07, a second review, at c830415
+
+Four more bugs, worst first. None gives a wrong figure, and the first three need a very large day.
+The code hasn't changed since the review above, so its four are still open.
+
+**Tried:** 3,000 made-up scripts with routines, variables, `repeat`, `retry`, `leave`, areas, split
+families and `wait until TEST`, against a separate model, without chance or outages. The times,
+waits, desks, crowding and timeline in `run` all agreed, as did the notes in four diaries from each.
+The shapes of `uniform`, `triangular`, `about` and `exponential`, and whether people and seeds draw
+independently: no fault. Operator precedence, odd options, control characters, and text and file names
+that aren't UTF-8. Scripts with 2,000,000 flights, 50,000 officers declared one by one, 20,000 settings,
+a desk for 300,000 at once, and a family of 500,000.
+
+### 1. A `retry` after `by TIME` takes minutes and gigabytes to be reported
+
+    line q
+    desk gate count 100 serves q automatic
+    traveler t { claim q by 06:30 { wait 1m } else { retry } }
+    flight F at 06:00 over 10m { 40000 t }
+
+- **Right:** the mistake "this goes around and around without any time passing", within seconds. It's
+  an easy slip, and the day is a fiftieth of the limit. With `within 30m`, it runs in 0.5 seconds.
+- **It did:** print nothing for 384 seconds, and take 7.3 GB, before it gave that mistake. With 4,000
+  travelers it takes 5 seconds and 230 MB.
+
+### 2. Routines that nobody uses multiply a day's memory
+
+    line q
+    desk b count 100 serves q automatic
+    traveler t { let z = 1s; claim q { wait z } }
+    flight F at 06:00 over 3h { 1000000 t }
+
+Run that with a second file of 100 routines, r1 to r100, none of which is called:
+
+    routine r1(a: number, d: duration) { let n = a; repeat n { wait d } }
+
+- **Right:** about 600 MB, as without the second file. README.md says 550 MB for a million travelers,
+  and 1.1 GB for a day at all three limits.
+- **It did:** take 3.9 GB, for the same report. With 200 such routines, it takes 7.2 GB.
+
+### 3. A million travelers in the examples' own hall take 14 times as long as README.md says
+
+    customs run terminal.hall morning.hall fixed.hall --set load=1000
+
+- **Right:** about 3 seconds, by README.md, whose one slow case is `wait until TEST`. This has none.
+- **It did:** take 42 seconds, so a `compare` would take 14 minutes for each plan. With `within 9h` in
+  place of terminal.hall's `unless stalled 4m`, it takes 5 seconds.
+
+### 4. Waiting until a time that has passed stops the run, if it was before the first midnight
+
+    traveler t { wait until 00:20 - 30m }
+    flight F at 00:05 { 1 t }
+
+- **Right:** the traveler goes straight on, as happens with 01:20 and 01:05. NOTES.md says that a time
+  that has passed means now, and only names a negative duration or count as a mistake.
+- **It did:** exit 1, with "a time or a duration can't be negative here".
+
+### For the owner to decide
+
+- **A second file after one `--plan` is added to every plan,** as with `--plan plans/*.hall`. Say that
+  two_gates.hall has `set gate_count = 2`, and busy.hall has `set load = 150%`. With terminal.hall,
+  morning.hall and fixed.hall, `--plan two_gates.hall busy.hall` gives one column, headed
+  two_gates.hall, with a mean time in lines of 22m48s. That plan's own is 7m42s.
+- **`compare`'s "gave up on a line" counts tries, and not people.** Three travelers who each give up
+  ten times show as 30.0. NOTES.md only says so of the "Waits" table in `run`.
+- **A flight can't land before the first midnight.** `flight F at 00:05 + uniform(-10m, 20m)` runs on
+  some days, but stops a `compare` at seed 3. Writing the night as `24:05` would avoid that.
+- **A flight number can't begin with a digit,** though real ones such as 6E204 do. The message is
+  "write a duration as 90s, 5m, 2h or 1h30m", and LANGUAGE.md doesn't say what a name may be.
