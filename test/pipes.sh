@@ -28,3 +28,55 @@ Mean of 2 days               one.hall     two.hall
 END
 cat flights.hall | "$PROGRAM" compare hall.hall /dev/stdin -p one.hall -p two.hall --days 2 > actual
 diff expected actual
+
+# Prints all that a command says, and its exit code.
+outcome() {
+  code=0
+  timeout 20 "$PROGRAM" "$@" 2>&1 || code=$?
+  echo "exit code $code"
+}
+
+# Runs the command with `piped` as a copy of a script, then as a link to standard input, and then as
+# a named pipe with one writer. `alias` is another name for it.
+expect_same() {
+  script=$1
+  shift
+  rm -f piped; cp "$script" piped
+  outcome "$@" > from_file
+
+  rm piped; ln -s /dev/stdin piped
+  cat "$script" | outcome "$@" > from_stdin
+
+  rm piped; mkfifo piped
+  timeout 20 sh -c 'cat "$0" > piped' "$script" &
+  outcome "$@" > from_named_pipe
+  wait
+
+  for way in from_stdin from_named_pipe; do
+    diff from_file "$way" || { echo "$*: $script differs $way"; failed=1; }
+  done
+}
+
+ln -s piped alias
+echo 'setting load = 1; flight F at 06:10 { load * 4 t }' > varied.hall
+echo 'set load = 2' > busy.hall
+echo 'flight F at 06:10 { 4 nobody }' > typo.hall
+failed=0
+
+for script in varied.hall typo.hall; do
+  expect_same $script run hall.hall piped one.hall
+  expect_same $script diary F-4 hall.hall piped one.hall
+  expect_same $script search hall.hall piped one.hall --vary load=1..2
+  expect_same $script compare hall.hall piped -p one.hall -p two.hall -p one.hall --set load=2
+done
+
+# One pipe may be named twice, even by different names.
+for again in piped alias; do
+  expect_same varied.hall run hall.hall piped $again
+  expect_same varied.hall diary F-1 hall.hall piped $again
+  expect_same varied.hall search hall.hall piped $again --vary load=1..2
+  expect_same one.hall compare hall.hall varied.hall -p piped -p two.hall -p $again
+  expect_same one.hall compare hall.hall varied.hall piped -p busy.hall -p $again
+done
+
+exit $failed
