@@ -25,6 +25,8 @@ None.
     was met.
 15. No party is called to a desk during its outage.
 16. A script without outages gives the answers that it gave before there were any.
+17. Every plan faces the same shared scripts, however they were supplied. A script from a pipe gives
+    the same answers as a file with that text, even if the pipe is named twice.
 
 ## Other rules
 LANGUAGE.md gives the language. These are the rest.

@@ -33,6 +33,8 @@ flight BA117 at 06:10 over 10m bags after uniform(15m, 40m) { 30 family of pick(
     ../tmp/customs diary EK29-300 terminal.hall morning.hall fixed.hall
     ../tmp/customs compare terminal.hall morning.hall --plan fixed.hall --plan on_call.hall
 
+Any script can come from a pipe, such as /dev/stdin, in place of a file.
+
 - `run` reports waiting times, how busy each desk was, crowding by place and over time, and the
   names of those who stayed longest. If the scripts declare [targets](LANGUAGE.md#targets), it begins
   with whether each was met. Their percentages are rounded down.
@@ -201,4 +203,5 @@ src/output/targets.tests works out made-up targets from the diaries, and compare
 test/large.sh compares a million travelers with queueing theory, and runs a search of 1000 choices
 and a day of 200,000 outages.
 test/deep.sh checks that very long or deep scripts are run or refused, and test/limits.sh does so for
-days at and over the limits.
+days at and over the limits. test/pipes.sh checks that each command says the same of a pipe as of a
+file.

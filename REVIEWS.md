@@ -12,22 +12,6 @@ disk. Very large times and capacities, bad ranges, and days at the limits.
 
 The commands below are run in examples/.
 
-### 1. `compare` gives a piped script to the first plan only, without warning
-
-    cat morning.hall | customs compare terminal.hall /dev/stdin promises.hall -p fixed.hall -p gates_down.hall
-
-- **Right:** the same table as with morning.hall named directly, in which gates_down.hall meets
-  `border` on 13 days and `residents` on 0. Or else a refusal. NOTES.md's rule 9 says that every plan
-  faces the same flights, and `run` accepts a piped script.
-- **It did:** exit 0, with no travelers for gates_down.hall, which costs 0.0 officer hours and meets
-  both targets on all 20 days. `<(cat morning.hall)` does the same, as a generated timetable would.
-  A named pipe with one writer hadn't finished after 20 seconds.
-
-The wrong figures can also look quite normal. This sets a plan against itself, and gives a mean time
-in lines of 17m55s in one column and 6m38s in the other. Both should be 17m55s:
-
-    echo 'set load = 150%' | customs compare terminal.hall morning.hall /dev/stdin -p fixed.hall -p fixed.hall
-
 ### 2. A day at the limits takes 7 minutes if people have to queue
 
     line q

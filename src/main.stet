@@ -48,14 +48,27 @@ Search is cli.Cli { vary as "--vary NAME=LOW..HIGH" }
 // Each case holds the message for the user.
 type Failure = bad_script(Text) | bad_request(Text)
 
+// A pipe only gives its text once, so a command reads all of its scripts through one of these. It
+// keeps each pipe's text by device and inode, since /dev/stdin and /dev/fd/0 are the same pipe.
+type Reader { pipes: Map<(Int, Int), Text> = Map() }
+
+fn Reader.text(edit self, path: Path) -> Text {
+  if io.stat(path) is some(stat) and stat.kind is not :file {
+    return @pipes.get_or_insert_by((stat.device, stat.inode), () => io.read_text(path))
+  }
+
+  io.read_text(path)
+}
+
+fn Reader.source(edit self, file: cli.File) -> Source {
+  text = @text(file.path()) catch e { fail Failure.bad_request("{e}") }
+  Source { name: file.text(), text }
+}
+
 // The command line's settings come last, so they win over those in any file.
 fn read_sources(files: [cli.File], settings: [Text]) -> List<Source> {
-  scripts = files.map(file => {
-    text = io.read_text(file.path()) catch e { fail Failure.bad_request("{e}") }
-    Source { name: file.text(), text }
-  })
-
-  scripts + setting_sources("--set", settings)
+  var reader = Reader {}
+  files.map(file => reader.source(file)) + setting_sources("--set", settings)
 }
 
 fn setting_sources(option: Str, settings: [Text]) -> List<Source> {
@@ -85,20 +98,22 @@ fn answer(options: Options) -> Text {
 // A plan's sources begin with the scripts that all the plans share.
 type Plan { name: Text, sources: List<Source>, setting_names: List<Text> }
 
-fn Plan.read(scripts: [cli.File], file: cli.File) -> Plan {
-  sources = read_sources(scripts + [file], [])
+fn Plan.new(common: [Source], own: Source) -> Plan {
+  sources = common + [own]
   setting_names = compiler.setting_names(sources) catch mistake {
     fail Failure.bad_script(mistake.describe(sources))
   }
 
-  Plan { name: file.text(), sources, setting_names }
+  Plan { name: own.name, sources, setting_names }
 }
 
 // `setting` is NAME=VALUE.
 fn Plan.has(self, setting: Str) -> Bool { @setting_names.has(choices.setting_name(setting)) }
 
 fn compare(scripts: [cli.File], request: Compare, options: Options) -> Text {
-  plans = request.plans.map(file => Plan.read(scripts, file))
+  var reader = Reader {}
+  common = scripts.map(file => reader.source(file))
+  plans = request.plans.map(file => Plan.new(common, reader.source(file)))
   trials = plans.map(plan => {
     // One that no plan has is left in, for the compiler to refuse.
     settings = options.set.filter(setting => {
@@ -176,6 +191,8 @@ fn check_searchable(program: Program) {
 }
 
 fn main() -> u8 {
+  claim never uses files except [Reader.text]
+
   options = cli.read<Options>("customs") catch e { return cli.report(e) }
   output = answer(options) catch failure {
     match failure {
