@@ -540,6 +540,35 @@ test "run, compare and search agree on which days met the targets" (any_seed: u3
   })
 }
 
+test "search warns if the cheapest choice strands people that no target counts" with scenarios {
+  hall = `
+    line residents; desk left serves residents; setting home = 1
+    line visitors; desk right serves visitors; setting away = 1
+    traveler resident { claim residents { wait 1m } }
+    traveler visitor { claim visitors { wait 1m } }
+    flight F at 06:10 { 2 resident; 3 visitor }
+    officer a count home at 06:00 { open left { wait until 07:00 } }
+    officer b count away at 06:00 { open right { wait until 07:00 } }
+    target quick = 100% of resident within 5m
+    stop at 07:00
+    `
+
+  output = `
+    Over 3 days      hours on duty  days met
+      home=0 away=0            0.0         0
+      home=0 away=1            1.0         0
+      home=1 away=0            1.0         3
+      home=1 away=1            2.0         3
+
+    Cheapest with 3 or more days met: home=1 away=0
+
+    With home=1 away=0, the hall didn't empty on 3 of 3 days.
+
+    `
+
+  expect_output([("hall", hall)], "search hall --vary home=0..1 --vary away=0..1 --days 3", output)
+}
+
 test "search says whether it lacks a target or a time to stop" with scenarios {
   (scripts, missing) = each(
     ("shifts stop", `"target"`),
