@@ -569,6 +569,43 @@ test "search warns if the cheapest choice strands people that no target counts" 
   expect_output([("hall", hall)], "search hall --vary home=0..1 --vary away=0..1 --days 3", output)
 }
 
+// A day can strand visitors and be met, or strand residents and not be.
+test "search warns exactly when compare would for the choice that it names" (
+  first: u32,
+  days: FewDays,
+  spare_days: u8,
+) with scenarios {
+  options = "--seed {first} --days {days} --set risk={each(0, 20, 100)}%"
+  meet = days - Int(spare_days) % days
+  with_tool(() => {
+    write_file(
+      "hall",
+      `
+        line q; line unserved; desk booth count 2 serves q; stop at 06:10
+        setting staff = 0; setting risk = 0
+        traveler resident { claim q { wait uniform(1m, 6m) } }
+        traveler visitor { if chance(risk) { claim unserved { } } }
+        flight F at 06:00 { 3 resident; 2 visitor }
+        officer team count staff at 06:00 { open booth { wait 1h } }
+        target quick = 100% of resident within 5m
+        `,
+    )
+
+    searched = run_command("search hall --vary staff=0..2 --meet {meet} {options}").stdout
+    (_, some(ending)) = searched.cut_text(" or more days met") else panic("it has a verdict")
+    chosen = ending.lines()[0].strip_prefix(": ") else {
+      expect ending == ".\n"
+      return
+    }
+
+    // A plan that's named after the choice gets the same words.
+    write_file(chosen, "set {chosen}")
+    compared = run_command("compare hall -p {chosen} {options}").stdout
+    warning = compared.lines().first_where(line => line.starts_with("With "))
+    expect ending == ": {chosen}\n" + (warning.map(line => "\n{line}\n") else "")
+  })
+}
+
 test "search says whether it lacks a target or a time to stop" with scenarios {
   (scripts, missing) = each(
     ("shifts stop", `"target"`),
