@@ -27,6 +27,8 @@ None.
 16. A script without outages gives the answers that it gave before there were any.
 17. Every plan faces the same shared scripts, however they were supplied. A script from a pipe gives
     the same answers as a file with that text, even if the pipe is named twice.
+18. `search` warns of people left in the hall exactly when `compare` would for the choice that it
+    names.
 
 ## Other rules
 LANGUAGE.md gives the language. These are the rest.

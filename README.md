@@ -94,6 +94,13 @@ Hours are the mean per day. The cheapest has the least time on duty, before roun
 more days met, and then to the first listed. If no choice qualifies, it says so, and still exits
 with 0. A mistake that may depend on the choice or the day names the choice and the seed.
 
+A choice can meet its targets and still strand people whom they don't count. So if the cheapest left
+anyone in the hall on any day, met or not, a warning follows, as in `compare`:
+
+```
+With north_staff=0, the hall didn't empty on 20 of 20 days.
+```
+
 Every command exits with 1 for a mistake in a script, 2 for a bad command line, file or name, 3 if
 the output couldn't be written, 102 if memory ran out, and 141 if the output's reader went away.
 
@@ -178,7 +185,8 @@ tested.
 - Given each choice's time on duty and days met, the cheapest has enough days met, and no choice that
   has enough costs less. A tie goes to more days met, and then to the first listed. There is a
   cheapest whenever any choice has enough.
-- Only tested: that every choice is tried on the same days, and adding up its duty and its days met.
+- Only tested: that every choice is tried on the same days, adding up its duty and its days met, and
+  the warning that the hall didn't empty.
 
 Stet checks that a run can't read the real clock, real randomness or anything else outside.
 

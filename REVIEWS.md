@@ -50,9 +50,6 @@ The commands below are run in examples/.
 
 These aren't counted as bugs, but each could mislead or stop a user.
 
-- **`search` doesn't warn of people left in the hall,** as `run` and `compare` do. With only
-  `target residents = 90% of resident within 15m`, teams.hall, `--set south_staff=0` and
-  `--vary north_staff=0..2`, it names `north_staff=0`, which strands 604 of 1,014 on the first day.
 - **Flights after `stop at` are left out without a word.** Targets don't count their travelers, and
   a target that counts nobody is met. So `stop at 05:00`, with one flight at 06:00, meets every one.
 - **A night shift can vanish.** `officer night at 22:00 { open b { wait until 06:00 } }` goes off

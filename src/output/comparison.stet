@@ -3,7 +3,7 @@ import /src/engine/simulation { Day }
 import /src/program { Program }
 import /src/time
 import ./figures { Spread }
-import ./layout { Row, cut_short_warning, mean_hours, ratio, table_text }
+import ./layout { Row, cut_short_warning, mean_hours, ratio, stranding_warning, table_text }
 import ./targets
 
 // What is kept of each day.
@@ -77,10 +77,7 @@ fn warning(trials: [Trial]) -> Text {
   var out = ""
   for trial in trials {
     cut_short = trial.days.count(day => day.still_inside > 0)
-    if cut_short == 0 { continue }
-
-    days = trial.days.size.with_noun("day", "days")
-    out.add("With {trial.plan}, the hall didn't empty on {cut_short} of {days}.\n")
+    if stranding_warning(trial.plan, cut_short, trial.days.size) is some(line) { out.add(line) }
   }
 
   if out.is_empty() { "" } else { out + cut_short_warning }

@@ -2,15 +2,16 @@
 import /src/engine/simulation { Day }
 import /src/program { Program }
 import ./figures
-import ./layout { Row, mean_hours, table_text }
+import ./layout { Row, mean_hours, stranding_warning, table_text }
 import ./targets
 
 // How a choice has done, over all of its days.
-pub data Candidate { label: Text, duty_time: i128 = 0, days_met: Int = 0 }
+pub data Candidate { label: Text, duty_time: i128 = 0, days_met: Int = 0, days_cut_short: Int = 0 }
 
 pub fn Candidate.add_day(edit self, program: Program, day: Day) {
   @duty_time += figures.duty_time(day)
   if program.targets.all(target => targets.is_met(target, day)) { @days_met += 1 }
+  if day.census.inside > 0 { @days_cut_short += 1 }
 }
 
 // More officers can do worse, so this looks at every candidate.
@@ -50,7 +51,9 @@ pub fn text(candidates: [Candidate], days: Int, days_needed: Int) -> Text {
   })
 
   verdict = if cheapest(candidates, days_needed) is some(best) {
-    "Cheapest with {days_needed} or more days met: {candidates[best].label}\n"
+    chosen = candidates[best]
+    warning = stranding_warning(chosen.label, chosen.days_cut_short, days).map(line => "\n{line}")
+    "Cheapest with {days_needed} or more days met: {chosen.label}\n{warning else ""}"
   } else {
     "No choice has {days_needed} or more days met.\n"
   }
