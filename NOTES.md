@@ -61,7 +61,11 @@ LANGUAGE.md gives the language. These are the rest.
 - Each flight and person draws from a stream of their own, chosen by the seed and their name, and a
   party draws from its first member's.
 - A time or a duration is rounded to the millisecond before it's waited for, kept, compared, added or
-  subtracted. So after `wait until t`, `now == t`. Counts are rounded to the nearest whole number.
+  subtracted. So after `wait until t`, `now == t`. Counts are rounded to the nearest whole number,
+  and a half away from zero.
+- A number within a trillionth of zero can't be a divisor, or the mean of `about`.
+- Where a duration is a divisor, or is checked for a random draw's range, the error that's ignored is
+  a trillionth of an hour. So `uniform((10% + 20%) * 8h, 30% * 8h)` is allowed.
 - A time that has passed means now. A negative duration or count stops the run as a mistake.
 - So does going around loops over 10,000 times while no time passes.
 - Blocks and parentheses nest up to 200 deep, and a chain such as `a + b + c` up to 1,000 operators.
@@ -81,8 +85,8 @@ LANGUAGE.md gives the language. These are the rest.
   use `stop at`.
 - `target` and `in` aren't reserved, so they can still be names. A target can't share its name with
   another declaration, but can with a variable.
-- A share that's halfway between two hundredths of a percent is rounded up. An error below a
-  trillionth is ignored, so `100% - 90% - 10%` is 0%. One over 100% is a mistake, even `100.004%`.
+- A share that's halfway between two hundredths of a percent is rounded up. One over 100% is a mistake,
+  even `100.004%`.
 - A kind or a line that a target lists twice counts once.
 - In `compare`, targets with the same name share a row, and each plan is judged by its own.
 - `search` checks its command line before it reads a file. Then it tries the choices in order, and

@@ -107,6 +107,11 @@ the output couldn't be written, 102 if memory ran out, and 141 if the output's r
 A day may have at most 2,000,000 travelers, 100,000 officers and 100,000 desks. Each is a total over
 all declarations, and every member of a family counts. More is a mistake in the script.
 
+An error below a trillionth is ignored wherever a script's number is compared, checked against a
+range, or rounded to a whole number. So `10% + 20% == 30%`, `chance(100% - 80% - 20%)` is never, and
+`115% * 110 t` brings 127 travelers. Numbers are kept to about 16 digits, so one in the thousands
+can be off by more than that limit.
+
 A million travelers take about 3 seconds and 550 MB, or 600 MB with targets. A day at all three
 limits, with every officer at a desk, takes about 20 seconds and 1.1 GB. It's far slower if thousands
 are held at once by a `wait until` whose test differs for each of them: 2,000 take 0.2 seconds, and
@@ -205,6 +210,7 @@ src/engine:
   figures behind the report. It also checks that reading a diary doesn't change the day.
 - fairness.tests checks that made-up staffing plans all face the same flights, families and bags.
 - rounding.tests checks that a script and the clock agree about made-up times and durations.
+- percentages.tests checks that a made-up sum does what its total does, wherever a number can go.
 
 src/output/targets.tests works out made-up targets from the diaries, and compares the figures.
 

@@ -25,17 +25,6 @@ The commands below are run in examples/.
 - **It did:** `run` took 435 seconds. With `wait 1m` and no `over 10m`, it takes 8. Only very large
   halls suffer: a million travelers who queue for 1,000 desks take 6 seconds.
 
-### 3. Percentages that add up exactly are refused, or compare wrongly
-
-    setting residents = 80%; setting visitors = 20%
-    traveler t { if chance(100% - residents - visitors) { wait 1m } }
-    flight F at 06:00 { 1 t }
-
-- **Right:** that's a chance of 0%, so the day runs, as it does with 70% and 30%. NOTES.md says of a
-  target's share that `100% - 90% - 10%` is 0%.
-- **It did:** exit 1, with "a chance runs from 0% to 100%". So do `chance(100% - 90% - 10%)` and
-  `chance(33% + 56% + 11%)`. And `if 10% + 20% <= 30%` takes its `else`, without warning.
-
 ### 4. The order of the files decides whether a variable's name is allowed
 
     a.hall:  officer Ana at 06:00 { let relief = 10m; wait relief }
@@ -57,8 +46,6 @@ These aren't counted as bugs, but each could mislead or stop a user.
   is reported as a mistake.
 - **Stranded people who keep retrying use a lot of memory.** 1,000 travelers in a line that nobody
   serves, with `within 1s` and `retry`, take 3.1 GB and 12 seconds. A day at the limits takes 1.1 GB.
-- **A count that's exactly halfway can round either way.** `115% * 110 t` brings 126 travelers, but
-  `126.5 t` brings 127.
 - **Some names are refused:** Chloé with its accent as a separate character, and राहुल.
 - **A file whose lines end in CR alone is read as empty** if it begins with a comment.
 

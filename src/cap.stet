@@ -1,5 +1,6 @@
 // How large a day may be, so that a count with a few zeros too many can't use up the memory.
 import random
+import ./inexact
 import ./program { Formula }
 import ./script/source { Mistake, Place }
 
@@ -24,7 +25,7 @@ pub fn Cap.draw_count(
   var count: Size = 1
   if formula is some(given) {
     count = try given.draw(edit rng, value => {
-      if value.as_amount().round() > F64(@most) { none } else { some(value.as_count(least)) }
+      if inexact.round(value.as_amount()) > F64(@most) { none } else { some(value.as_count(least)) }
     })
   }
 

@@ -1,6 +1,7 @@
 // Expressions whose names and types have been checked, and how they're worked out.
 import random
 import ./hall { Hall }
+import ./inexact { is_below, is_same, trillionth }
 import ./time
 
 pub table Type | phrase: Str {
@@ -13,11 +14,20 @@ pub table Type | phrase: Str {
   area         | "an area"
 }
 
+// The error to ignore in an amount of this type. A number's error grows with any duration that it
+// multiplies, as in (10% + 20%) * 8h, so a duration's margin is a trillionth of an hour.
+fn Type.margin(self) -> F64 {
+  if self is :duration { trillionth * F64(time.hour) } else { trillionth }
+}
+
 // An amount is a number, or a duration or a time in milliseconds. It's always finite. A thing is
 // a position in the Program's list for its type.
 pub type Value = amount(F64) | truth(Bool) | thing(Size)
 
-pub type Expression = constant(Value) | variable(Size) | apply(Operation, List<Expression>)
+pub type Expression =
+  | constant(Value)
+  | variable(Size)
+  | apply(Operation, List<Expression>, Type)  // The type is the last operand's, if there are any.
 
 // What an operation depends on, apart from its operands.
 pub type Input = nothing | chance | clock | person | hall
@@ -97,7 +107,7 @@ pub fn Value.as_milliseconds(self) -> Int {
 
 // Rounds a number to the nearest whole one.
 pub fn Value.as_count(self, least: Size) -> Size {
-  rounded = @as_amount().round()
+  rounded = inexact.round(@as_amount())
   if rounded < F64(least) { fail BadValue { message: "this has to be at least {least}" } }
 
   rounded.to_int(least, 1 << 53) else fail BadValue { message: "this is too large to count" }
@@ -106,27 +116,29 @@ pub fn Value.as_count(self, least: Size) -> Size {
 // In hundredths of a percent.
 pub type Share = Int where 0 <= it <= 10_000
 
-// Floats are a little off for a share such as 66.665% or 100% - 90% - 10%, and that mustn't decide
-// how it's rounded or whether it's in range. So it's first taken to the nearest trillionth.
+// A half is rounded up, even if it's a little short, as 66.665% is in floats.
 pub fn Value.as_share(self) -> Share {
-  trillionths = (@as_amount() * 1.0e12).round().to_int(0, 1_000_000_000_000)
-    else fail BadValue { message: "a share runs from 0% to 100%" }
-  (trillionths + 50_000_000) / 100_000_000
+  amount = @as_amount()
+  if not is_proportion(amount) { fail BadValue { message: "a share runs from 0% to 100%" } }
+
+  ((amount + trillionth) * 10_000.0).round().to_int(0, 10_000) else panic("it's in range")
 }
+
+fn is_proportion(amount: F64) -> Bool { not is_below(amount, 0.0) and not is_below(1.0, amount) }
 
 // Returns the parts that depend on who is asking.
 pub fn Expression.personal_parts(self) -> List<Expression> {
   match self {
     :constant(_) => []
-    :apply(operation, operands) if operation.input is not :person =>
+    :apply(operation, operands, _) if operation.input is not :person =>
       operands.flat_map(operand => operand.personal_parts())
-    :variable(_) | :apply(_, _) => [self]
+    :variable(_) | :apply(_, _, _) => [self]
   }
 }
 
 // Whether its value can change just because a desk opens or closes.
 pub fn Expression.asks_about_desks(self) -> Bool {
-  :apply(operation, operands) = self else return false
+  :apply(operation, operands, _) = self else return false
   operation is :staffed | :shortest | :shortest_except
     or operands.any(operand => operand.asks_about_desks())
 }
@@ -135,12 +147,13 @@ pub fn Expression.evaluate(self, scene: Scene, edit rng: random.Rng) -> Value {
   match self {
     :constant(value) => value
     :variable(slot) => scene.variables[slot]
-    :apply(:both, operands) => :truth(operands.all(x => x.evaluate(scene, edit rng).as_truth()))
-    :apply(:either, operands) => :truth(operands.any(x => x.evaluate(scene, edit rng).as_truth()))
-    :apply(:pick, operands) => operands[rng.below(operands.size)].evaluate(scene, edit rng)
-    :apply(operation, operands) => {
+    :apply(:both, operands, _) => :truth(operands.all(x => x.evaluate(scene, edit rng).as_truth()))
+    :apply(:either, operands, _) =>
+      :truth(operands.any(x => x.evaluate(scene, edit rng).as_truth()))
+    :apply(:pick, operands, _) => operands[rng.below(operands.size)].evaluate(scene, edit rng)
+    :apply(operation, operands, operand_type) => {
       values = operands.map(operand => operand.evaluate(scene, edit rng))
-      value = apply(operation, values, scene, edit rng)
+      value = apply(operation, values, operand_type.margin(), scene, edit rng)
       if value is :amount(amount) and not amount.is_finite() {
         fail BadValue { message: "the result is too large" }
       }
@@ -150,30 +163,42 @@ pub fn Expression.evaluate(self, scene: Scene, edit rng: random.Rng) -> Value {
   }
 }
 
-fn apply(operation: Operation, values: [Value], scene: Scene, edit rng: random.Rng) -> Value {
+fn apply(
+  operation: Operation,
+  values: [Value],
+  margin: F64,
+  scene: Scene,
+  edit rng: random.Rng,
+) -> Value {
   match operation {
     :add => :amount(values[0].as_amount() + values[1].as_amount())
     :subtract => :amount(values[0].as_amount() - values[1].as_amount())
     :multiply => :amount(values[0].as_amount() * values[1].as_amount())
-    :divide => :amount(divide(values[0].as_amount(), values[1].as_amount()))
+    :divide => :amount(divide(values[0].as_amount(), values[1].as_amount(), margin))
     :negate => :amount(-values[0].as_amount())
-    :equal => :truth(values[0] == values[1])
-    :unequal => :truth(values[0] != values[1])
-    :less => :truth(values[0].as_amount() < values[1].as_amount())
-    :at_most => :truth(values[0].as_amount() <= values[1].as_amount())
-    :greater => :truth(values[0].as_amount() > values[1].as_amount())
-    :at_least => :truth(values[0].as_amount() >= values[1].as_amount())
+    :equal => :truth(are_equal(values[0], values[1], margin))
+    :unequal => :truth(not are_equal(values[0], values[1], margin))
+    :less => :truth(is_below(values[0].as_amount(), values[1].as_amount(), margin))
+    :at_most => :truth(not is_below(values[1].as_amount(), values[0].as_amount(), margin))
+    :greater => :truth(is_below(values[1].as_amount(), values[0].as_amount(), margin))
+    :at_least => :truth(not is_below(values[0].as_amount(), values[1].as_amount(), margin))
     :opposite => :truth(not values[0].as_truth())
     :min => :amount(min(values[0].as_amount(), values[1].as_amount()))
     :max => :amount(max(values[0].as_amount(), values[1].as_amount()))
-    :round => :amount(values[0].as_amount().round())
+    :round => :amount(inexact.round(values[0].as_amount()))
     :chance => :truth(chance(values[0].as_amount(), edit rng))
-    :uniform => :amount(uniform(values[0].as_amount(), values[1].as_amount(), edit rng))
+    :uniform => :amount(uniform(values[0].as_amount(), values[1].as_amount(), margin, edit rng))
     :triangular => :amount(
-      triangular(values[0].as_amount(), values[1].as_amount(), values[2].as_amount(), edit rng)
+      triangular(
+        values[0].as_amount(),
+        values[1].as_amount(),
+        values[2].as_amount(),
+        margin,
+        edit rng,
+      )
     )
-    :exponential => :amount(exponential(values[0].as_amount(), edit rng))
-    :about => :amount(log_normal(values[0].as_amount(), values[1].as_amount(), edit rng))
+    :exponential => :amount(exponential(values[0].as_amount(), margin, edit rng))
+    :about => :amount(log_normal(values[0].as_amount(), values[1].as_amount(), margin, edit rng))
     :waiting => :amount(F64(scene.live_hall().lines[values[0].as_thing()].length.level()))
     :staffed => :amount(F64(scene.live_hall().banks[values[0].as_thing()].open_desks()))
     :crowd => :amount(F64(scene.live_hall().areas[values[0].as_thing()].level()))
@@ -212,40 +237,45 @@ fn shortest(hall: Hall, lines: [Value], avoided: Value?) -> Value {
   }) else panic("a call has an operand")
 }
 
-fn divide(dividend: F64, divisor: F64) -> F64 {
-  if divisor == 0.0 { fail BadValue { message: "this divides by zero" } }
+fn are_equal(a: Value, b: Value, margin: F64) -> Bool {
+  if a is :amount(amount) { is_same(amount, b.as_amount(), margin) } else { a == b }
+}
+
+fn divide(dividend: F64, divisor: F64, margin: F64) -> F64 {
+  if is_same(divisor, 0.0, margin) { fail BadValue { message: "this divides by zero" } }
 
   dividend / divisor
 }
 
 fn chance(probability: F64, edit rng: random.Rng) -> Bool {
-  if not 0.0 <= probability <= 1.0 { fail BadValue { message: "a chance runs from 0% to 100%" } }
+  if not is_proportion(probability) { fail BadValue { message: "a chance runs from 0% to 100%" } }
 
   rng.float() < probability
 }
 
-fn uniform(low: F64, high: F64, edit rng: random.Rng) -> F64 {
-  if low > high {
+fn uniform(low: F64, high: F64, margin: F64, edit rng: random.Rng) -> F64 {
+  if is_below(high, low, margin) {
     fail BadValue { message: "uniform needs its lower value first" }
   }
 
   low + (high - low) * rng.float()
 }
 
-fn triangular(low: F64, likeliest: F64, high: F64, edit rng: random.Rng) -> F64 {
-  if not low <= likeliest <= high {
+fn triangular(low: F64, likeliest: F64, high: F64, margin: F64, edit rng: random.Rng) -> F64 {
+  if is_below(likeliest, low, margin) or is_below(high, likeliest, margin) {
     fail BadValue { message: "triangular needs the lowest, likeliest and highest, in that order" }
   }
 
-  width = high - low
+  // They may be out of order within the margin, and a negative number has no root.
+  width = max(high - low, 0.0)
   drawn = rng.float() * width
   if drawn < likeliest - low { return low + (drawn * (likeliest - low)).sqrt() }
 
-  high - ((width - drawn) * (high - likeliest)).sqrt()
+  high - ((width - drawn) * max(high - likeliest, 0.0)).sqrt()
 }
 
-fn exponential(mean: F64, edit rng: random.Rng) -> F64 {
-  if mean < 0.0 {
+fn exponential(mean: F64, margin: F64, edit rng: random.Rng) -> F64 {
+  if is_below(mean, 0.0, margin) {
     fail BadValue { message: "exponential needs a mean that isn't negative" }
   }
 
@@ -253,8 +283,8 @@ fn exponential(mean: F64, edit rng: random.Rng) -> F64 {
 }
 
 // Unlike a normal distribution, this is never negative, and has the long tail of a real task.
-fn log_normal(mean: F64, deviation: F64, edit rng: random.Rng) -> F64 {
-  if mean <= 0.0 or deviation < 0.0 {
+fn log_normal(mean: F64, deviation: F64, margin: F64, edit rng: random.Rng) -> F64 {
+  if not is_below(0.0, mean, margin) or is_below(deviation, 0.0, margin) {
     fail BadValue { message: "about needs a mean above zero, and a spread that isn't negative" }
   }
 

@@ -1,5 +1,5 @@
 fn call(operation: Operation, amounts: [F64]) -> Expression {
-  :apply(operation, amounts.map(amount => Expression.constant(:amount(amount))))
+  :apply(operation, amounts.map(amount => Expression.constant(:amount(amount))), :number)
 }
 
 fn draws(expression: Expression) -> List<Value> {

@@ -1,5 +1,6 @@
 // Simulated time, in milliseconds. A time of day is counted from the midnight that begins the
 // first day, so 25:10 is ten past one on the next.
+import ./inexact
 
 pub const second = 1000
 pub const minute = 60 * second
@@ -9,7 +10,7 @@ pub const hour = 60 * minute
 pub const latest = 1 << 53
 
 // Rounds a script's time or duration to the clock's step. Returns none if it's out of range.
-pub fn from_float(milliseconds: F64) -> Int? { milliseconds.round().to_int(0, latest) }
+pub fn from_float(milliseconds: F64) -> Int? { inexact.round(milliseconds).to_int(0, latest) }
 
 // Formats a time as 06:40.
 pub fn to_minute(time: Int) -> Text {

@@ -115,6 +115,7 @@ test "an error below a trillionth is ignored, and a trillionth isn't" {
     expect (complaint(alone("note {out_of_range.replace("E", error)}")) != "accepted") == counts
   }
 
+  expect (complaint("target promise = 100% + {error} within 1m") != "accepted") == counts
   for needs_more_than_zero in ["1 / E", "about(E, 1)"] {
     expect (complaint(alone("note {needs_more_than_zero.replace("E", error)}")) == "accepted")
       == counts

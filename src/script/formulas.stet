@@ -14,10 +14,10 @@ pub data Typed { expression: Expression, value_type: Type, depth: Depth = 0 }
 // The clock moves in whole milliseconds, so a script that kept or compared a fraction of one would
 // disagree with it. Constants and variables have been rounded already.
 fn rounded_for_clock(take typed: Typed) -> Typed {
-  :apply(operation, _) = typed.expression else return typed
+  :apply(operation, _, _) = typed.expression else return typed
   if typed.value_type is not :time | :duration or rounds_operands(operation) { return typed }
 
-  typed.expression = :apply(:round, [take typed.expression])
+  typed.expression = :apply(:round, [take typed.expression], typed.value_type)
   typed
 }
 
@@ -223,5 +223,6 @@ fn Parser.apply(self, operation: Operation, token: Token, take operands: List<Ty
     expressions.push(take ready.expression)
   }
 
-  Typed { expression: :apply(operation, expressions), value_type, depth }
+  operand_type = types.last() else value_type
+  Typed { expression: :apply(operation, expressions, operand_type), value_type, depth }
 }
