@@ -67,7 +67,8 @@ LANGUAGE.md gives the language. These are the rest.
 - Where a duration is a divisor, or is checked for a random draw's range, the error that's ignored is
   a trillionth of an hour. So `uniform((10% + 20%) * 8h, 30% * 8h)` is allowed.
 - A time that has passed means now. A negative duration or count stops the run as a mistake.
-- So does going around loops over 10,000 times while no time passes.
+- So does going over README.md's limits on loops. The mistake names whoever's turn went over. A `retry`
+  is a turn of a loop, and `wait 0s` doesn't count as a wait before one.
 - Blocks and parentheses nest up to 200 deep, and a chain such as `a + b + c` up to 1,000 operators.
 - A day's limits count all who are declared, even those who would come after `stop at`. The mistake
   is at the name of the first flight, desk or officer that goes over, in the order of the files.

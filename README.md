@@ -107,6 +107,12 @@ the output couldn't be written, 102 if memory ran out, and 141 if the output's r
 A day may have at most 2,000,000 travelers, 100,000 officers and 100,000 desks. Each is a total over
 all declarations, and every member of a family counts. More is a mistake in the script.
 
+So is a loop that never lets time pass. In one instant, nobody may go around loops more than 10,000
+times. After a person's first 20, each turn that follows a wait also counts toward a limit of
+1,000,000 that everyone shares, once for each member of the party. So anyone can give up and `retry`
+20 times in an instant, and each of 40,000 travelers can 45 times. An endless `retry` by 40,000 is
+reported in about 3 seconds and 60 MB, and one by 2,000,000 in two minutes and 2 GB.
+
 An error below a trillionth is ignored wherever a script's number is compared, checked against a
 range, or rounded to a whole number. So `10% + 20% == 30%`, `chance(100% - 80% - 20%)` is never, and
 `115% * 110 t` brings 127 travelers. Numbers are kept to about 16 digits, so one in the thousands
@@ -218,4 +224,4 @@ test/large.sh compares a million travelers with queueing theory, and runs a sear
 and a day of 200,000 outages.
 test/deep.sh checks that very long or deep scripts are run or refused, and test/limits.sh does so for
 days at and over the limits. test/pipes.sh checks that each command says the same of a pipe as of a
-file.
+file, and test/endless.sh that a crowd's endless loop is soon reported.

@@ -62,18 +62,6 @@ independently: no fault. Operator precedence, odd options, control characters, a
 that aren't UTF-8. Scripts with 2,000,000 flights, 50,000 officers declared one by one, 20,000 settings,
 a desk for 300,000 at once, and a family of 500,000.
 
-### 1. A `retry` after `by TIME` takes minutes and gigabytes to be reported
-
-    line q
-    desk gate count 100 serves q automatic
-    traveler t { claim q by 06:30 { wait 1m } else { retry } }
-    flight F at 06:00 over 10m { 40000 t }
-
-- **Right:** the mistake "this goes around and around without any time passing", within seconds. It's
-  an easy slip, and the day is a fiftieth of the limit. With `within 30m`, it runs in 0.5 seconds.
-- **It did:** print nothing for 384 seconds, and take 7.3 GB, before it gave that mistake. With 4,000
-  travelers it takes 5 seconds and 230 MB.
-
 ### 2. Routines that nobody uses multiply a day's memory
 
     line q

@@ -65,6 +65,8 @@ type Simulation {
   travelers: Size = 0,  // how many the flights bring in all
   last_arrival: Int = 0,
   last_activity: Int = 0,  // when someone last took a step
+  shared_laps: Laps = Laps {},
+  has_just_waited: Bool = false,  // Whoever is taking steps hasn't gone around since they resumed.
 }
   claim has_desks_of(@hall.banks, @program)
 

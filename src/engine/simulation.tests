@@ -81,6 +81,26 @@ test "a step that can't be taken says who took it, and when" {
   expect complaint(`traveler t { }; flight F at 06:00 { 1 t of 0 }`) == "this has to be at least 1"
 }
 
+// Each family's first 20 retries are free, and 100 more for all 10,000 people make the limit.
+test "everyone shares a million more turns after a wait, in each instant" {
+  (retries, expected) = each(
+    (120, "accepted"),
+    (121, "this goes around and around without any time passing (F-1, at 06:00:00)"),
+  )
+
+  script = `
+    line q
+    routine insist {
+      let n = 0
+      claim q within 0s { } else { n = n + 1; if n <= retries { retry } }
+    }
+    traveler t { do insist; wait 1s; do insist }
+    flight F at 06:00 { 100 t of 100 }
+    `
+
+  expect complaint("{script}; setting retries = {retries}") == expected
+}
+
 test "routines take values, call each other, and leave their callers' variables alone" {
   script = `
     routine tell(what: number) { let twice = 2 * what; note twice }

@@ -5,13 +5,28 @@ part of simulation
 // stuck, since the run would otherwise never end.
 const max_laps = 10_000
 
+// Those who wait in their loops take turns, so a crowd would take far too long to get to that. They
+// also share a limit. Each one's first few laps are free, so that a day isn't refused for its size.
+const max_shared_laps = 1_000_000
+const free_laps = 20
+
+// A count of jumps backward, which starts again whenever the clock moves.
+type Laps { count: Int = 0, at: Int = 0 }
+
+fn Laps.add(edit self, laps: Int, now: Int, most: Int) {
+  @count = if now == @at { @count + laps } else { laps }
+  @at = now
+  if @count > most {
+    fail BadValue { message: "this goes around and around without any time passing" }
+  }
+}
+
 // Where a process is in its script.
 type Thread {
   step: Size,
   variables: List<Value> = [],
   returns: List<Size> = [],  // where to go on from after each routine that it's in
-  laps: Int = 0,             // jumps backward at the time `laps_at`
-  laps_at: Int = 0,
+  laps: Laps = Laps {},
 }
 
 type Flow = carry_on | yield
@@ -21,22 +36,25 @@ fn Thread.assign(edit self, slot: Size, value: Value) {
   @variables[slot] = value
 }
 
-fn Thread.jump(edit self, target: Size, now: Int) {
-  if target < @step {
-    @laps = if now == @laps_at { @laps + 1 } else { 1 }
-    @laps_at = now
-    if @laps > max_laps {
-      fail BadValue { message: "this goes around and around without any time passing" }
+fn Simulation.jump(edit self, leader: Size, target: Size) {
+  edit person = @people[leader]
+  if target < person.thread.step {
+    person.thread.laps.add(1, @agenda.now, max_laps)
+    if @has_just_waited and person.thread.laps.count > free_laps {
+      @shared_laps.add(person.party.size, @agenda.now, max_shared_laps)
     }
+
+    @has_just_waited = false
   }
 
-  @step = target
+  person.thread.step = target
 }
 
 // Runs a process until it has to wait, or ends.
 fn Simulation.resume(edit self, leader: Size) {
   program = @program
   @last_activity = @now()
+  @has_just_waited = true
   loop {
     step = @people[leader].thread.step
     @people[leader].thread.step += 1
@@ -62,7 +80,7 @@ fn Simulation.perform(edit self, leader: Size, action: Action) -> Flow {
       value = @evaluate(leader, expression)
       @people[leader].thread.assign(slot, value)
     }
-    :jump(target) => @people[leader].thread.jump(target, @agenda.now)
+    :jump(target) => @jump(leader, target)
     :jump_unless(test, target) => if not @evaluate(leader, test).as_truth() {
       @people[leader].thread.step = target
     }
