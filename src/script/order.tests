@@ -41,3 +41,20 @@ test "a setting holds any type of value, wherever it and the value are declared"
     "06:00:00 \"{if is_set { other } else { usual }} 2\"",
   ]
 }
+
+test "a variable can have another officer's, kind's or routine's name that's declared before it" {
+  others =
+    `officer relief at 07:00 { }; traveler visitor { }; routine rest { wait 1m }; stop at 08:00`
+  own = `
+    routine pause(rest: duration) { wait rest; do rest }
+    officer Ana at 06:00 { let relief = 10m; let visitor = 5m; wait relief; do pause(visitor) }
+    `
+
+  expect story("{others}\n{own}", "Ana") == [
+    "06:00:00 comes on duty",
+    "06:00:00 spends 10m",
+    "06:10:00 spends 5m",
+    "06:15:00 spends 1m",
+    "06:16:00 goes off duty",
+  ]
+}
