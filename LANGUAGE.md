@@ -75,6 +75,10 @@ examples/gates_down.hall is a plan that has one.
 | `note "words", VALUE, …` | Write in the diary. |
 | `leave` | Leave the hall, or close the desk and go off duty. |
 
+A variable, or a routine's parameter, can share its name with a kind of traveler, an officer, a
+routine, a flight or a target. It can't with a setting, a line, a desk, an area or another variable
+that's in scope.
+
 | A traveler can | |
 |-|-|
 | `enter AREA` | Move to another area. |

@@ -29,6 +29,7 @@ None.
     the same answers as a file with that text, even if the pipe is named twice.
 18. `search` warns of people left in the hall exactly when `compare` would for the choice that it
     names.
+19. Reordering files or declarations never changes whether a variable's name is allowed.
 
 ## Other rules
 LANGUAGE.md gives the language. These are the rest.
@@ -85,7 +86,7 @@ LANGUAGE.md gives the language. These are the rest.
 - Time at desks and on duty is only counted until the run ends. To compare the cost of whole shifts,
   use `stop at`.
 - `target` and `in` aren't reserved, so they can still be names. A target can't share its name with
-  another declaration, but can with a variable.
+  another declaration.
 - A share that's halfway between two hundredths of a percent is rounded up. One over 100% is a mistake,
   even `100.004%`.
 - A kind or a line that a target lists twice counts once.

@@ -2,7 +2,7 @@
 
 ## 2027-01-07, at 71ab553
 
-Four bugs, worst first. None is in the engine's rules for desks, waits, families or outages.
+One bug is still open. It isn't in the engine's rules for desks, waits, families or outages.
 
 **Tried:** README.md's examples. 6,000 made-up scripts with outages, families, limits and stalls,
 whose diaries were checked against the outages, the head count, the waits, a target and the duty
@@ -12,7 +12,7 @@ disk. Very large times and capacities, bad ranges, and days at the limits.
 
 The commands below are run in examples/.
 
-### 2. A day at the limits takes 7 minutes if people have to queue
+### 1. A day at the limits takes 7 minutes if people have to queue
 
     line q
     desk b count 100000 serves q
@@ -24,16 +24,6 @@ The commands below are run in examples/.
   20 seconds. The one slow case that it names is `wait until TEST`, which this doesn't use.
 - **It did:** `run` took 435 seconds. With `wait 1m` and no `over 10m`, it takes 8. Only very large
   halls suffer: a million travelers who queue for 1,000 desks take 6 seconds.
-
-### 4. The order of the files decides whether a variable's name is allowed
-
-    a.hall:  officer Ana at 06:00 { let relief = 10m; wait relief }
-    b.hall:  officer relief at 07:00 { }
-
-- **Right:** the same answer in either order, since LANGUAGE.md says that declarations can be in any
-  order, and only makes exceptions for settings and routines.
-- **It did:** `run a.hall b.hall` runs, but `run b.hall a.hall` exits with 1: `something is already
-  named "relief"`. The same goes for a traveler's variable that has the name of another kind.
 
 ### For the owner to decide
 
@@ -51,8 +41,8 @@ These aren't counted as bugs, but each could mislead or stop a user.
 
 ## 2027-01-07, a second review, at c830415
 
-Four more bugs, worst first. None gives a wrong figure, and the first three need a very large day.
-The code hasn't changed since the review above, so its four are still open.
+Three bugs are still open, worst first. None gives a wrong figure, and the first two need a very
+large day.
 
 **Tried:** 3,000 made-up scripts with routines, variables, `repeat`, `retry`, `leave`, areas, split
 families and `wait until TEST`, against a separate model, without chance or outages. The times,
@@ -62,7 +52,7 @@ independently: no fault. Operator precedence, odd options, control characters, a
 that aren't UTF-8. Scripts with 2,000,000 flights, 50,000 officers declared one by one, 20,000 settings,
 a desk for 300,000 at once, and a family of 500,000.
 
-### 2. Routines that nobody uses multiply a day's memory
+### 1. Routines that nobody uses multiply a day's memory
 
     line q
     desk b count 100 serves q automatic
@@ -77,7 +67,7 @@ Run that with a second file of 100 routines, r1 to r100, none of which is called
   and 1.1 GB for a day at all three limits.
 - **It did:** take 3.9 GB, for the same report. With 200 such routines, it takes 7.2 GB.
 
-### 3. A million travelers in the examples' own hall take 14 times as long as README.md says
+### 2. A million travelers in the examples' own hall take 14 times as long as README.md says
 
     customs run terminal.hall morning.hall fixed.hall --set load=1000
 
@@ -85,7 +75,7 @@ Run that with a second file of 100 routines, r1 to r100, none of which is called
 - **It did:** take 42 seconds, so a `compare` would take 14 minutes for each plan. With `within 9h` in
   place of terminal.hall's `unless stalled 4m`, it takes 5 seconds.
 
-### 4. Waiting until a time that has passed stops the run, if it was before the first midnight
+### 3. Waiting until a time that has passed stops the run, if it was before the first midnight
 
     traveler t { wait until 00:20 - 30m }
     flight F at 00:05 { 1 t }

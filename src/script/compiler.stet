@@ -10,7 +10,7 @@ import /src/program {
   Team,
 }
 import ./cursor { Cursor }
-import ./formulas { Context, Meaning, Names, Parser, Typed }
+import ./formulas { Context, Meaning, Names, Parser, Typed, Variables }
 import ./lexer { Token }
 import ./source { Mistake, Place, Source }
 
@@ -42,7 +42,8 @@ type Compiler {
   input: Cursor,
   names: Names = Names(),
   program: Program = Program {},
-  locals: List<Text> = [],  // the variables that are in scope, innermost last
+  variables: Variables = Variables(),
+  locals: List<Text> = [],  // their names, innermost last
   next_slot: Size = 0,
   overrides: List<Override> = [],  // those whose setting hasn't been compiled yet
   routines: List<Routine> = [],
@@ -332,13 +333,30 @@ fn Compiler.outage(edit self, keyword: Token) {
 }
 
 fn Compiler.unused_name(edit self) -> Token {
+  name = @unreserved_name()
+  if @names.has(name.text) { fail already_named(name) }
+
+  name
+}
+
+// Every constant is declared before any steps are compiled, so the scripts' order can't matter.
+fn Compiler.variable_name(edit self) -> Token {
+  name = @unreserved_name()
+  if @variables.has(name.text) or @names.get(name.text) is some(:constant(_, _)) {
+    fail already_named(name)
+  }
+
+  name
+}
+
+fn already_named(name: Token) -> Mistake {
+  name.mistake("something is already named \"{name.text}\"")
+}
+
+fn Compiler.unreserved_name(edit self) -> Token {
   name = @input.word("a name")
   if reserved.has(name.text) {
     fail name.mistake("\"{name.text}\" is a word of the language")
-  }
-
-  if @names.has(name.text) {
-    fail name.mistake("something is already named \"{name.text}\"")
   }
 
   name
@@ -351,7 +369,7 @@ fn Compiler.new_name(edit self, meaning: Meaning) -> Token {
 }
 
 fn Compiler.any_expression(edit self, context: Context) -> Typed {
-  Parser { names: @names, context }.parse(edit @input)
+  Parser { names: @names, variables: @variables, context }.parse(edit @input)
 }
 
 fn Compiler.formula(edit self, wanted: Type, context: Context) -> Formula {

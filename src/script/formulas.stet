@@ -26,17 +26,14 @@ fn rounds_operands(operation: Operation) -> Bool {
   operation.form is :operator and operation is not :multiply | :divide
 }
 
-// What a name in a script stands for.
-pub type Meaning =
-  | constant(Value, Type)
-  | variable(Size, Type)
-  | kind(Size)
-  | routine(Size)
-  | flight
-  | officer
-  | target
+// What a declared name stands for.
+pub type Meaning = constant(Value, Type) | kind(Size) | routine(Size) | flight | officer | target
 
 pub type Names = Map<Text, Meaning>
+
+// The slot and the type of each variable that's in scope. They're kept apart from the declared
+// names, since a variable can share its name with anything that isn't a value.
+pub type Variables = Map<Text, (Size, Type)>
 
 // Where an expression stands, which decides what it may depend on.
 pub table Context | phrase: Str {
@@ -118,7 +115,7 @@ fn result_type(operation: Operation, operands: [Type]) -> Type? {
   }
 }
 
-pub data Parser { names: read Names, context: Context }
+pub data Parser { names: read Names, variables: read Variables, context: Context }
 
 pub fn Parser.parse(self, edit input: Cursor) -> Typed {
   typed = @parse_above(edit input, 0) catch TooDeep(_) {
@@ -181,9 +178,12 @@ fn Parser.parse_named(self, edit input: Cursor) -> Typed {
     return @apply(operation, name, [])
   }
 
+  if @variables.get(name.text) is some((slot, value_type)) {
+    return Typed { expression: :variable(slot), value_type }
+  }
+
   match @names.get(name.text) else fail name.mistake("nothing is named \"{name.text}\"") {
     :constant(value, value_type) => Typed { expression: :constant(value), value_type }
-    :variable(slot, value_type) => Typed { expression: :variable(slot), value_type }
     :kind(_) | :routine(_) | :flight | :officer | :target =>
       fail name.mistake("\"{name.text}\" isn't a value")
   }

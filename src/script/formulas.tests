@@ -4,12 +4,12 @@ import ./lexer
 
 // Returns the expression's type and value, or what's wrong with it.
 fn answer(text: Str, context: Context = :process) -> Text {
-  var names = Names()
+  var names = Names(), variables = Variables()
   names["patience"] = :constant(:amount(600_000.0), :duration)
-  names["bags"] = :variable(0, :number)
+  variables["bags"] = (0, :number)
   tokens = lexer.tokenize(text, 0)
   var input = Cursor { tokens }, rng = random.new(1)
-  typed = Parser { names, context }.parse(edit input) catch e { return e.message }
+  typed = Parser { names, variables, context }.parse(edit input) catch e { return e.message }
   scene = Scene { now: 60_000, variables: [Value.amount(2.0)], size: 4, member: 3 }
   match typed.expression.evaluate(scene, edit rng) {
     :amount(amount) => "{typed.value_type} {amount}"

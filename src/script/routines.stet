@@ -25,7 +25,7 @@ fn Compiler.routine(edit self) {
 }
 
 fn Compiler.parameter(edit self) -> (Size, Type) {
-  name = @unused_name()
+  name = @variable_name()
   @input.demand(":")
   value_type = Type.from_name(@input.peek().text) else {
     known = Type.all.map(each => each.name).join(", ")

@@ -40,7 +40,7 @@ fn Compiler.block(edit self) {
 }
 
 fn Compiler.forget_locals(edit self, kept: Size) {
-  for name in @locals.split_off(kept) { _ = @names.swap_remove(name) }
+  for name in @locals.split_off(kept) { _ = @variables.swap_remove(name) }
 }
 
 fn Compiler.block_within(edit self, around: Around) {
@@ -75,7 +75,7 @@ fn Compiler.statement(edit self) {
 
 // let NAME = VALUE
 fn Compiler.variable(edit self, place: Place) {
-  name = @unused_name()
+  name = @variable_name()
   @input.demand("=")
   value = @any_expression(:process)
   slot = @new_local(name, value.value_type)
@@ -86,7 +86,7 @@ fn Compiler.variable(edit self, place: Place) {
 fn Compiler.assignment(edit self, name: Token) {
   if not @input.eat("=") { fail name.mistake("\"{name.text}\" isn't a step") }
 
-  some(:variable(slot, value_type)) = @names.get(name.text)
+  (slot, value_type) = @variables.get(name.text)
     else fail name.mistake("\"{name.text}\" isn't a variable, which \"let\" makes")
   if @around.split_slot is some(first_own) and slot < first_own {
     fail name.mistake(
@@ -196,7 +196,7 @@ fn Compiler.new_slot(edit self) -> Size {
 
 fn Compiler.new_local(edit self, name: Token, value_type: Type) -> Size {
   slot = @new_slot()
-  @names[name.text] = :variable(slot, value_type)
+  @variables[name.text] = (slot, value_type)
   @locals.push(name.text)
   slot
 }
