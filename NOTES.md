@@ -24,7 +24,7 @@ None.
 14. Declaring a target never changes the day, and `run`, `compare` and `search` agree on whether it
     was met.
 15. No party is called to a desk during its outage.
-16. A script without outages gives the answers that it gave before there were any.
+16. The rules for outages change no answer for a script that has none.
 17. Every plan faces the same shared scripts, however they were supplied. A script from a pipe gives
     the same answers as a file with that text, even if the pipe is named twice.
 18. `search` warns of people left in the hall exactly when `compare` would for the choice that it
