@@ -5,31 +5,27 @@ None.
 
 ## Rules that must always hold
 1. A desk never serves more parties than its capacity.
-2. A closing desk finishes the parties that it has, and calls nobody new, whether it's closed by its
-   officer or by an outage.
-3. A wait that races a timeout has exactly one outcome: nobody is both served and gives up.
+2. No party is called to a desk that its officer is closing, or during its outage. The desk still
+   finishes the parties that it has.
+3. A wait that races a timeout has exactly one outcome: nobody is both served and gives up. Nobody
+   waits past their limit or gives up before it, except that all who are waiting at a `regroup` give
+   up with the first. Nobody gives up while what they wait for can be had.
 4. Arrivals always equal departures plus the people still in the hall.
 5. The clock never runs backward, and never jumps over an event.
-6. The same scripts and seed give the same day, whoever's diary is being read.
+6. The same scripts and seed give the same day, whoever's diary is being read, and whatever targets
+   are declared.
 7. A line is first come, first served, and nobody stands in it while one of its desks is free.
-8. Nobody waits past their limit or gives up before it, except that all who are waiting at a
-   `regroup` give up with the first. Nobody gives up while what they wait for can be had.
-9. Every plan faces the same flights, families and bags, unless it changes the flights itself or a
-   setting that they use.
-10. `shortest` never picks a line with no open desk while a listed line has one.
-11. A day that's over README.md's limits is refused, in no more memory than a day at the limits.
-12. The choice that `search` names cheapest meets every target on enough days, and no choice that
+8. Every plan faces the same shared scripts, and so the same flights, families and bags, unless it
+   changes the flights itself or a setting that they use. A script from a pipe gives the same answers
+   as a file with that text, even if the pipe is named twice.
+9. `shortest` never picks a line with no open desk while a listed line has one.
+10. A day that's over README.md's limits is refused, in no more memory than a day at the limits.
+11. The choice that `search` names cheapest meets every target on enough days, and no choice that
     does so costs less, even where more officers do worse.
-13. Nobody who's still in the hall when the run ends is in time for a target.
-14. Declaring a target never changes the day, and `run`, `compare` and `search` agree on whether it
-    was met.
-15. No party is called to a desk during its outage.
-16. The rules for outages change no answer for a script that has none.
-17. Every plan faces the same shared scripts, however they were supplied. A script from a pipe gives
-    the same answers as a file with that text, even if the pipe is named twice.
-18. `search` warns of people left in the hall exactly when `compare` would for the choice that it
-    names.
-19. Reordering files or declarations never changes whether a variable's name is allowed.
+12. Nobody who's still in the hall when the run ends is in time for a target.
+13. `run`, `compare` and `search` agree on whether a target was met. `search` warns of people left in
+    the hall exactly when `compare` would for the choice that it names.
+14. Reordering files or declarations never changes whether a variable's name is allowed.
 
 ## Other rules
 LANGUAGE.md gives the language. These are the rest.
@@ -37,8 +33,7 @@ LANGUAGE.md gives the language. These are the rest.
 - A party is a lone traveler, or a family that's moving together. A desk's capacity and its row in
   the report count parties. All else counts people.
 - If the hall never empties, a run ends at `stop at`. Without that, it ends when nothing more can
-  happen, or 24 hours after the last arrival. The report says which. Waits are only counted to the
-  end, so a plan that strands people can show the shortest times, with a warning.
+  happen, or 24 hours after the last arrival. The report says which.
 - Within an instant, outages begin and end first, all together. Then people take their steps,
   officers get desks, desks call parties, and tests that are waited for are tried. Only when none of
   those can happen does a deadline pass.
@@ -68,8 +63,8 @@ LANGUAGE.md gives the language. These are the rest.
 - Where a duration is a divisor, or is checked for a random draw's range, the error that's ignored is
   a trillionth of an hour. So `uniform((10% + 20%) * 8h, 30% * 8h)` is allowed.
 - A time that has passed means now. A negative duration or count stops the run as a mistake.
-- So does going over README.md's limits on loops. The mistake names whoever's turn went over. A `retry`
-  is a turn of a loop, and `wait 0s` doesn't count as a wait before one.
+- A mistake about README.md's limits on loops names whoever's turn went over. `wait 0s` doesn't count
+  as a wait before a turn.
 - Blocks and parentheses nest up to 200 deep, and a chain such as `a + b + c` up to 1,000 operators.
 - A day's limits count all who are declared, even those who would come after `stop at`. The mistake
   is at the name of the first flight, desk or officer that goes over, in the order of the files.
@@ -83,10 +78,8 @@ LANGUAGE.md gives the language. These are the rest.
 - `compare` takes one seed after another, and goes on from 0 after 4294967295.
 - It reads every plan's file first. Then it tries the plans in order, and stops at the first mistake.
   One that's found while compiling a plan names no plan or seed.
-- Time at desks and on duty is only counted until the run ends. To compare the cost of whole shifts,
-  use `stop at`.
-- `target` and `in` aren't reserved, so they can still be names. A target can't share its name with
-  another declaration.
+- `target`, `in`, `outage`, `from` and `to` aren't reserved, so they can be names.
+- A target can't share its name with another declaration.
 - A share that's halfway between two hundredths of a percent is rounded up. One over 100% is a mistake,
   even `100.004%`.
 - A kind or a line that a target lists twice counts once.
@@ -100,6 +93,6 @@ LANGUAGE.md gives the language. These are the rest.
 - A run in which people are stranded ends at the last step that anyone takes, whatever outages follow.
   But it goes on for its 24 hours if a desk has an outage to begin or end after those, and someone is
   in one of that desk's lines, or is waiting for a test that uses `staffed` or `shortest`.
-- `outage`, `from` and `to` aren't reserved. An outage's desk can be given by a setting.
+- An outage's desk can be given by a setting.
 - In `search`, an outage that ends before it begins is a mistake in a value. One at the wrong desk is
   a mistake in a name.

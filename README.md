@@ -56,6 +56,7 @@ Mean of 20 days                fixed.hall     on_call.hall
 ```
 
 Duty runs from coming on until going off or the run's end, so it includes breaks and all waiting.
+Time at desks also stops when the run ends, so use `stop at` to compare the cost of whole shifts.
 Each target adds a row, `days that met NAME`, with `-` for a plan that lacks it.
 
 A plan can also take automatic desks out of service, with an [outage](LANGUAGE.md#outages). This
@@ -67,8 +68,9 @@ A `--set` applies with each plan that has the setting, such as `--set down=1h` h
 plans run without it. It's refused if no plan has it. A `set` in a file always has to name a setting
 that's there.
 
-If a plan left anyone in the hall, a warning follows, since their waits were cut short. If a mistake
-stops one of the days, the message names the plan and the seed, so that you can `run` that day.
+If a plan left anyone in the hall, a warning follows. Waits are only counted until the run ends,
+so such a plan can show the shortest times. If a mistake stops one of the days, the message names the
+plan and the seed, so that you can `run` that day.
 
 `search` finds the cheapest staffing that keeps your promises. The scripts need a `target` and a
 `stop at`. Each `--vary` tries every whole number in its range as that setting, and each combination
