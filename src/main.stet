@@ -3,14 +3,16 @@ import cli
 import io
 import system
 import ./choices { Choice }
-import ./engine/simulation { Day }
-import ./output/comparison { Trial }
+import ./engine/simulation
+import ./failure { Failure }
+import ./output/comparison
 import ./output/diary
 import ./output/report
-import ./output/search { Candidate }
+import ./output/search
 import ./program { Program }
 import ./script/compiler
 import ./script/source { Mistake, Source }
+import ./trial { Seeds, Trial }
 
 // Simulates an airport customs hall, from scripts of its flights, travelers and officers.
 data Options {
@@ -45,9 +47,6 @@ Options is cli.Cli { command as "COMMAND", set as "--set NAME=VALUE" }
 Compare is cli.Cli { plans as "-p --plan FILE" }
 Search is cli.Cli { vary as "--vary NAME=LOW..HIGH" }
 
-// Each case holds the message for the user.
-type Failure = bad_script(Text) | bad_request(Text)
-
 // A pipe only gives its text once, so a command reads all of its scripts through one of these. It
 // keeps each pipe's text by device and inode, since /dev/stdin and /dev/fd/0 are the same pipe.
 type Reader { pipes: Map<(Int, Int), Text> = Map() }
@@ -77,9 +76,7 @@ fn setting_sources(option: Str, settings: [Text]) -> List<Source> {
 
 // Compiles the sources for `work`, and shows where any mistake is, whenever it's found.
 fn with_program<T: Owned>(sources: [Source], work: fn(Program) -> T fails Mistake | Failure) -> T {
-  work(compiler.compile(sources)) catch Mistake(mistake) {
-    fail Failure.bad_script(mistake.describe(sources))
-  }
+  work(compiler.compile(sources)) catch Mistake(mistake) { fail Failure.of(mistake, sources) }
 }
 
 fn answer(options: Options) -> Text {
@@ -101,7 +98,7 @@ type Plan { name: Text, sources: List<Source>, setting_names: List<Text> }
 fn Plan.new(common: [Source], own: Source) -> Plan {
   sources = common + [own]
   setting_names = compiler.setting_names(sources) catch mistake {
-    fail Failure.bad_script(mistake.describe(sources))
+    fail Failure.of(mistake, sources)
   }
 
   Plan { name: own.name, sources, setting_names }
@@ -114,6 +111,7 @@ fn compare(scripts: [cli.File], request: Compare, options: Options) -> Text {
   var reader = Reader {}
   common = scripts.map(file => reader.source(file))
   plans = request.plans.map(file => Plan.new(common, reader.source(file)))
+  seeds = Seeds { first: options.seed, count: request.days }
   trials = plans.map(plan => {
     // One that no plan has is left in, for the compiler to refuse.
     settings = options.set.filter(setting => {
@@ -121,63 +119,37 @@ fn compare(scripts: [cli.File], request: Compare, options: Options) -> Text {
     })
 
     sources = plan.sources + setting_sources("--set", settings)
-    try_plan(plan.name, sources, options.seed, request.days)
+    with_program(sources, program => trial.run(plan.name, program, sources, seeds, :full))
   })
 
-  comparison.text(trials, options.seed, request.days)
-}
-
-fn try_plan(plan: Str, sources: [Source], first_seed: Seed, days: Days) -> Trial {
-  with_program(sources, program => {
-    scores = List.filled_by(days, index => {
-      seed = comparison.seed_of_day(first_seed, index)
-      comparison.score(program, run_day(program, sources, plan, seed))
-    })
-
-    Trial { plan, targets: program.targets.map(target => target.name), days: scores }
-  })
-}
-
-// Runs one of many days, so a mistake has to say which. `label` names the plan or the choice.
-fn run_day(program: Program, sources: [Source], label: Str, seed: Seed) -> Day {
-  simulation.run(program, seed, :nobody) catch mistake {
-    fail Failure.bad_script("{mistake.describe(sources)}\n{occasion(label, seed)}")
-  }
-}
-
-fn occasion(label: Str, seed: Seed) -> Text {
-  "That was with {label}, on the day with seed {seed}."
+  comparison.text(trials, request.days)
 }
 
 fn search_choices(scripts: [cli.File], request: Search, options: Options) -> Text {
   all = choices.list(request.vary, options.set) catch e { fail Failure.bad_request(e.message) }
   sources = read_sources(scripts, options.set)
-  candidates = all.map(choice => try_choice(choice, sources, options.seed, request.days))
+  seeds = Seeds { first: options.seed, count: request.days }
+  candidates = all.map(choice => try_choice(choice, sources, seeds))
   search.text(candidates, request.days, request.meet else request.days)
 }
 
-fn try_choice(choice: Choice, common: [Source], first_seed: Seed, days: Days) -> Candidate {
+fn try_choice(choice: Choice, common: [Source], seeds: Seeds) -> Trial {
   sources = common + setting_sources("--vary", choice.settings)
   label = choice.label()
   program = compiler.compile(sources) catch mistake {
-    var message = mistake.describe(sources)
-    if mistake.place.source >= common.size {
-      message.add("\nOnly a setting that's a number can be varied.")
+    remark: Text? = if mistake.place.source >= common.size {
+      "Only a setting that's a number can be varied."
     } else if mistake.is_in_value {
-      message.add("\n{occasion(label, first_seed)}")
+      trial.occasion(label, seeds.first)
+    } else {
+      none
     }
 
-    fail Failure.bad_script(message)
+    fail Failure.of(mistake, sources, remark)
   }
 
   check_searchable(program)
-  var candidate = Candidate { label }
-  for index in 0..days {
-    seed = comparison.seed_of_day(first_seed, index)
-    candidate.add_day(program, run_day(program, sources, label, seed))
-  }
-
-  candidate
+  trial.run(label, program, sources, seeds, :totals)
 }
 
 // Without a time to stop, a choice that ended the run early would be charged for less duty.

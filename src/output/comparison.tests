@@ -2,24 +2,28 @@ import /src/engine/simulation
 import /src/script/compiler
 import /src/script/source { Source }
 
+// Runs the script, and adds that day to the trial under the next seed from 5.
+fn add_day(edit trial: Trial, script: Str) {
+  program = compiler.compile([Source { name: "test", text: script }])
+  trial.add_day(program, simulation.run(program, 1, :nobody), u32(5 + trial.days), :full)
+}
+
 // One booth is open from 06:00 to 06:09, for lone travelers who take 4 minutes each.
-fn score_with(travelers: Int) -> Score {
-  script = """
+fn one_booth(travelers: Int) -> Text {
+  """
     line all; desk booth serves all; stop at 06:30
     traveler t \{ claim all \{ wait 4m } }
     officer Ana at 06:00 \{ open booth \{ wait 9m } }
     flight F at 06:00 \{ {travelers} t }
     """
-
-  program = compiler.compile([Source { name: "test", text: script }])
-  score(program, simulation.run(program, 1, :nobody))
 }
 
 // The waits are 0m and 4m on the first day, 0m, 4m, 8m and 30m on the second, and 0m on the third.
 // The desk shuts after 9m, 12m and 9m.
 test "every figure of three days that were worked out by hand" {
-  days = [score_with(2), score_with(4), score_with(1)]
-  expect text([Trial { plan: "one booth", targets: [], days }], 5, 3) == `
+  var trial = Trial { label: "one booth" }
+  for travelers in [2, 4, 1] { add_day(edit trial, one_booth(travelers)) }
+  expect text([trial], 3) == `
     Mean of 3 days               one booth
       mean time in lines             4m10s
       90% of people within          11m20s
@@ -53,6 +57,7 @@ test "duty includes breaks and waiting, and ends with the shift or the run" {
 
     `
 
-  program = compiler.compile([Source { name: "test", text: script + officers }])
-  expect score(program, simulation.run(program, 1, :nobody)).duty_time == minutes * time.minute
+  var trial = Trial { label: "duty" }
+  add_day(edit trial, script + officers)
+  expect trial.duty_time == minutes * time.minute
 }

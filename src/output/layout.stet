@@ -1,16 +1,18 @@
 // Lays figures out as text.
 import unicode
 import /src/time
+import /src/trial { Trial }
 
 pub type Row = List<Text>
 
 pub const cut_short_warning = "The times of those who are still there only run to the end.\n"
 
 // Returns a line that warns of a plan or a choice, or none if it never left anyone in the hall.
-pub fn stranding_warning(label: Str, days_cut_short: Int, days: Int) -> Text? {
-  if days_cut_short == 0 { return none }
+pub fn stranding_warning(trial: Trial) -> Text? {
+  if trial.days_not_emptied == 0 { return none }
 
-  "With {label}, the hall didn't empty on {days_cut_short} of {days.with_noun("day", "days")}.\n"
+  days = trial.days.with_noun("day", "days")
+  "With {trial.label}, the hall didn't empty on {trial.days_not_emptied} of {days}.\n"
 }
 
 // Returns a table with its labels on the left and its figures on the right, followed by a blank

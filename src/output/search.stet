@@ -1,21 +1,9 @@
 // Finds the cheapest of a search's choices that meets its targets.
-import /src/engine/simulation { Day }
-import /src/program { Program }
-import ./figures
+import /src/trial { Trial }
 import ./layout { Row, mean_hours, stranding_warning, table_text }
-import ./targets
-
-// How a choice has done, over all of its days.
-pub data Candidate { label: Text, duty_time: i128 = 0, days_met: Int = 0, days_cut_short: Int = 0 }
-
-pub fn Candidate.add_day(edit self, program: Program, day: Day) {
-  @duty_time += figures.duty_time(day)
-  if program.targets.all(target => targets.is_met(target, day)) { @days_met += 1 }
-  if day.census.inside > 0 { @days_cut_short += 1 }
-}
 
 // More officers can do worse, so this looks at every candidate.
-fn cheapest(candidates: [Candidate], days_needed: Int) -> Size? {
+fn cheapest(candidates: [Trial], days_needed: Int) -> Size? {
   claim (result is none) == candidates.all(each => each.days_met < days_needed)
 
   // The one that's named qualifies, and none that qualifies costs less.
@@ -44,7 +32,7 @@ fn cheapest(candidates: [Candidate], days_needed: Int) -> Size? {
   if candidates[best].days_met >= days_needed { best } else { none }
 }
 
-pub fn text(candidates: [Candidate], days: Int, days_needed: Int) -> Text {
+pub fn text(candidates: [Trial], days: Int, days_needed: Int) -> Text {
   rows = candidates.map(each => {
     row: Row = [each.label, mean_hours(each.duty_time, days), "{each.days_met}"]
     row
@@ -52,7 +40,7 @@ pub fn text(candidates: [Candidate], days: Int, days_needed: Int) -> Text {
 
   verdict = if cheapest(candidates, days_needed) is some(best) {
     chosen = candidates[best]
-    warning = stranding_warning(chosen.label, chosen.days_cut_short, days).map(line => "\n{line}")
+    warning = stranding_warning(chosen).map(line => "\n{line}")
     "Cheapest with {days_needed} or more days met: {chosen.label}\n{warning else ""}"
   } else {
     "No choice has {days_needed} or more days met.\n"
@@ -63,11 +51,11 @@ pub fn text(candidates: [Candidate], days: Int, days_needed: Int) -> Text {
 
 test "the least time on duty wins, then more days met, and then the first listed" {
   candidates = [
-    Candidate { label: "a", duty_time: 1, days_met: 1 },
-    Candidate { label: "b", duty_time: 3, days_met: 5 },
-    Candidate { label: "c", duty_time: 2, days_met: 2 },
-    Candidate { label: "d", duty_time: 2, days_met: 3 },
-    Candidate { label: "e", duty_time: 2, days_met: 3 },
+    Trial { label: "a", duty_time: 1, days_met: 1 },
+    Trial { label: "b", duty_time: 3, days_met: 5 },
+    Trial { label: "c", duty_time: 2, days_met: 2 },
+    Trial { label: "d", duty_time: 2, days_met: 3 },
+    Trial { label: "e", duty_time: 2, days_met: 3 },
   ]
 
   expect [1, 2, 3, 4, 5, 6].map(needed => cheapest(candidates, needed)) == [0, 3, 3, 1, 1, none]
