@@ -194,7 +194,7 @@ tested.
 - Only tested: reading and rounding the share, how those who left are judged by their tries, that
   a target doesn't change the day, and that `run`, `compare` and `search` agree.
 
-**The search** (src/output/search.stet)
+**The search** (src/output/ranking.stet)
 - Given each choice's time on duty and days met, the cheapest has enough days met, and no choice that
   has enough costs less. A tie goes to more days met, and then to the first listed. There is a
   cheapest whenever any choice has enough.

@@ -2,17 +2,17 @@
 import cli
 import io
 import system
-import ./choices { Choice }
+import ./commands/choices
+import ./commands/compare { Plan }
+import ./commands/search
 import ./engine/simulation
 import ./failure { Failure }
-import ./output/comparison
 import ./output/diary
 import ./output/report
-import ./output/search
 import ./program { Program }
 import ./script/compiler
-import ./script/source { Mistake, Source }
-import ./trial { Seeds, Trial }
+import ./script/source { Mistake, Source, setting_sources }
+import ./trial { Seeds }
 
 // Simulates an airport customs hall, from scripts of its flights, travelers and officers.
 data Options {
@@ -64,101 +64,35 @@ fn Reader.source(edit self, file: cli.File) -> Source {
   Source { name: file.text(), text }
 }
 
-// The command line's settings come last, so they win over those in any file.
-fn read_sources(files: [cli.File], settings: [Text]) -> List<Source> {
-  var reader = Reader {}
-  files.map(file => reader.source(file)) + setting_sources("--set", settings)
-}
-
-fn setting_sources(option: Str, settings: [Text]) -> List<Source> {
-  settings.map(setting => Source { name: option, text: "set {setting}" })
-}
+fn Reader.sources(edit self, files: [cli.File]) -> List<Source> { files.map(file => @source(file)) }
 
 // Compiles the sources for `work`, and shows where any mistake is, whenever it's found.
-fn with_program<T: Owned>(sources: [Source], work: fn(Program) -> T fails Mistake | Failure) -> T {
-  work(compiler.compile(sources)) catch Mistake(mistake) { fail Failure.of(mistake, sources) }
+fn with_program<T: Owned>(sources: [Source], work: fn(Program) -> T fails Mistake) -> T {
+  work(compiler.compile(sources)) catch mistake { fail Failure.of(mistake, sources) }
 }
 
 fn answer(options: Options) -> Text {
+  var reader = Reader {}
+
+  // The command line's settings come last, so they win over those in any file.
+  settings = setting_sources("--set", options.set)
   match options.command {
-    :run(scripts) => with_program(read_sources(scripts, options.set), program => {
+    :run(scripts) => with_program(reader.sources(scripts) + settings, program => {
       report.text(program, simulation.run(program, options.seed, :nobody))
     })
-    :diary(who, scripts) => with_program(read_sources(scripts, options.set), program => {
+    :diary(who, scripts) => with_program(reader.sources(scripts) + settings, program => {
       diary.text(program, simulation.run(program, options.seed, :person(who)), who)
     }) else fail Failure.bad_request("nobody is named \"{who}\". {diary.naming}")
-    :compare(scripts, request) => compare(scripts, request, options)
-    :search(scripts, request) => search_choices(scripts, request, options)
-  }
-}
-
-// A plan's sources begin with the scripts that all the plans share.
-type Plan { name: Text, sources: List<Source>, setting_names: List<Text> }
-
-fn Plan.new(common: [Source], own: Source) -> Plan {
-  sources = common + [own]
-  setting_names = compiler.setting_names(sources) catch mistake {
-    fail Failure.of(mistake, sources)
-  }
-
-  Plan { name: own.name, sources, setting_names }
-}
-
-// `setting` is NAME=VALUE.
-fn Plan.has(self, setting: Str) -> Bool { @setting_names.has(choices.setting_name(setting)) }
-
-fn compare(scripts: [cli.File], request: Compare, options: Options) -> Text {
-  var reader = Reader {}
-  common = scripts.map(file => reader.source(file))
-  plans = request.plans.map(file => Plan.new(common, reader.source(file)))
-  seeds = Seeds { first: options.seed, count: request.days }
-  trials = plans.map(plan => {
-    // One that no plan has is left in, for the compiler to refuse.
-    settings = options.set.filter(setting => {
-      plan.has(setting) or not plans.any(other => other.has(setting))
-    })
-
-    sources = plan.sources + setting_sources("--set", settings)
-    with_program(sources, program => trial.run(plan.name, program, sources, seeds, :full))
-  })
-
-  comparison.text(trials, request.days)
-}
-
-fn search_choices(scripts: [cli.File], request: Search, options: Options) -> Text {
-  all = choices.list(request.vary, options.set) catch e { fail Failure.bad_request(e.message) }
-  sources = read_sources(scripts, options.set)
-  seeds = Seeds { first: options.seed, count: request.days }
-  candidates = all.map(choice => try_choice(choice, sources, seeds))
-  search.text(candidates, request.days, request.meet else request.days)
-}
-
-fn try_choice(choice: Choice, common: [Source], seeds: Seeds) -> Trial {
-  sources = common + setting_sources("--vary", choice.settings)
-  label = choice.label()
-  program = compiler.compile(sources) catch mistake {
-    remark: Text? = if mistake.place.source >= common.size {
-      "Only a setting that's a number can be varied."
-    } else if mistake.is_in_value {
-      trial.occasion(label, seeds.first)
-    } else {
-      none
+    :compare(scripts, request) => {
+      common = reader.sources(scripts)
+      plans = request.plans.map(file => Plan.new(common, reader.source(file)))
+      compare.answer(plans, options.set, Seeds { first: options.seed, count: request.days })
     }
-
-    fail Failure.of(mistake, sources, remark)
-  }
-
-  check_searchable(program)
-  trial.run(label, program, sources, seeds, :totals)
-}
-
-// Without a time to stop, a choice that ended the run early would be charged for less duty.
-fn check_searchable(program: Program) {
-  var missing = List<Str>()
-  if program.targets.is_empty() { missing.push(`"target"`) }
-  if program.stop is none { missing.push(`"stop at"`) }
-  if not missing.is_empty() {
-    fail Failure.bad_script("customs: can't search scripts that have no {missing.join(" and no ")}")
+    :search(scripts, request) => {
+      all = choices.list(request.vary, options.set) catch e { fail Failure.bad_request(e.message) }
+      seeds = Seeds { first: options.seed, count: request.days }
+      search.answer(all, reader.sources(scripts) + settings, seeds, request.meet else request.days)
+    }
   }
 }
 

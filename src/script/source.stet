@@ -4,6 +4,11 @@ import unicode
 
 pub data Source { name: Text, text: Text }
 
+// Makes a script of each NAME=VALUE that was given to a command-line option.
+pub fn setting_sources(option: Str, settings: [Text]) -> List<Source> {
+  settings.map(setting => Source { name: option, text: "set {setting}" })
+}
+
 // A byte offset in one of a run's sources.
 pub data Place { source: Size, offset: Size }
 
