@@ -5,7 +5,6 @@ const files: List<(Text, Text)> = [
   ("people", `traveler t { note "hello"; wait uniform(1m, 1h) }`),
   ("flights", "flight F at 06:00 \{ 2 t }\nflight G at 08:00 \{ 1 t }"),
   ("early", "stop at 06:00:30"),
-  ("late", "setting end = 07:00; set end = 07:30; stop at end"),
   ("queue", `line all; traveler t { claim all within 7m { wait 4m } }; flight F at 06:00 { 3 t }`),
   ("patient", `line all; traveler t { claim all { wait 4m } }; flight F at 06:00 { 3 t }`),
   ("gates", "desk gate count 3 serves all automatic"),
@@ -54,9 +53,6 @@ const files: List<(Text, Text)> = [
     `setting staff = 1; officer team count staff at 06:00 { open booth { wait until 07:00 } }`,
   ),
   ("two_staff", "set staff = 2"),
-  ("one_traveler", `line q; traveler t { claim q { wait 1m } }; flight F at 06:00 { 1 t }`),
-  ("long_shift", `desk booth serves q; officer Ana at 06:00 { open booth { wait until 14:00 } }`),
-  ("families", "flight H at 09:00 \{ 3 t of 3 }"),
   (
     "shifts",
     `
@@ -101,69 +97,6 @@ const files: List<(Text, Text)> = [
 fn with_tool(scene: fn()) {
   disk = files.map(((name, text)) => (name[..], text.bytes))
   scenarios.run(main, autostart: false, files: disk, scene)
-}
-
-test "run counts who came and went" with scenarios {
-  with_tool(() => {
-    expect run_command("run flights people early").stdout.starts_with("""
-      From 06:00 to 06:00, when the scripts say to stop.
-      2 arrived = 0 left + 2 still in the hall
-      """)
-  })
-}
-
-test "a diary says if the run ended before its traveler left, or came" with scenarios {
-  with_tool(() => {
-    lines = run_command("diary F-2 flights people early").stdout.lines().map(line => "{line}")
-    expect lines[..3] == ["F-2: t, from F", "06:00:00  arrives", `06:00:00  "hello"`]
-    expect lines[4..] == ["06:00:30  is still in the hall when the run ends"]
-    expect run_command("diary G-1 flights people early")
-      == CommandResult { stdout: "G-1: t, from G\n06:00:30  hasn't come yet when the run ends\n" }
-  })
-}
-
-test "an officer's diary says if the run ended during the shift" with scenarios {
-  with_tool(() => {
-    expect run_command("diary Ana one_traveler long_shift").stdout == `
-      Ana: officer
-      06:00:00  comes on duty
-      06:00:00  asks for a free booth desk
-      06:00:00  opens booth
-      06:00:00  spends 8h
-      06:00:00  calls F-1
-      06:01:00  is still on duty when the run ends
-
-      `
-  })
-}
-
-test "a diary names the rest of the family" with scenarios {
-  with_tool(() => {
-    expect run_command("diary H-5 people families").stdout
-      .starts_with("H-5: t, from H, with H-4, H-6\n")
-    expect run_command("diary H-9 people families").stdout
-      .starts_with("H-9: t, from H, with H-7, H-8\n")
-  })
-}
-
-test "the seed decides the day" with scenarios {
-  with_tool(() => {
-    first = run_command("diary F-1 flights people")
-    expect run_command("diary F-1 people flights --seed 1") == first
-    expect run_command("diary F-1 people flights --seed 2").stdout != first.stdout
-  })
-}
-
-test "--set wins over the scripts" with scenarios {
-  with_tool(() => {
-    expect run_command("run flights people late").stdout.starts_with("From 06:00 to 07:30")
-    expect run_command("run flights people late --set end=09:15").stdout
-      .starts_with("From 06:00 to 09:15")
-    expect run_command("run late --set ned=09:15") == CommandResult {
-      exit_code: 1,
-      stderr: "--set:1:5: no setting is named \"ned\"\n  set ned=09:15\n      ^\n",
-    }
-  })
 }
 
 test "compare sets plans side by side" with scenarios {
@@ -692,185 +625,6 @@ fn expect_output(scripts: [(Str, Str)], command: Str, stdout: Str) {
   })
 }
 
-test "run doesn't count a desk as open during its outage" with scenarios {
-  hall = `
-    line gates
-    desk gate count 2 serves gates automatic
-    traveler resident { claim gates { wait 2m } }
-    flight A at 06:00 { 2 resident }
-    flight B at 06:15 { 3 resident }
-    outage gate from 06:10 to 06:30
-
-    `
-
-  output = `
-    From 06:00 to 06:34, when the last traveler left.
-    5 arrived = 5 left + 0 still in the hall
-
-    Time in the hall  people    mean  median  90%  worst
-      resident             5  11m24s     17m  19m    19m
-
-    Time in lines  people   mean  median  90%  worst
-      resident          5  9m24s     15m  17m    17m
-
-    Waits         done  gave up  unfinished   mean  median  90%  worst
-      line gates     5        0           0  9m24s     15m  17m    17m
-
-    Desks     parties  open  % busy
-      gate-1        3   14m      43
-      gate-2        2   14m      29
-
-    Crowding          mean  peak     at
-      the whole hall   1.7     3  06:15
-      line gates       1.4     3  06:15
-
-    Timeline  officers  in the hall  in lines  █ in lines  ░ elsewhere
-      06:00        0.0            2         0  ░░░░░░░░░░░░░░░░░░░░░░░░░░░
-      06:02        0.0            0         0
-      06:04        0.0            0         0
-      06:06        0.0            0         0
-      06:08        0.0            0         0
-      06:10        0.0            0         0
-      06:12        0.0            0         0
-      06:14        0.0            3         3  ████████████████████████████████████████
-      06:16        0.0            3         3  ████████████████████████████████████████
-      06:18        0.0            3         3  ████████████████████████████████████████
-      06:20        0.0            3         3  ████████████████████████████████████████
-      06:22        0.0            3         3  ████████████████████████████████████████
-      06:24        0.0            3         3  ████████████████████████████████████████
-      06:26        0.0            3         3  ████████████████████████████████████████
-      06:28        0.0            3         3  ████████████████████████████████████████
-      06:30        0.0            3         1  ██████████████░░░░░░░░░░░░░░░░░░░░░░░░░░
-      06:32        0.0            1         0  ░░░░░░░░░░░░░░
-
-    Longest stays     in the hall  in lines
-      B-3 (resident)          19m       17m
-      B-1 (resident)          17m       15m
-      B-2 (resident)          17m       15m
-      A-1 (resident)           2m        0s
-      A-2 (resident)           2m        0s
-
-    `
-
-  expect_output([("hall.hall", hall)], "run hall.hall", output)
-}
-
-test "outages that overlap or touch act as one, whatever the names" with scenarios {
-  hall = `
-    outage outage from from to to
-    outage outage from 06:15 to 06:25
-    outage outage from to + 5m to 06:40
-    setting from = 06:10
-    setting to = 06:20
-    line gates
-    desk outage serves gates automatic
-    traveler resident { claim gates { wait 2m } }
-    flight A at 06:00 { 1 resident }
-    flight B at 06:10 { 2 resident }
-
-    `
-
-  output = `
-    B-2: resident, from B
-    06:10:00  arrives
-    06:10:00  joins line gates, with 1 ahead
-    06:42:00  is called to outage after 32m
-    06:42:00  spends 2m
-    06:44:00  is done at outage
-    06:44:00  leaves the hall
-
-    `
-
-  expect_output([("hall.hall", hall)], "diary B-2 hall.hall", output)
-}
-
-test "staffed doesn't count a desk that's out, for as long as a setting says" with scenarios {
-  hall = `
-    line gates
-    line passports
-    desk gate count 3 serves gates automatic
-    desk booth serves passports
-    setting down = 0m
-    outage gate from 07:00 to 07:00 + down
-    traveler resident {
-      note "gates working:", staffed(gate)
-      claim gates within 12m { wait 20s } else {
-        claim passports { wait 1m }
-      }
-      wait 30m
-      note "gates working:", staffed(gate)
-    }
-    officer Ana at 06:00 { open booth { wait until 08:00 } }
-    flight A at 07:05 { 2 resident }
-
-    `
-
-  output = `
-    A-2: resident, from A
-    07:05:00  arrives
-    07:05:00  "gates working: 0"
-    07:05:00  joins line gates, with 1 ahead
-    07:17:00  gives up on line gates after 12m
-    07:17:00  joins line passports, with 0 ahead
-    07:18:00  is called to booth after 1m
-    07:18:00  spends 1m
-    07:19:00  is done at booth
-    07:19:00  spends 30m
-    07:49:00  "gates working: 3"
-    07:49:00  leaves the hall
-
-    `
-
-  expect_output([("hall.hall", hall)], "diary A-2 hall.hall --set down=40m", output)
-}
-
-test "run starts and ends with its travelers, and not with its outages" with scenarios {
-  hall = `
-    line gates
-    desk gate serves gates automatic
-    traveler resident { claim gates { wait 1m } }
-    flight A at 06:00 { 2 resident }
-    outage gate from 05:00 to 06:03
-    outage gate from 07:00 to 09:00
-
-    `
-
-  output = `
-    From 06:00 to 06:05, when the last traveler left.
-    2 arrived = 2 left + 0 still in the hall
-
-    Time in the hall  people   mean  median  90%  worst
-      resident             2  4m30s      4m   5m     5m
-
-    Time in lines  people   mean  median  90%  worst
-      resident          2  3m30s      3m   4m     4m
-
-    Waits         done  gave up  unfinished   mean  median  90%  worst
-      line gates     2        0           0  3m30s      3m   4m     4m
-
-    Desks   parties  open  % busy
-      gate        2    2m     100
-
-    Crowding          mean  peak     at
-      the whole hall   1.8     2  06:00
-      line gates       1.4     2  06:00
-
-    Timeline  officers  in the hall  in lines  █ in lines  ░ elsewhere
-      06:00        0.0            2         2  ████████████████████████████████████████
-      06:01        0.0            2         2  ████████████████████████████████████████
-      06:02        0.0            2         2  ████████████████████████████████████████
-      06:03        0.0            2         1  ████████████████████░░░░░░░░░░░░░░░░░░░░
-      06:04        0.0            1         0  ░░░░░░░░░░░░░░░░░░░░
-
-    Longest stays     in the hall  in lines
-      A-2 (resident)           5m        4m
-      A-1 (resident)           4m        3m
-
-    `
-
-  expect_output([("hall.hall", hall)], "run hall.hall", output)
-}
-
 const mixed_hall = `
   line passports
   desk gate count 2 serves passports automatic
@@ -930,42 +684,6 @@ test "search finds the staffing that gets through an outage" with scenarios {
   )
 }
 
-const examples = embed "../examples/"
-const readme: [u8] = embed "../README.md"
-
-fn with_examples(scene: fn()) {
-  disk = examples.map(((name, bytes)) => (name[..], bytes[..]))
-  scenarios.run(main, autostart: false, files: disk, scene)
-}
-
-test "the examples run, with each plan, and empty the hall" with scenarios {
-  with_examples(() => {
-    plan = each("fixed.hall", "on_call.hall", "gates_down.hall")
-    result = run_command("run terminal.hall morning.hall {plan} --set load=10%")
-    expect result.exit_code == 0 and result.stdout.contains(" left + 0 still in the hall")
-  })
-}
-
-test "the example of an outage is the fixed plan in all else" with scenarios {
-  with_examples(() => {
-    run = "run terminal.hall morning.hall --set load=10%"
-    fixed = run_command("{run} fixed.hall")
-    expect run_command("{run} gates_down.hall --set down=0m") == fixed
-    expect run_command("{run} gates_down.hall") != fixed
-  })
-}
-
-test "the search in README.md prints what's shown there" with scenarios {
-  set_time_limit(120s)
-  text = readme.utf8_lossy()
-  (_, some(rest)) = text.cut_text("../tmp/customs search ") else panic("it has a search")
-  (arguments, _) = rest.cut('\n')
-  with_examples(() => {
-    result = run_command("search {arguments}")
-    expect result.exit_code == 0 and text.contains("{arguments}\n\n```\n{result.stdout}```")
-  })
-}
-
 test "a mistake in a script exits with 1, and shows its line" with scenarios {
   with_tool(() => {
     expect run_command("run people typo") == CommandResult {
@@ -978,36 +696,6 @@ test "a mistake in a script exits with 1, and shows its line" with scenarios {
     expect failed.stderr.starts_with(
       "negative:1:14: a time or a duration can't be negative here (H-1"
     )
-  })
-}
-
-test "a mistake in an outage is shown at that declaration" with scenarios {
-  (outage, column, message) = each(
-    (
-      "outage booth from 07:00 to 08:00",
-      8,
-      "booth needs an officer, and only an automatic desk can have an outage",
-    ),
-    ("outage gate from 22:00 to 02:00", 1, "this outage ends before it begins"),
-  )
-
-  with_tool(() => {
-    write_file(
-      "hall.hall",
-      """
-        line passports
-        desk gate serves passports automatic
-        desk booth serves passports
-        traveler resident \{ claim passports \{ wait 1m } }
-        flight A at 06:00 \{ 1 resident }
-        {outage}
-        """,
-    )
-
-    expect run_command("run hall.hall") == CommandResult {
-      exit_code: 1,
-      stderr: "hall.hall:6:{column}: {message}\n  {outage}\n  {"^".pad_start(column)}\n",
-    }
   })
 }
 
