@@ -14,3 +14,11 @@ pub fn expect_output(scripts: [(Str, Str)], command: Str, stdout: Str) {
     expect run_command(command) == CommandResult { exit_code: 0, stdout }
   })
 }
+
+// Returns the words of the first row that has this label.
+pub fn row_of(output: Str, label: Str) -> List<Text> {
+  row = output.lines().first_where(line => line.contains(label)) else panic("the row is there")
+  row.words().map(word => "{word}")
+}
+
+pub type FewDays = Int where 1 <= it <= 5
