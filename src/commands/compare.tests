@@ -5,12 +5,8 @@ test "compare sets plans side by side" with scenarios {
   hall = `line all; traveler t { claim all within 7m { wait 4m } }; flight F at 06:00 { 3 t }`
   gates = "desk gate count 3 serves all automatic"
   booth = `desk booth serves all; officer Ana at 06:00 { open booth { wait 1h } }`
-  scripts = [
-    ("hall", hall),
-    ("gates", gates),
-    ("booth", booth),
-    ("typo", "traveler u \{\n  wait 5\n}"),
-  ]
+  typo = "traveler u \{\n  wait 5\n}"
+  scripts = [("hall", hall), ("gates", gates), ("booth", booth), ("typo", typo)]
   with_scripts(scripts, () => {
     expect run_command("compare hall --plan gates -p booth --days 3 --seed 5").stdout == `
       Mean of 3 days                  gates        booth
