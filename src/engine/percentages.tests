@@ -122,6 +122,28 @@ test "an error below a trillionth is ignored, and a trillionth isn't" {
   }
 }
 
+// A trillionth of an hour is 0.0000036 milliseconds.
+test "a duration's margin is a trillionth of an hour, where it's a divisor or a draw's operand" {
+  (error, counts) = each(("(0.001s * 0.000003)", false), ("(0.001s * 0.000004)", true))
+  for out_of_range in [
+    "uniform(E, 0s)",
+    "triangular(E, 0s, 1s)",
+    "triangular(0s, E, 0s)",
+    "exponential(-1 * E)",
+    "about(1s, -1 * E)",
+  ] {
+    expect (complaint(alone("note {out_of_range.replace("E", error)}")) != "accepted") == counts
+  }
+
+  for needs_more_than_zero in ["1s / E", "about(E, 0s)"] {
+    expect (complaint(alone("note {needs_more_than_zero.replace("E", error)}")) == "accepted")
+      == counts
+  }
+
+  // A number keeps its own margin, even as a duration's divisor.
+  expect complaint(alone("note 1s / 0.000003")) == "accepted"
+}
+
 test "large numbers and times, and short durations, are still told apart" {
   huge = "1" + "0".repeat(300)
   truth = each(

@@ -116,6 +116,8 @@ test "every share in thousandths of a percent is rounded to the nearest hundredt
   }
 
   expect targets_in("target x = 66.6649% within 1m")[0].share == 6666
+  expect targets_in("target x = 66.665% - 0.0000000000005 within 1m")[0].share == 6667
+  expect targets_in("target x = 66.665% - 0.000000000002 within 1m")[0].share == 6666
   expect targets_in("target x = 2 / 3 within 1m")[0].share == 6667
   expect targets_in("target x = 100% - 90% - 10% within 1m")[0].share == 0
 }
