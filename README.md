@@ -164,7 +164,7 @@ people are counted. No proof covers these, which are only tested:
   wait is met as soon as it can be and no sooner, who wins a tie, that people go on with their steps
   afterward, and that nobody is in two waits at once.
 
-**Choosing a line** (src/expression.stet)
+**Choosing a line** (src/expression/shortest.stet)
 - `shortest` picks one of the listed lines, and never one with no open desk while another has one.
   It only picks the `except` line over another if it has an open desk and the other doesn't.
 - Only tested: which desks serve a line, that the line that's picked has the fewest people, and that

@@ -2,7 +2,8 @@
 // so a process can be put aside as just a position in that list and its variables.
 import random
 import ./desk { Capacity }
-import ./expression { BadValue, Expression, Scene, Share, Type, Value }
+import ./expression/expression { Expression, Scene }
+import ./expression/value { BadValue, Share, Type, Value }
 import ./outages { Outages }
 import ./script/source { Mistake, Place }
 

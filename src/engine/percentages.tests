@@ -1,6 +1,6 @@
 // Percentages that add up exactly on paper do so in a script.
 import random { Rng }
-import /src/expression { Operation }
+import /src/expression/operation { Operation }
 import ./stories { complaint, play, story }
 
 fn alone(steps: Str) -> Text { "traveler t \{\n{steps}\n}\nflight F at 06:00 \{ 1 t }" }

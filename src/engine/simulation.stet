@@ -6,7 +6,8 @@ import random
 import /src/agenda { Agenda, Due }
 import /src/cap { Cap }
 import /src/census { Census, Stay }
-import /src/expression { BadValue, Expression, Scene, Type, Value }
+import /src/expression/expression { Expression, Scene }
+import /src/expression/value { BadValue, Type, Value }
 import /src/gauge { Gauge }
 import /src/hall { Hall, Outcome, Topic, has_desks_of }
 import /src/journal { Cause, Entry, Event }

@@ -3,7 +3,8 @@ part routines, statements, waiting
 
 import random
 import /src/cap { Cap }
-import /src/expression { Expression, Type }
+import /src/expression/expression { Expression }
+import /src/expression/value { Type }
 import /src/outages { Outage, Outages }
 import /src/program {
   Action, Bank, Flight, Formula, Group, Instruction, Kind, Limit, Patience, Piece, Program, Target,

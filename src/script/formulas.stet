@@ -1,5 +1,7 @@
 // Parses an expression, and checks its names and types.
-import /src/expression { Expression, Input, Operation, Type, Value }
+import /src/expression/expression { Expression }
+import /src/expression/operation { Input, Operation }
+import /src/expression/value { Type, Value }
 import ./cursor { Cursor }
 import ./lexer { Token }
 import ./source { Mistake }

@@ -1,5 +1,6 @@
 import random
-import /src/expression { Scene }
+import /src/expression/expression { Scene }
+import /src/expression/value { Value }
 import ./lexer
 
 // Returns the expression's type and value, or what's wrong with it.

@@ -1,7 +1,7 @@
 // A setting can hold any type of value, and declarations can be in any order.
 import random
 import /src/engine/stories { complaint, story }
-import /src/expression { Type }
+import /src/expression/value { Type }
 
 // Each value is written as a note prints it.
 table two_values(value_type: Type) -> (Str, Str) {
