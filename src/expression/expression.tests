@@ -1,8 +1,6 @@
-import ./operation { Operation }
-import ./value { BadValue, Value }
-
 fn call(operation: Operation, amounts: [F64]) -> Expression {
-  :apply(operation, amounts.map(amount => Expression.constant(:amount(amount))), :number)
+  operands = amounts.map(amount => Expression.constant(:amount(amount)))
+  Expression.of(operation, operands, amounts.map(_ => Type.number))
 }
 
 fn draws(expression: Expression) -> List<Value> {

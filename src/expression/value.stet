@@ -12,12 +12,6 @@ pub table Type | phrase: Str {
   area         | "an area"
 }
 
-// The error to ignore in an amount of this type. A number's error grows with any duration that it
-// multiplies, as in (10% + 20%) * 8h, so a duration's margin is a trillionth of an hour.
-pub fn Type.margin(self) -> F64 {
-  if self is :duration { inexact.trillionth * F64(time.hour) } else { inexact.trillionth }
-}
-
 // An amount is a number, or a duration or a time in milliseconds. It's always finite. A thing is
 // a position in the Program's list for its type.
 pub type Value = amount(F64) | truth(Bool) | thing(Size)
@@ -61,14 +55,10 @@ pub fn Value.as_count(self, least: Size) -> Size {
 // In hundredths of a percent.
 pub type Share = Int where 0 <= it <= 10_000
 
-// A half is rounded up, even if it's a little short, as 66.665% is in floats.
+// Rounds a number to the nearest share.
 pub fn Value.as_share(self) -> Share {
   amount = @as_amount()
-  if not is_proportion(amount) { fail BadValue { message: "a share runs from 0% to 100%" } }
+  if not inexact.is_proportion(amount) { fail BadValue { message: "a share runs from 0% to 100%" } }
 
-  ((amount + inexact.trillionth) * 10_000.0).round().to_int(0, 10_000) else panic("it's in range")
-}
-
-pub fn is_proportion(amount: F64) -> Bool {
-  not inexact.is_below(amount, 0.0) and not inexact.is_below(1.0, amount)
+  inexact.hundredths_of_percent(amount).to_int(0, 10_000) else panic("it's in range")
 }

@@ -16,10 +16,14 @@ pub data Typed { expression: Expression, value_type: Type, depth: Depth = 0 }
 // The clock moves in whole milliseconds, so a script that kept or compared a fraction of one would
 // disagree with it. Constants and variables have been rounded already.
 fn rounded_for_clock(take typed: Typed) -> Typed {
-  :apply(operation, _, _) = typed.expression else return typed
+  operation = match typed.expression {
+    :constant(_) | :variable(_) => return typed
+    :apply(outermost, _) | :apply_in_range(outermost, _, _) => outermost
+  }
+
   if typed.value_type is not :time | :duration or rounds_operands(operation) { return typed }
 
-  typed.expression = :apply(:round, [take typed.expression], typed.value_type)
+  typed.expression = :apply(:round, [take typed.expression])
   typed
 }
 
@@ -225,6 +229,5 @@ fn Parser.apply(self, operation: Operation, token: Token, take operands: List<Ty
     expressions.push(take ready.expression)
   }
 
-  operand_type = types.last() else value_type
-  Typed { expression: :apply(operation, expressions, operand_type), value_type, depth }
+  Typed { expression: Expression.of(operation, expressions, types), value_type, depth }
 }
