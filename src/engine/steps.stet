@@ -179,7 +179,7 @@ fn Simulation.note(edit self, leader: Size, pieces: [Piece]) {
 
 fn Simulation.value_text(self, value: Value, value_type: Type) -> Text {
   match value_type {
-    :number => "{(value.as_amount() * 1000.0).round() / 1000.0 + 0.0}"
+    :number => number_text(value.as_amount())
     :duration if value.as_amount() < 0.0 =>
       "-" + @value_text(:amount(-value.as_amount()), :duration)
     :duration => time.duration_text(value.as_milliseconds())
@@ -189,4 +189,12 @@ fn Simulation.value_text(self, value: Value, value_type: Type) -> Text {
     :line => @program.lines[value.as_thing()]
     :desk => @program.banks[value.as_thing()].name
   }
+}
+
+// Formats a number to at most three places.
+fn number_text(number: F64) -> Text {
+  rounded = (number * 1000.0).round() / 1000.0
+
+  // A small negative number rounds to a zero that would print as -0.
+  if rounded == 0.0 { "0" } else { "{rounded}" }
 }

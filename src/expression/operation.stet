@@ -3,7 +3,12 @@
 // What an operation depends on, apart from its operands.
 pub type Input = nothing | chance | clock | person | hall
 
-pub type Form = operator | function | word
+// How a script writes an operation. Only a function or a word is looked up by its name.
+pub type Form =
+  | operator
+  | function
+  | word
+  | clause  // inside another function's call, as in shortest(a, b except a)
 
 pub table Operation | form: Form | input: Input {
   add               | :operator  | :nothing
@@ -33,7 +38,7 @@ pub table Operation | form: Form | input: Input {
   staffed           | :function  | :hall
   crowd             | :function  | :hall
   shortest          | :function  | :hall
-  shortest_except   | :operator  | :hall
+  shortest_except   | :clause    | :hall
   now               | :word      | :clock
   size              | :word      | :person
   member            | :word      | :person

@@ -54,5 +54,6 @@ test "an expression depends only on what its context has" {
 
 test "an unknown function and deep nesting are refused" {
   expect answer("add(1, 2)").starts_with(`"add" isn't one of the functions: min, max, round`)
+  expect answer("shortest_except(1)").starts_with(`"shortest_except" isn't one of the functions`)
   expect answer("(".repeat(1000)) == "this expression is nested too deeply"
 }
