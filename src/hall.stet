@@ -12,7 +12,7 @@ pub data Hall {
   in_lines: Gauge = Gauge.new(),
   bag_waits: Tally = Tally {},
   family_waits: Tally = Tally {},
-  other_waits: Tally = Tally {},  // for a test to hold
+  condition_waits: Tally = Tally {},  // at a `wait until TEST`, which the report calls "held"
 }
 
 pub data Line {
@@ -42,7 +42,7 @@ pub data Tally {
 pub spec fn Tally.outcomes(self) -> Int { @met + @gave_up + @cut_short }
 
 // A kind of wait, which has a tally of its own.
-pub type Topic = line(Size) | bags | family | other
+pub type Topic = line(Size) | bags | family | condition
 
 pub type Outcome =
   | met
@@ -85,7 +85,7 @@ pub fn Hall.tally(self, topic: Topic) -> edit Tally {
     :line(line) => @lines[line].tally
     :bags => @bag_waits
     :family => @family_waits
-    :other => @other_waits
+    :condition => @condition_waits
   }
 }
 

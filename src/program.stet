@@ -90,7 +90,7 @@ pub type Action =
   | open_desk(bank: Expression, Patience)
   | close_desk
   | collect_bags(Patience)
-  | await(test: Expression, Patience)
+  | wait_for_condition(test: Expression, Patience)
   | split
   | regroup(Patience)
 

@@ -62,7 +62,7 @@ fn Audit.count(edit self, person: Size, outcome: Outcome, now: Int) {
     :line(line) => :line(line)
     :bags => :bags
     :family(_) => :family
-    :condition | :desk(_) => :other
+    :condition | :desk(_) => :condition
   }
 
   @finished.push(Finished { person, topic, outcome, duration: now - @since[person] })
@@ -83,7 +83,7 @@ fn Audit.keep_figures(edit self, entry: Entry) {
 fn Audit.check_figures(edit self, day: Day) {
   for person in @waiting.keys() { @count(person, :cut_short, day.end) }
 
-  topics: List<Topic> = [:line(0), :line(1), :line(2), :bags, :family, :other]
+  topics: List<Topic> = [:line(0), :line(1), :line(2), :bags, :family, :condition]
   for topic in topics {
     waits = @finished.filter(wait => wait.topic == topic)
     tally = day.hall.tally(topic)
@@ -225,12 +225,12 @@ test "the time on duty is what the officers' diaries add up to" (seed: u32) {
 
 test "reading a diary doesn't change the day" (seed: u32, chosen: u8) {
   program = made_up.program(seed)
-  watched = simulation.run(program, seed, :everybody)
-  unwatched = simulation.run(program, seed, :nobody)
-  expect unwatched.census.stays == watched.census.stays
-  expect report.text(program, unwatched) == report.text(program, watched)
+  with_diaries = simulation.run(program, seed, :everybody)
+  without_diaries = simulation.run(program, seed, :nobody)
+  expect without_diaries.census.stays == with_diaries.census.stays
+  expect report.text(program, without_diaries) == report.text(program, with_diaries)
 
-  who = Int(chosen) % watched.people.size
-  expect simulation.run(program, seed, :person(watched.people[who].name)).journal
-    == watched.journal.filter(entry => entry.person == who)
+  who = Int(chosen) % with_diaries.people.size
+  expect simulation.run(program, seed, :person(with_diaries.people[who].name)).journal
+    == with_diaries.journal.filter(entry => entry.person == who)
 }

@@ -68,9 +68,12 @@ fn Simulation.follow_outages(edit self, at: Int) {
 
 // Whether an outage that has yet to begin or end could let anyone go on.
 fn Simulation.outages_still_matter(self) -> Bool {
-  is_watched = @vigils.any(vigil => test_at(@program, vigil.step).asks_about_desks())
+  has_condition_on_desks =
+    @condition_queues.any(queue => test_at(@program, queue.step).asks_about_desks())
   @program.banks.any(plan => {
     is_wanted = plan.lines.any(line => @hall.lines[line].length.level() > 0)
-    plan.count > 0 and plan.outages.next_change(@now()) is not none and (is_wanted or is_watched)
+    plan.count > 0
+      and plan.outages.next_change(@now()) is not none
+      and (is_wanted or has_condition_on_desks)
   })
 }

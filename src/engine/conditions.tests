@@ -40,8 +40,8 @@ test "a test that everyone shares lets them through one at a time" {
     flight F at 06:00 { 5 t }
     `)
 
-  expect day.hall.other_waits.durations == [0, 0, 300_000, 300_000, 420_000]
-  expect day.hall.other_waits.gave_up == 1
+  expect day.hall.condition_waits.durations == [0, 0, 300_000, 300_000, 420_000]
+  expect day.hall.condition_waits.gave_up == 1
 }
 
 test "a test that's waited for can't use the clock or chance, and its mistakes are reported" {

@@ -55,7 +55,7 @@ fn Simulation.call_party(edit self, line: Size, desk: DeskId) -> Bool {
   @hall.lines[line].moved_at = now
   @add_time_in_line(wait, :met, now)
   @record(wait.leader, :called(desk, now - wait.since))
-  if @hall.post(desk).officer is some(officer) and @people[officer].is_watched {
+  if @hall.post(desk).officer is some(officer) and @people[officer].keeps_diary {
     @record(officer, :calls(@people[wait.leader].name, @people[wait.leader].party.size))
   }
 

@@ -11,7 +11,7 @@ pub type Person {
   pub readonly member: Size,                     // which of the family this is, from 1
   rng: random.Rng,
   bags_at: Int = 0,
-  is_watched: Bool = false,
+  keeps_diary: Bool = false,
   // A party runs one script, as its first member, the leader. The others' lists are empty. An
   // officer is a party of one.
   party: List<Size> = [],
@@ -148,6 +148,6 @@ fn Simulation.move_party(edit self, leader: Size, to: Size?) {
 // Writes an event in the diary of each member of a party.
 fn Simulation.record(edit self, leader: Size, event: Event) {
   for person in @people[leader].party {
-    if @people[person].is_watched { @journal.push(Entry { time: @agenda.now, person, event }) }
+    if @people[person].keeps_diary { @journal.push(Entry { time: @agenda.now, person, event }) }
   }
 }

@@ -24,7 +24,7 @@ import /src/waits { Ticket, Waits }
 pub const overtime = 24 * time.hour
 
 // Whose diaries to keep.
-pub type Watch = nobody | everybody | person(name: Text)
+pub type Diaries = nobody | everybody | person(name: Text)
 
 pub type Ending =
   | emptied  // the last traveler left
@@ -58,7 +58,7 @@ type Simulation {
   waits: Waits<Wait> = Waits<Wait>.new(),
   agenda: Agenda<Happening> = Agenda<Happening>.new(),
   people: List<Person> = [],
-  vigils: List<Vigil> = [],
+  condition_queues: List<ConditionQueue> = [],
   reunions: List<Reunion> = [],
   census: Census = Census.new(),
   on_duty: Gauge = Gauge.new(),
@@ -124,7 +124,7 @@ type Simulation {
   claim @people.count(person => person.role is not :officer) <= @travelers <= 2_000_000
 
 // It can't read the real clock or real randomness, so the same arguments always give the same day.
-pub fn run(program: Program, seed: Int, watch: Watch) -> Day uses nothing {
+pub fn run(program: Program, seed: Int, diaries: Diaries) -> Day uses nothing {
   // At no moment does the record show a desk with more parties than the scripts allow it.
   claim if succeeds {
     has_desks_of(result.hall.banks, program) and every index, bank in result.hall.banks {
@@ -166,7 +166,7 @@ pub fn run(program: Program, seed: Int, watch: Watch) -> Day uses nothing {
   for team in program.teams { simulation.book_team(team, seed) }
   for index in 0..program.flights.size { simulation.book_flight(index, seed) }
   for edit person in simulation.people {
-    person.is_watched = watch is :everybody or (watch is :person(name) and name == person.name)
+    person.keeps_diary = diaries is :everybody or (diaries is :person(name) and name == person.name)
   }
 
   first_event = simulation.agenda.next_due()?.time else 0
@@ -238,7 +238,7 @@ fn Simulation.finish_instant(edit self) {
   loop {
     if @agenda.next_due() == Due { time: @now() } {
       @handle_next()
-    } else if not (@seat_officers() or @call_parties() or @wake_watcher()) {
+    } else if not (@seat_officers() or @call_parties() or @wake_on_condition()) {
       if @agenda.next_due()?.time != @now() { return }
       @handle_next()
     }

@@ -120,7 +120,7 @@ fn Simulation.perform(edit self, leader: Size, action: Action) -> Flow {
       @wait_for_bags(leader, patience)
       return :yield
     }
-    :await(test, patience) => {
+    :wait_for_condition(test, patience) => {
       @wait_for_condition(leader, test, patience)
       return :yield
     }

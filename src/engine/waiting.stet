@@ -15,7 +15,8 @@ fn Wait.topic(self) -> Topic {
     :line(line) => :line(line)
     :bags => :bags
     :family(_) => :family
-    :condition | :desk(_) => :other
+    :condition => :condition
+    :desk(_) => :condition  // An officer's wait has no travelers, so it adds nothing to any tally.
   }
 }
 

@@ -7,7 +7,7 @@ import ./figures
 
 pub const naming = "A traveler's name is a flight and a number, such as BA117-12, and an officer's is as declared, or like early-2 in a team."
 
-// Returns none if nobody has this name. The run has to have watched them.
+// Returns none if nobody has this name. The run has to have kept their diary.
 pub fn text(program: Program, day: Day, name: Str) -> Text? {
   who = try day.people.find_where(person => person.name == name)
   var out = "{name}: {introduction(program, day.people, who)}\n"

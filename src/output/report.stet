@@ -93,7 +93,7 @@ fn waits(program: Program, day: Day) -> Text {
   for (label, tally) in [
     ("bags", day.hall.bag_waits),
     ("family", day.hall.family_waits),
-    ("held", day.hall.other_waits),
+    ("held", day.hall.condition_waits),
   ] {
     if not tally.durations.is_empty() { rows.push(wait_row(label, tally)) }
   }

@@ -94,10 +94,10 @@ fn from_diaries(target: Target, day: Day) -> Attainment {
 
 test "any target's figures are those that the diaries give" (seed: u32) {
   program = with_targets(made_up.program(seed), seed)
-  watched = simulation.run(program, seed, :everybody)
-  unwatched = simulation.run(program, seed, :nobody)
+  with_diaries = simulation.run(program, seed, :everybody)
+  without_diaries = simulation.run(program, seed, :nobody)
   for target in program.targets {
-    expect attainment(target, unwatched) == from_diaries(target, watched)
+    expect attainment(target, without_diaries) == from_diaries(target, with_diaries)
   }
 }
 

@@ -13,7 +13,7 @@ fn Compiler.wait(edit self, place: Place) {
 
   start = @reserve(place)
   test = @formula(:test, :condition).expression
-  @fill(start, :await(test, @patience(start, @limit())))
+  @fill(start, :wait_for_condition(test, @patience(start, @limit())))
 }
 
 // claim LINE [LIMIT] [unless stalled DURATION] { STEPS } [else { STEPS }]
