@@ -7,7 +7,7 @@ import ./waits { Ticket }
 
 pub data Hall {
   lines: List<Line>,
-  banks: List<Bank>,
+  banks: List<BankState>,
   areas: List<Gauge>,
   in_lines: Gauge = Gauge.new(),
   bag_waits: Tally = Tally {},
@@ -24,8 +24,8 @@ pub data Line {
   tally: Tally = Tally {},
 }
 
-// Desks that were declared together.
-pub data Bank {
+// How the desks of one of the Program's banks stand.
+pub data BankState {
   posts: List<Post>,
   officers: Deque<Ticket> = Deque(),  // those who are waiting to open one
 }
@@ -51,7 +51,7 @@ pub type Outcome =
   | cut_short  // The run ended first.
 
 // Whether there are as many desks as the scripts declare, each with the capacity that they give it.
-pub spec fn has_desks_of(banks: [Bank], program: Program) -> Bool {
+pub spec fn has_desks_of(banks: [BankState], program: Program) -> Bool {
   banks.size == program.banks.size and every index, bank in banks {
     bank.posts.size == program.banks[index].count
       and every post in bank.posts { post.desk.capacity == program.banks[index].capacity }
@@ -64,7 +64,7 @@ pub fn Hall.new(program: Program) -> Hall {
   Hall {
     lines: List.filled_by(program.lines.size, line => Line { banks: program.banks_serving(line) }),
     areas: program.areas.map(_ => Gauge.new()),
-    banks: program.banks.map(bank => Bank {
+    banks: program.banks.map(bank => BankState {
       posts: List.filled_by(bank.count, _ => Post.new(bank.capacity)),
     }),
   }
@@ -148,7 +148,7 @@ pub fn Hall.prospect(self, line: Size) -> (Bool, i128) {
   (is_unstaffed, i128(@lines[line].length.level()) - free_places)
 }
 
-pub fn Bank.open_desks(self) -> Int { @posts.count(post => post.desk.state is :open) }
+pub fn BankState.open_desks(self) -> Int { @posts.count(post => post.desk.state is :open) }
 
 fn Tally.add(edit self, outcome: Outcome, duration: Int, people: Size) {
   @durations.grow_by(people, duration)

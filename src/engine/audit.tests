@@ -157,16 +157,16 @@ fn Audit.check_end_of_instant(self, day: Day, now: Int) {
     expect gauge.peak(now, now).level == @areas.count((_, place) => place == area)
   }
 
-  for bank, plan in @program.banks {
-    for number in 0..plan.count {
+  for bank, declared in @program.banks {
+    for number in 0..declared.count {
       desk = DeskId { bank, number }
-      if @has_room(desk, now) { expect plan.lines.all(line => @lines[line].is_empty()) }
+      if @has_room(desk, now) { expect declared.lines.all(line => @lines[line].is_empty()) }
 
       post = day.hall.post(desk)
       load = @loads.get(desk) else 0
       expect post.serving.peak(now, now).level * whole_party == load
       expect (post.staffed.peak(now, now).level == 1)
-        == if plan.is_automatic { @is_open(desk, now) or load > 0 } else { @manned.has(desk) }
+        == if declared.is_automatic { @is_open(desk, now) or load > 0 } else { @manned.has(desk) }
     }
   }
 

@@ -15,9 +15,9 @@ fn Simulation.call_parties(edit self) -> Bool {
   var has_called = false
   choices = program.banks.max_by(bank => bank.lines.size)?.lines.size else 0
   for choice in 0..choices {
-    for bank, plan in program.banks {
-      line = plan.lines.get(choice) else continue
-      for number in 0..plan.count {
+    for bank, declared in program.banks {
+      line = declared.lines.get(choice) else continue
+      for number in 0..declared.count {
         if @hall.lines[line].queue.is_empty() { break }
         while @call_party(line, DeskId { bank, number }) { has_called = true }
       }

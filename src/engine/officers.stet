@@ -15,9 +15,9 @@ fn Simulation.book_team(edit self, team: Team, seed: Int) {
 }
 
 fn Simulation.ask_for_desk(edit self, officer: Size, bank: Size, patience: Patience) {
-  plan = @program.banks[bank]
-  if plan.is_automatic {
-    fail BadValue { message: "{plan.name} is automatic, and always open" }
+  declared = @program.banks[bank]
+  if declared.is_automatic {
+    fail BadValue { message: "{declared.name} is automatic, and always open" }
   }
 
   ticket = @begin_wait(officer, :desk(bank), patience)
