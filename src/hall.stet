@@ -36,10 +36,10 @@ pub data Tally {
   began: Int = 0,
   met: Int = 0,
   gave_up: Int = 0,
-  cut_short: Int = 0,
+  unfinished: Int = 0,
 }
 
-pub spec fn Tally.outcomes(self) -> Int { @met + @gave_up + @cut_short }
+pub spec fn Tally.outcomes(self) -> Int { @met + @gave_up + @unfinished }
 
 // A kind of wait, which has a tally of its own.
 pub type Topic = line(Size) | bags | family | condition
@@ -48,7 +48,7 @@ pub type Outcome =
   | met
   | timed_out
   | stalled
-  | cut_short  // The run ended first.
+  | unfinished  // The run ended first.
 
 // Whether there are as many desks as the scripts declare, each with the capacity that they give it.
 pub spec fn has_desks_of(banks: [BankState], program: Program) -> Bool {
@@ -101,7 +101,7 @@ pub fn Hall.begin_wait(edit self, topic: Topic, people: Size, now: Int) {
   if topic is :line(line) { @change_length(line, now, people) }
 }
 
-// Those whose wait is cut short are still in their line.
+// Those whose wait is unfinished are still in their line.
 pub fn Hall.end_wait(
   edit self,
   topic: Topic,
@@ -111,7 +111,7 @@ pub fn Hall.end_wait(
   now: Int,
 ) {
   @tally(topic).add(outcome, now - since, people)
-  if topic is :line(line) and outcome is not :cut_short { @change_length(line, now, -people) }
+  if topic is :line(line) and outcome is not :unfinished { @change_length(line, now, -people) }
 }
 
 fn Hall.change_length(edit self, line: Size, now: Int, people: Int) {
@@ -155,6 +155,6 @@ fn Tally.add(edit self, outcome: Outcome, duration: Int, people: Size) {
   match outcome {
     :met => @met += people
     :timed_out | :stalled => @gave_up += people
-    :cut_short => @cut_short += people
+    :unfinished => @unfinished += people
   }
 }

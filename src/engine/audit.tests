@@ -81,7 +81,7 @@ fn Audit.keep_figures(edit self, entry: Entry) {
 
 // The report's figures are those that anyone could work out from the diaries.
 fn Audit.check_figures(edit self, day: Day) {
-  for person in @waiting.keys() { @count(person, :cut_short, day.end) }
+  for person in @waiting.keys() { @count(person, :unfinished, day.end) }
 
   topics: List<Topic> = [:line(0), :line(1), :line(2), :bags, :family, :condition]
   for topic in topics {
@@ -92,7 +92,7 @@ fn Audit.check_figures(edit self, day: Day) {
       began: waits.size,
       met: waits.count(wait => wait.outcome is :met),
       gave_up: waits.count(wait => wait.outcome is :timed_out),
-      cut_short: waits.count(wait => wait.outcome is :cut_short),
+      unfinished: waits.count(wait => wait.outcome is :unfinished),
     }
   }
 
@@ -203,8 +203,8 @@ test "the diaries of any script keep the rules" (seed: u32) {
 
   for line, state in day.hall.lines {
     joined = day.journal.count(entry => entry.event is :joined(which, _) and which == line)
-    expect state.tally.met + state.tally.gave_up + state.tally.cut_short == joined
-    expect state.tally.cut_short == audit.lines[line].size
+    expect state.tally.met + state.tally.gave_up + state.tally.unfinished == joined
+    expect state.tally.unfinished == audit.lines[line].size
   }
 
   audit.check_figures(day)

@@ -28,7 +28,7 @@ spec fn Wait.may_end(self, outcome: Outcome, now: Int) -> Bool {
     :met => true
     :stalled => @cause is :line(_)
     :timed_out => @deadline == now or @cause is :family(_)
-    :cut_short => @deadline != now
+    :unfinished => @deadline != now
   }
 }
 
@@ -207,8 +207,8 @@ fn Simulation.tally_unfinished_waits(edit self, end: Int) {
   for at, ticket in tickets {
     invariant every other, _ in @waits.pending { tickets[at..].has(other) }
 
-    wait = end_wait(edit @waits, edit @hall, ticket, :cut_short, end) else panic("it's going on")
-    @add_time_in_line(wait, :cut_short, end)
+    wait = end_wait(edit @waits, edit @hall, ticket, :unfinished, end) else panic("it's going on")
+    @add_time_in_line(wait, :unfinished, end)
   }
 }
 

@@ -2,7 +2,7 @@
 import /src/time
 import /src/trial { Score, Trial }
 import ./figures
-import ./layout { Row, cut_short_warning, mean_hours, ratio, stranding_warning, table_text }
+import ./layout { Row, still_inside_warning, mean_hours, ratio, stranding_warning, table_text }
 
 // The trials have to have full detail.
 pub fn text(trials: [Trial], days: Int) -> Text {
@@ -37,7 +37,7 @@ fn days_that_met(trial: Trial, target: Text) -> Text {
 // A plan that strands people can have the shortest times of all, as its runs end sooner.
 fn warning(trials: [Trial]) -> Text {
   lines = trials.filter_map(stranding_warning)
-  if lines.is_empty() { "" } else { lines.join("") + cut_short_warning }
+  if lines.is_empty() { "" } else { lines.join("") + still_inside_warning }
 }
 
 fn row(label: Str, trials: [Trial], cell: fn(Trial) -> Text) -> Row {

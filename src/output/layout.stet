@@ -5,7 +5,7 @@ import /src/trial { Trial }
 
 pub type Row = List<Text>
 
-pub const cut_short_warning = "The times of those who are still there only run to the end.\n"
+pub const still_inside_warning = "The times of those who are still there only run to the end.\n"
 
 // Returns a line that warns of a plan or a choice, or none if it never left anyone in the hall.
 pub fn stranding_warning(trial: Trial) -> Text? {

@@ -5,7 +5,7 @@ import /src/program { DeskId, Program }
 import /src/time
 import ./crowding
 import ./figures { Visit }
-import ./layout { Row, cut_short_warning, ratio, table_text }
+import ./layout { Row, still_inside_warning, ratio, table_text }
 import ./targets
 
 const longest_stays_shown = 5
@@ -40,7 +40,7 @@ fn summary(day: Day) -> Text {
   var out = "From {time.to_minute(day.start)} to {time.to_minute(day.end)}, {reason(day.ending)}.\n"
   out.add("{census.arrivals} arrived = {census.departures} left")
   out.add(" + {census.inside} still in the hall\n")
-  if census.inside > 0 { out.add(cut_short_warning) }
+  if census.inside > 0 { out.add(still_inside_warning) }
 
   out + "\n"
 }
@@ -102,7 +102,8 @@ fn waits(program: Program, day: Day) -> Text {
 }
 
 fn wait_row(label: Str, tally: Tally) -> Row {
-  ["{label}", "{tally.met}", "{tally.gave_up}", "{tally.cut_short}"] + spread_cells(tally.durations)
+  ["{label}", "{tally.met}", "{tally.gave_up}", "{tally.unfinished}"]
+    + spread_cells(tally.durations)
 }
 
 fn desks(program: Program, day: Day) -> Text {
