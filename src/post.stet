@@ -30,7 +30,7 @@ pub fn Post.new(capacity: Capacity) -> Post {
   }
 }
 
-pub fn Post.open(edit self, officer: Size?, now: Int) {
+pub fn Post.open(edit self, officer: Size, now: Int) {
   claim @desk.state is :open and @officer == officer
 
   @desk.open()
