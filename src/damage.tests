@@ -3,7 +3,7 @@ import ./engine/simulation
 import ./output/report
 import ./script/compiler
 import ./script/lexer
-import ./script/source { Source }
+import ./script/samples
 
 const terminal: [u8] = embed "../examples/terminal.hall"
 const plan: [u8] = embed "../examples/on_call.hall"
@@ -25,7 +25,7 @@ test "a script with one token wrong" (position: u16, slip: Slip) {
 
   at = token.place.offset
   text = "{whole[..at]} {replacement} {whole[at + token.text.size..]}"
-  sources = [Source { name: "damaged", text }]
+  sources = samples.sources([text])
   output = {
     program = compiler.compile(sources)
     report.text(program, simulation.run(program, 1, :everybody))
@@ -33,5 +33,5 @@ test "a script with one token wrong" (position: u16, slip: Slip) {
     mistake.describe(sources)
   }
 
-  expect output.starts_with("From ") or output.starts_with("damaged:")
+  expect output.starts_with("From ") or output.starts_with("test:")
 }

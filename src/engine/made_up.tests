@@ -3,8 +3,7 @@
 import random { Rng }
 import /src/outages { Outage }
 import /src/program { Program }
-import /src/script/compiler
-import /src/script/source { Source }
+import /src/script/samples { compiled }
 import /src/time
 
 // What a made-up script can `wait until`.
@@ -179,15 +178,13 @@ pub fn outage_times(outages: [Outage], after: Int, before: Int) -> List<Int> {
   times.filter(at => after < at < before).sorted()
 }
 
-fn compile(text: Str) -> Program { compiler.compile([Source { name: "made up", text }]) }
-
 pub fn program(seed: Int) -> Program {
   var author = Author { rng: random.new(seed) }
   failures = outages(seed).map(outage => {
     "outage gate from {time.to_minute(outage.from)} to {time.to_minute(outage.to)}"
   })
 
-  compile("""
+  compiled("""
     {author.setting()}
     {failures.join("; ")}
     traveler t {author.traveler_steps(5, false)}
@@ -200,5 +197,5 @@ pub fn program(seed: Int) -> Program {
 pub fn bags_only(seed: Int) -> Program {
   var author = Author { rng: random.new(seed) }
   steps = `{ split { collect bags } regroup }`
-  compile("{author.setting()}traveler t {steps}; traveler u {steps}")
+  compiled("{author.setting()}traveler t {steps}; traveler u {steps}")
 }

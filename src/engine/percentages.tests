@@ -1,9 +1,8 @@
 // Percentages that add up exactly on paper do so in a script.
 import random { Rng }
 import /src/expression/operation { Operation }
+import /src/script/samples { alone }
 import ./stories { complaint, play, story }
-
-fn alone(steps: Str) -> Text { "traveler t \{\n{steps}\n}\nflight F at 06:00 \{ 1 t }" }
 
 test "a sum of percentages is a chance, and compares as it does on paper" {
   steps = `

@@ -1,6 +1,5 @@
+import /src/script/samples { alone }
 import ./stories { complaint, play, story }
-
-fn alone(steps: Str) -> Text { "traveler t \{\n{steps}\n}\nflight F at 06:00 \{ 1 t }" }
 
 test "a traveler follows the steps, and leaves after the last" {
   steps = `

@@ -1,16 +1,15 @@
 // Helpers for tests that run a script and read what happened.
-import /src/script/compiler
-import /src/script/source { Source }
+import /src/script/samples { compiled }
 import /src/time
 import ./simulation { Day }
 
 pub fn play(script: Str, seed: Int = 1) -> Day {
-  simulation.run(compiler.compile([Source { name: "test", text: script }]), seed, :everybody)
+  simulation.run(compiled(script), seed, :everybody)
 }
 
 // Returns someone's diary, with a line for each entry.
 pub fn story(script: Str, name: Str, seed: Int = 1) -> List<Text> {
-  program = compiler.compile([Source { name: "test", text: script }])
+  program = compiled(script)
   day = simulation.run(program, seed, :person(name))
   day.journal.map(entry => "{time.to_second(entry.time)} {entry.event.describe(program)}")
 }

@@ -1,10 +1,9 @@
 import /src/engine/simulation
-import /src/script/compiler
-import /src/script/source { Source }
+import /src/script/samples { compiled }
 
 // Runs the script, and adds that day to the trial under the next seed from 5.
 fn add_day(edit trial: Trial, script: Str) {
-  program = compiler.compile([Source { name: "test", text: script }])
+  program = compiled(script)
   trial.add_day(program, simulation.run(program, 1, :nobody), u32(5 + trial.days), :full)
 }
 

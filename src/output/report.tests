@@ -1,10 +1,9 @@
 import /src/engine/made_up
 import /src/engine/simulation
-import /src/script/compiler
-import /src/script/source { Source }
+import /src/script/samples { compiled }
 
 fn report_on(script: Str) -> Text {
-  program = compiler.compile([Source { name: "test", text: script }])
+  program = compiled(script)
   text(program, simulation.run(program, 1, :nobody))
 }
 

@@ -2,8 +2,7 @@ import random { Rng }
 import /src/engine/made_up
 import /src/engine/simulation
 import /src/program { Program }
-import /src/script/compiler
-import /src/script/source { Source }
+import /src/script/samples { compiled }
 import /src/time
 import ./report
 
@@ -38,8 +37,7 @@ test "who counts, and who is in time" {
     (`split { if member == 2 { claim later { } } } regroup`, "5m in later", 1, 1),
   )
 
-  text = "{hall}traveler t \{ {steps} }; target x = 1 within {terms}"
-  program = compiler.compile([Source { name: "test", text }])
+  program = compiled("{hall}traveler t \{ {steps} }; target x = 1 within {terms}")
   expect attainment(program.targets[0], simulation.run(program, 1, :nobody))
     == Attainment { people, in_time }
 }

@@ -1,46 +1,48 @@
 // What scripts do is tested with the engine. These are the scripts that are refused.
+import ./samples { alone, compiled, sources }
 
-fn complaint(text: Str) -> Text {
-  _ = compile([Source { name: "s", text }]) catch e { return e.message }
+// Unlike the engine's `complaint`, this doesn't run the script.
+fn compile_mistake(text: Str) -> Text {
+  _ = compiled(text) catch e { return e.message }
   "accepted"
 }
 
-fn traveler_complaint(steps: Str) -> Text { complaint("traveler t \{\n{steps}\n}") }
+fn mistake_in_steps(steps: Str) -> Text { compile_mistake(alone(steps)) }
 
 test "declarations may be in any order, and in any file" {
-  program = compile([
-    Source { name: "a", text: `flight F at 06:00 over 5m { 2 t; 1 t of 3 }` },
-    Source { name: "b", text: "stop at 07:00\ntraveler t \{ wait 1m }\n" },
-  ])
+  program = compile(sources([
+    `flight F at 06:00 over 5m { 2 t; 1 t of 3 }`,
+    "stop at 07:00\ntraveler t \{ wait 1m }\n",
+  ]))
 
   expect program.flights[0].groups.size == 2 and program.stop == 25_200_000
 }
 
 test "mistakes in declarations" {
-  expect complaint("wait 5m").starts_with("expected a declaration (")
-  expect complaint(`traveler t { if true { }`) == "this is never closed"
-  expect complaint(`traveler t { } }`) == "this closes nothing"
-  expect complaint(`traveler t { } u`) == `expected the end of the line, but found "u"`
-  expect complaint(`traveler t { }; traveler t { }`) == `something is already named "t"`
-  expect complaint("line a; desk a serves a") == `something is already named "a"`
-  expect complaint("desk") == "expected a name, but found the end of the file"
-  expect complaint(`traveler size { }`) == `"size" is a word of the language`
-  expect complaint(`flight F at 06:00 { 3 t }`) == `no kind of traveler is named "t"`
-  expect complaint(`flight F at 5m { }`) == "expected a time, but this is a duration"
-  expect complaint("stop at 01:00 - 2h") == "a time or a duration can't be negative here"
-  expect complaint("stop at 01:00; stop at 02:00") == "the run already has a time to stop"
+  expect compile_mistake("wait 5m").starts_with("expected a declaration (")
+  expect compile_mistake(`traveler t { if true { }`) == "this is never closed"
+  expect compile_mistake(`traveler t { } }`) == "this closes nothing"
+  expect compile_mistake(`traveler t { } u`) == `expected the end of the line, but found "u"`
+  expect compile_mistake(`traveler t { }; traveler t { }`) == `something is already named "t"`
+  expect compile_mistake("line a; desk a serves a") == `something is already named "a"`
+  expect compile_mistake("desk") == "expected a name, but found the end of the file"
+  expect compile_mistake(`traveler size { }`) == `"size" is a word of the language`
+  expect compile_mistake(`flight F at 06:00 { 3 t }`) == `no kind of traveler is named "t"`
+  expect compile_mistake(`flight F at 5m { }`) == "expected a time, but this is a duration"
+  expect compile_mistake("stop at 01:00 - 2h") == "a time or a duration can't be negative here"
+  expect compile_mistake("stop at 01:00; stop at 02:00") == "the run already has a time to stop"
 }
 
 test "mistakes in steps" {
-  expect traveler_complaint("wait 5") == "expected a duration, but this is a number"
-  expect traveler_complaint("wait t") == `"t" isn't a value`
-  expect traveler_complaint("dance 5m") == `"dance" isn't a step`
-  expect traveler_complaint("x = 1") == `"x" isn't a variable, which "let" makes`
-  expect traveler_complaint("let x = 1; x = 1m") == "expected a number, but this is a duration"
-  expect traveler_complaint("let x = x") == `nothing is named "x"`
-  expect traveler_complaint(`if true { let x = 1 }; note x`) == `nothing is named "x"`
-  expect traveler_complaint(`if true { let x = 1 }; let x = 2m`) == "accepted"
-  expect traveler_complaint(`repeat {`.repeat(500) + "}".repeat(500))
+  expect mistake_in_steps("wait 5") == "expected a duration, but this is a number"
+  expect mistake_in_steps("wait t") == `"t" isn't a value`
+  expect mistake_in_steps("dance 5m") == `"dance" isn't a step`
+  expect mistake_in_steps("x = 1") == `"x" isn't a variable, which "let" makes`
+  expect mistake_in_steps("let x = 1; x = 1m") == "expected a number, but this is a duration"
+  expect mistake_in_steps("let x = x") == `nothing is named "x"`
+  expect mistake_in_steps(`if true { let x = 1 }; note x`) == `nothing is named "x"`
+  expect mistake_in_steps(`if true { let x = 1 }; let x = 2m`) == "accepted"
+  expect mistake_in_steps(`repeat {`.repeat(500) + "}".repeat(500))
     == "these steps are nested too deeply"
 }
 
@@ -65,35 +67,34 @@ test "a routine is checked where it's called" {
     (`routine r { do r }`, `no routine is named "r", or it comes after the one that uses it`),
   )
 
-  expect complaint(routines + script) == message
+  expect compile_mistake(routines + script) == message
 }
 
 test "the last set wins, and other settings follow from it" {
-  program = compile([
-    Source {
-      name: "a",
-      text: "set hours = 2\nsetting hours = 1\nsetting end = 01:00 + hours * 1h",
-    },
-    Source { name: "b", text: "stop at end; set hours = 1 + 2" },
-  ])
+  program = compile(sources([
+    "set hours = 2\nsetting hours = 1\nsetting end = 01:00 + hours * 1h",
+    "stop at end; set hours = 1 + 2",
+  ]))
 
   expect program.stop == 4 * 3_600_000
 }
 
 test "mistakes in settings" {
-  expect complaint("set n = 2") == `no setting is named "n"`
-  expect complaint("setting n = 1; set n = 2m") == "expected a number, but this is a duration"
-  expect complaint("setting n = 1; set n = 2 3") == `expected the end of the line, but found "3"`
-  expect complaint("setting n = 1 / 0") == "this divides by zero"
+  expect compile_mistake("set n = 2") == `no setting is named "n"`
+  expect compile_mistake("setting n = 1; set n = 2m") == "expected a number, but this is a duration"
+  expect compile_mistake("setting n = 1; set n = 2 3")
+    == `expected the end of the line, but found "3"`
+  expect compile_mistake("setting n = 1 / 0") == "this divides by zero"
 }
 
 test "a setting can name a line" {
-  expect complaint("line north; line south; setting usual = north; set usual = south") == "accepted"
+  expect compile_mistake("line north; line south; setting usual = north; set usual = south")
+    == "accepted"
 }
 
 const small_hall = `line a; line b; traveler t { }; traveler u { }; setting most = 90%; `
 
-fn targets_in(text: Str) -> List<Target> { compile([Source { name: "s", text }]).targets }
+fn targets_in(text: Str) -> List<Target> { compiled(text).targets }
 
 test "targets keep their order, and can use what's declared after them" {
   script = `
@@ -143,11 +144,11 @@ test "mistakes in targets" {
     ("within = 1 within 1m", `"within" is a word of the language`),
   )
 
-  expect complaint("{small_hall}target {target}") == message
+  expect compile_mistake("{small_hall}target {target}") == message
 }
 
 test "the words of a target can still be names" {
-  expect complaint(
+  expect compile_mistake(
     each(
       `line in; setting target = 1m; target x = 1 within target in in`,
       `setting in = 1m; line target; target x = 1 within in in target`,
@@ -160,15 +161,12 @@ test "the words of a target can still be names" {
 const gate_hall = `line a; desk booth serves a; desk gate serves a automatic; traveler t { }; `
 
 test "outages go to their own desks, from any file, and can use what's declared after them" {
-  program = compile([
-    Source {
-      name: "a",
-      text: "outage gate from 00:05 to 00:05 + down; outage usual from t1 to t2",
-    },
-    Source { name: "b", text: gate_hall + "desk kiosk serves a automatic; setting down = 1m" },
-    Source { name: "c", text: "setting usual = kiosk; setting t1 = 00:02; setting t2 = 25:00" },
-    Source { name: "d", text: "outage gate from 00:00 to 00:01; set down = 2m" },
-  ])
+  program = compile(sources([
+    "outage gate from 00:05 to 00:05 + down; outage usual from t1 to t2",
+    gate_hall + "desk kiosk serves a automatic; setting down = 1m",
+    "setting usual = kiosk; setting t1 = 00:02; setting t2 = 25:00",
+    "outage gate from 00:00 to 00:01; set down = 2m",
+  ]))
 
   expect program.banks.map(bank => bank.outages) == [
     Outages.new(),
@@ -198,11 +196,11 @@ test "mistakes in outages" {
     ("gate from 07:00 to 08:00 daily", `expected the end of the line, but found "daily"`),
   )
 
-  expect complaint("{gate_hall}outage {outage}") == message
+  expect compile_mistake("{gate_hall}outage {outage}") == message
 }
 
 test "the words of an outage can still be names" {
-  expect complaint(
+  expect compile_mistake(
     each(
       `line to; desk from serves to automatic; outage from from 01:00 to 02:00`,
       `line outage; desk to serves outage automatic; setting from = 01:00; outage to from from to from`,
@@ -228,16 +226,16 @@ test "desks and officers are each refused at the declaration that takes them ove
   // A declaration with no count makes one.
   var all = counts.map(count => count.map(number => Int(number)))
   all.insert(Int(large_at) % (all.size + 1), 100_000 + surplus - all.sum(count => count else 1))
-  var sources: List<Source> = [Source { name: "others", text: "line q; {other_kind}" }]
+  var files: List<Text> = ["line q; {other_kind}"]
   var total = 0, first_over: Int? = none
   for index, count in all {
     total += count else 1
-    if total > 100_000 and first_over is none { first_over = sources.size }
+    if total > 100_000 and first_over is none { first_over = files.size }
     words = count.map(number => "count {number}") else ""
-    sources.push(Source { name: "{index}", text: "{keyword} n{index} {words} {rest}" })
+    files.push("{keyword} n{index} {words} {rest}")
   }
 
-  _ = compile(sources) catch e {
+  _ = compile(sources(files)) catch e {
     expect e.place.source == first_over and e.message.contains(" 100000 {keyword}s")
     return
   }

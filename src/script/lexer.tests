@@ -1,7 +1,7 @@
 fn spellings(text: Str) -> List<Text> { tokenize(text, 0).map(token => token.text) }
 fn first_kind(text: Str) -> Kind { tokenize(text, 0)[0].kind }
 
-fn complaint(text: Str) -> Text {
+fn lexing_mistake(text: Str) -> Text {
   _ = tokenize(text, 0) catch e { return "{e.place.offset}: {e.message}" }
   "none"
 }
@@ -23,7 +23,7 @@ test "comments, and line breaks inside parentheses, are skipped" {
     == ["a", "<=", "f", "(", "1", ",", "2", ")", "\n", "b", ";", "c", ""]
 }
 
-test complaint {
+test lexing_mistake {
   "wait 5min"      => "5: write a duration as 90s, 5m, 2h or 1h30m"
   "1h30"           => "0: write a duration as 90s, 5m, 2h or 1h30m"
   "at 6:60"        => "3: write a time as 06:40 or 06:40:30"
