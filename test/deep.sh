@@ -1,6 +1,7 @@
 #!/bin/sh
 # However long or deep a script is, it's run or refused. It never overflows the stack.
 set -eu
+. "$(dirname "$0")/helpers.sh"
 
 times=1000000
 
@@ -10,12 +11,10 @@ many() { yes -- "$1" | head -n "$times" | tr -d '\n'; }
 # Runs a traveler with the steps on standard input, and checks the exit code and the first line.
 expect_steps() {
   { printf 'flight F at 06:00 { 1 t }; traveler t { '; cat; echo ' }'; } > deep.hall
-  code=0
-  "$PROGRAM" run deep.hall > out 2>&1 || code=$?
-  if [ "$code" != "$1" ] || ! head -n 1 out | grep -qF -- "$2"; then
-    echo "$(head -c 80 deep.hall)...: expected $1 and '$2', but got $code: $(head -c 200 out)"
-    exit 1
-  fi
+  case_name="$(head -c 80 deep.hall)..."
+  expect_exit "$1" run deep.hall
+  cat err out | head -n 1 > first_line
+  expect_text first_line "$2"
 }
 
 too_deep='nested too deeply'

@@ -1,18 +1,17 @@
 #!/bin/sh
 # A day at the limits is run, and a larger one is refused, however large it is.
 set -eu
+. "$(dirname "$0")/helpers.sh"
 
 # Runs the declarations that follow the limit, one to a line. The last has to be refused.
 expect_refusal() {
   limit=$1
   shift
   printf '%s\n' 'line q; traveler t { wait 1m }' "$@" > day.hall
-  code=0
-  "$PROGRAM" run day.hall > out 2> err || code=$?
-  if [ "$code" != 1 ] || [ -s out ] || ! grep -qE "^day.hall:$(($# + 1)):.* $limit " err; then
-    echo "$*: expected exit code 1 and the limit of $limit, but got $code: $(cat err)"
-    exit 1
-  fi
+  case_name=$*
+  expect_exit 1 run day.hall
+  [ ! -s out ] || give_up "expected no output"
+  expect_match err "^day.hall:$(($# + 1)):.* $limit "
 }
 
 expect_refusal 100000 'desk a count 60000 serves q automatic' 'desk b count 40001 serves q automatic'
@@ -31,5 +30,6 @@ desk a count 60000 serves q automatic; desk b count 40000 serves q
 officer team count 99999 at 06:00 { }; officer Ana at 06:00 { }
 flight A at 06:00 { 10 t }; flight B at 07:00 { 999995 t of 2 }
 END
-"$PROGRAM" run day.hall > out
-grep -q '^2000000 arrived = 2000000 left' out
+case_name='a day at the limits'
+expect_exit 0 run day.hall
+expect_match out '^2000000 arrived = 2000000 left'

@@ -1,6 +1,8 @@
 #!/bin/sh
 # A script that comes from a pipe gives the same answers as a file with that text.
 set -eu
+. "$(dirname "$0")/helpers.sh"
+time_limit=20
 
 cat > hall.hall <<'END'
 line q
@@ -26,13 +28,13 @@ Mean of 2 days               one.hall     two.hall
   officer hours on duty           1.0          2.0
   days that met quick               0            0
 END
-cat flights.hall | "$PROGRAM" compare hall.hall /dev/stdin -p one.hall -p two.hall --days 2 > actual
-diff expected actual
+cat flights.hall | expect_exit 0 compare hall.hall /dev/stdin -p one.hall -p two.hall --days 2
+diff expected out
 
 # Prints all that a command says, and its exit code.
 outcome() {
-  code=0
-  timeout 20 "$PROGRAM" "$@" 2>&1 || code=$?
+  run_program "$@"
+  cat out err
   echo "exit code $code"
 }
 
