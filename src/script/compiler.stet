@@ -11,8 +11,9 @@ import /src/program {
   Team,
 }
 import ./cursor { Cursor }
-import ./formulas { Context, Meaning, Names, Parser, Typed, Variables }
+import ./formulas { Context, Parser, Typed }
 import ./lexer { Token }
+import ./scope { Meaning, Scope, Variable }
 import ./source { Mistake, Place, Source }
 
 // Declarations are compiled in this order, so that it doesn't matter which file each is in.
@@ -30,21 +31,13 @@ type Declaration =
   | target
   | outage
 
-const reserved: List<Text> = [
-  "and", "at", "by", "claim", "collect", "do", "else", "enter", "except", "false", "if", "leave",
-  "let", "member", "not", "note", "now", "of", "open", "or", "over", "regroup", "repeat", "retry",
-  "size", "split", "true", "unless", "until", "wait", "while", "within",
-]
-
 // A `set`, with the position of its value's first token.
 type Override { name: Token, value_at: Size }
 
 type Compiler {
   input: Cursor,
-  names: Names = Names(),
+  scope: Scope = Scope.new(),
   program: Program = Program {},
-  variables: Variables = Variables(),
-  locals: List<Text> = [],  // their names, innermost last
   next_slot: Size = 0,
   overrides: List<Override> = [],  // those whose setting hasn't been compiled yet
   routines: List<Routine> = [],
@@ -70,7 +63,7 @@ pub fn compile(sources: [Source]) -> Program {
   // A setting can name a desk, and a desk can use a setting, so the desks get their names first.
   for bank, (_, at) in declarations.filter(((each, _)) => each is :desk) {
     compiler.input.at = at + 1
-    _ = compiler.new_name(:constant(:thing(bank), :desk))
+    _ = compiler.declare_name(:constant(:thing(bank), :desk))
   }
 
   for (declaration, at) in declarations {
@@ -162,7 +155,7 @@ fn Compiler.set(edit self) {
 
 // setting NAME = VALUE
 fn Compiler.setting(edit self) {
-  name = @unused_name()
+  name = @name_to_declare()
   @input.demand("=")
   place = @input.place()
   Typed { expression, value_type, .. } = @any_expression(:fixed)
@@ -176,7 +169,7 @@ fn Compiler.setting(edit self) {
 
   @input.at = end
   @overrides.retain(each => each.name.text != name.text)
-  @names[name.text] = :constant(formula.fixed(value => value), value_type)
+  @scope.declare(name.text, :constant(formula.fixed(value => value), value_type))
 }
 
 // stop at TIME
@@ -189,13 +182,13 @@ fn Compiler.stop(edit self, keyword: Token) {
 
 // area NAME
 fn Compiler.area(edit self) {
-  name = @new_name(:constant(:thing(@program.areas.size), :area))
+  name = @declare_name(:constant(:thing(@program.areas.size), :area))
   @program.areas.push(name.text)
 }
 
 // line NAME
 fn Compiler.line(edit self) {
-  name = @new_name(:constant(:thing(@program.lines.size), :line))
+  name = @declare_name(:constant(:thing(@program.lines.size), :line))
   @program.lines.push(name.text)
 }
 
@@ -236,14 +229,14 @@ fn Compiler.optional_number(edit self, keyword: Str) -> Formula? {
 
 // traveler NAME { STEPS }
 fn Compiler.traveler(edit self) {
-  name = @new_name(:kind(@program.kinds.size))
+  name = @declare_name(:kind(@program.kinds.size))
   entry = @process(:traveler, name.place)
   @program.kinds.push(Kind { name: name.text, entry })
 }
 
 // officer NAME [count COUNT] at TIME { STEPS }
 fn Compiler.officer(edit self) {
-  name = @new_name(:officer)
+  name = @declare_name(:officer)
   count = @how_many(name, :officers, @officers)
   @input.demand("at")
   start = @formula(:time, :timetable)
@@ -254,7 +247,7 @@ fn Compiler.officer(edit self) {
 
 // flight NAME at TIME [over DURATION] [bags after DURATION] { COUNT KIND [of SIZE] ... }
 fn Compiler.flight(edit self) {
-  name = @new_name(:flight)
+  name = @declare_name(:flight)
   @input.demand("at")
   landing = @formula(:time, :timetable)
   unloading = if @input.eat("over") { @formula(:duration, :timetable) } else { none }
@@ -284,7 +277,7 @@ fn Compiler.group(edit self) -> Group {
 fn Compiler.kind(edit self) -> Size {
   name = @input.word("a kind of traveler")
   some(:kind(kind)) =
-    @names.get(name.text) else fail name.mistake("no kind of traveler is named \"{name.text}\"")
+    @scope.meaning(name.text) else fail name.mistake("no kind of traveler is named \"{name.text}\"")
   kind
 }
 
@@ -296,10 +289,8 @@ fn Compiler.kinds(edit self) -> List<Size> {
 }
 
 // target NAME = SHARE [of KIND, ...] within DURATION [in LINE, ...]
-//
-// Neither `target` nor `in` is reserved, since older scripts may use them as names.
 fn Compiler.target(edit self) {
-  name = @new_name(:target)
+  name = @declare_name(:target)
   @input.demand("=")
   share = @formula(:number, :fixed).fixed(value => value.as_share())
   kinds = if @input.eat("of") { @kinds() } else { none }
@@ -310,8 +301,6 @@ fn Compiler.target(edit self) {
 }
 
 // outage DESK from TIME to TIME
-//
-// None of these words is reserved, since older scripts may use them as names.
 fn Compiler.outage(edit self, keyword: Token) {
   desk = @formula(:desk, :fixed)
   bank = desk.fixed(value => value.as_thing())
@@ -333,44 +322,30 @@ fn Compiler.outage(edit self, keyword: Token) {
   @outages.get_or_insert(bank, []).push(Outage { from, to })
 }
 
-fn Compiler.unused_name(edit self) -> Token {
-  name = @unreserved_name()
-  if @names.has(name.text) { fail already_named(name) }
-
+// Reads a declaration's name, and gives it this meaning at once.
+fn Compiler.declare_name(edit self, meaning: Meaning) -> Token {
+  name = @name_to_declare()
+  @scope.declare(name.text, meaning)
   name
 }
 
-// Every constant is declared before any steps are compiled, so the scripts' order can't matter.
-fn Compiler.variable_name(edit self) -> Token {
-  name = @unreserved_name()
-  if @variables.has(name.text) or @names.get(name.text) is some(:constant(_, _)) {
-    fail already_named(name)
-  }
-
-  name
-}
-
-fn already_named(name: Token) -> Mistake {
-  name.mistake("something is already named \"{name.text}\"")
-}
-
-fn Compiler.unreserved_name(edit self) -> Token {
+// Reads a declaration's name, but leaves it without a meaning. A setting or a routine only gets one
+// at its end, so that it can't use itself.
+fn Compiler.name_to_declare(edit self) -> Token {
   name = @input.word("a name")
-  if reserved.has(name.text) {
-    fail name.mistake("\"{name.text}\" is a word of the language")
-  }
-
+  @scope.check_free_to_declare(name)
   name
 }
 
-fn Compiler.new_name(edit self, meaning: Meaning) -> Token {
-  name = @unused_name()
-  @names[name.text] = meaning
+// Reads the name of a new variable or parameter, which `new_variable` brings into scope.
+fn Compiler.name_for_variable(edit self) -> Token {
+  name = @input.word("a name")
+  @scope.check_free_for_variable(name)
   name
 }
 
 fn Compiler.any_expression(edit self, context: Context) -> Typed {
-  Parser { names: @names, variables: @variables, context }.parse(edit @input)
+  Parser { scope: @scope, context }.parse(edit @input)
 }
 
 fn Compiler.formula(edit self, wanted: Type, context: Context) -> Formula {

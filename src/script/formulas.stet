@@ -1,9 +1,10 @@
 // Parses an expression, and checks its names and types.
 import /src/expression/expression { Expression }
 import /src/expression/operation { Input, Operation }
-import /src/expression/value { Type, Value }
+import /src/expression/value { Type }
 import ./cursor { Cursor }
 import ./lexer { Token }
+import ./scope { Scope }
 import ./source { Mistake }
 
 // Working an expression out takes some stack for each operation that's inside another, and in a
@@ -31,15 +32,6 @@ fn rounded_for_clock(take typed: Typed) -> Typed {
 fn rounds_operands(operation: Operation) -> Bool {
   operation.form is :operator and operation is not :multiply | :divide
 }
-
-// What a declared name stands for.
-pub type Meaning = constant(Value, Type) | kind(Size) | routine(Size) | flight | officer | target
-
-pub type Names = Map<Text, Meaning>
-
-// The slot and the type of each variable that's in scope. They're kept apart from the declared
-// names, since a variable can share its name with anything that isn't a value.
-pub type Variables = Map<Text, (Size, Type)>
 
 // Where an expression stands, which decides what it may depend on.
 pub table Context | phrase: Str {
@@ -121,7 +113,7 @@ fn result_type(operation: Operation, operands: [Type]) -> Type? {
   }
 }
 
-pub data Parser { names: read Names, variables: read Variables, context: Context }
+pub data Parser { scope: read Scope, context: Context }
 
 pub fn Parser.parse(self, edit input: Cursor) -> Typed {
   typed = @parse_above(edit input, 0) catch TooDeep(_) {
@@ -184,11 +176,11 @@ fn Parser.parse_named(self, edit input: Cursor) -> Typed {
     return @apply(operation, name, [])
   }
 
-  if @variables.get(name.text) is some((slot, value_type)) {
-    return Typed { expression: :variable(slot), value_type }
+  if @scope.variable(name.text) is some(variable) {
+    return Typed { expression: :variable(variable.slot), value_type: variable.value_type }
   }
 
-  match @names.get(name.text) else fail name.mistake("nothing is named \"{name.text}\"") {
+  match @scope.meaning(name.text) else fail name.mistake("nothing is named \"{name.text}\"") {
     :constant(value, value_type) => Typed { expression: :constant(value), value_type }
     :kind(_) | :routine(_) | :flight | :officer | :target =>
       fail name.mistake("\"{name.text}\" isn't a value")

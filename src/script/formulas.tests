@@ -2,15 +2,16 @@ import random
 import /src/expression/expression { Scene }
 import /src/expression/value { Value }
 import ./lexer
+import ./scope { Variable }
 
 // Returns the expression's type and value, or what's wrong with it.
 fn answer(text: Str, context: Context = :process) -> Text {
-  var names = Names(), variables = Variables()
-  names["patience"] = :constant(:amount(600_000.0), :duration)
-  variables["bags"] = (0, :number)
+  var scope = Scope.new()
+  scope.declare("patience", :constant(:amount(600_000.0), :duration))
+  scope.add_variable("bags", Variable { slot: 0, value_type: :number })
   tokens = lexer.tokenize(text, 0)
   var input = Cursor { tokens }, rng = random.new(1)
-  typed = Parser { names, variables, context }.parse(edit input) catch e { return e.message }
+  typed = Parser { scope, context }.parse(edit input) catch e { return e.message }
   scene = Scene { now: 60_000, variables: [Value.amount(2.0)], size: 4, member: 3 }
   match typed.expression.evaluate(scene, edit rng) {
     :amount(amount) => "{typed.value_type} {amount}"

@@ -4,12 +4,12 @@
 // That lets each keep its variables in slots of its own.
 part of compiler
 
-type Routine { entry: Size, parameters: List<(Size, Type)>, demands: Demands }
+type Routine { entry: Size, parameters: List<Variable>, demands: Demands }
 
 // routine NAME [(NAME: TYPE, ...)] { STEPS }
 fn Compiler.routine(edit self) {
-  name = @unused_name()
-  var parameters = List<(Size, Type)>()
+  name = @name_to_declare()
+  var parameters = List<Variable>()
   if @input.eat("(") {
     while parameters.is_empty() or @input.eat(",") { parameters.push(@parameter()) }
     @input.demand(")")
@@ -19,13 +19,13 @@ fn Compiler.routine(edit self) {
   @demands = Demands {}
   @block()
   @emit(:end_routine, name.place)
-  @forget_locals(0)
-  @names[name.text] = :routine(@routines.size)
+  @scope.keep_first_variables(0)
+  @scope.declare(name.text, :routine(@routines.size))
   @routines.push(Routine { entry, parameters, demands: @demands })
 }
 
-fn Compiler.parameter(edit self) -> (Size, Type) {
-  name = @variable_name()
+fn Compiler.parameter(edit self) -> Variable {
+  name = @name_for_variable()
   @input.demand(":")
   value_type = Type.from_name(@input.peek().text) else {
     known = Type.all.map(each => each.name).join(", ")
@@ -33,13 +33,13 @@ fn Compiler.parameter(edit self) -> (Size, Type) {
   }
 
   _ = @input.next()
-  (@new_local(name, value_type), value_type)
+  @new_variable(name, value_type)
 }
 
 // do NAME [(VALUE, ...)]
 fn Compiler.call(edit self) {
   name = @input.word("a routine")
-  some(:routine(index)) = @names.get(name.text) else fail name.mistake(
+  some(:routine(index)) = @scope.meaning(name.text) else fail name.mistake(
     "no routine is named \"{name.text}\", or it comes after the one that uses it"
   )
 
@@ -48,10 +48,10 @@ fn Compiler.call(edit self) {
   if routine.demands.no_desk { @need_no_desk(name) }
   if routine.demands.whole_family { @need_whole_family(name) }
 
-  for position, (slot, value_type) in routine.parameters {
+  for position, parameter in routine.parameters {
     @input.demand(if position == 0 { "(" } else { "," })
     place = @input.place()
-    @emit(:assign(slot, @expression(value_type)), place)
+    @emit(:assign(parameter.slot, @expression(parameter.value_type)), place)
   }
 
   if not routine.parameters.is_empty() { @input.demand(")") }

@@ -29,18 +29,14 @@ fn Compiler.process(edit self, actor: Actor, place: Place) -> Size {
 }
 
 fn Compiler.block(edit self) {
-  outer_locals = @locals.size
+  outer_variables = @scope.variable_count()
   @input.demand("\{")
   while @input.has_line_in_block() {
     @statement()
     @input.end_line()
   }
 
-  @forget_locals(outer_locals)
-}
-
-fn Compiler.forget_locals(edit self, kept: Size) {
-  for name in @locals.split_off(kept) { _ = @variables.swap_remove(name) }
+  @scope.keep_first_variables(outer_variables)
 }
 
 fn Compiler.block_within(edit self, around: Around) {
@@ -75,18 +71,18 @@ fn Compiler.statement(edit self) {
 
 // let NAME = VALUE
 fn Compiler.variable(edit self, place: Place) {
-  name = @variable_name()
+  name = @name_for_variable()
   @input.demand("=")
   value = @any_expression(:process)
-  slot = @new_local(name, value.value_type)
-  @emit(:assign(slot, value.expression), place)
+  variable = @new_variable(name, value.value_type)
+  @emit(:assign(variable.slot, value.expression), place)
 }
 
 // NAME = VALUE
 fn Compiler.assignment(edit self, name: Token) {
   if not @input.eat("=") { fail name.mistake("\"{name.text}\" isn't a step") }
 
-  (slot, value_type) = @variables.get(name.text)
+  Variable { slot, value_type } = @scope.variable(name.text)
     else fail name.mistake("\"{name.text}\" isn't a variable, which \"let\" makes")
   if @around.split_slot is some(first_own) and slot < first_own {
     fail name.mistake(
@@ -194,11 +190,10 @@ fn Compiler.new_slot(edit self) -> Size {
   @next_slot - 1
 }
 
-fn Compiler.new_local(edit self, name: Token, value_type: Type) -> Size {
-  slot = @new_slot()
-  @variables[name.text] = (slot, value_type)
-  @locals.push(name.text)
-  slot
+fn Compiler.new_variable(edit self, name: Token, value_type: Type) -> Variable {
+  variable = Variable { slot: @new_slot(), value_type }
+  @scope.add_variable(name.text, variable)
+  variable
 }
 
 fn Compiler.here(self) -> Size { @program.code.size }
