@@ -4,6 +4,13 @@ A run reads any number of files as one script, and declarations can be in any or
 or step has a line to itself, or ends with `;`. A line can go on inside parentheses, and `#` begins
 a comment. Names and types are checked before anything runs. examples/ has a whole terminal.
 
+A line ends with LF or CR LF. CR alone doesn't end one, so a file that's saved that way is one long
+line, and is read as empty if it begins with a comment.
+
+A name is made of letters, digits and `_`, and can't begin with a digit. So flight 6E204 needs another
+name, such as `_6E204`. The letters can be from any alphabet, but an accent or a vowel sign that's a
+separate character isn't one. Most words of the language, such as `wait` and `size`, can't be names.
+
 ## Declarations
 
 Parts in [brackets] can be left out.
@@ -38,6 +45,7 @@ target border = 95% of visitor, family within 45m in north, south
   without joining one of those lines.
 - A person is in time if their tries at those lines add up to at most DURATION. But anyone still in
   the hall when the run ends is late, as is anyone who gave up their last try at those lines.
+- Travelers who would come after `stop at` never arrive, so they count toward no target.
 - It's met if at least SHARE are in time, or nobody counts. SHARE runs from 0% to 100%. It's rounded
   to a hundredth of a percent, and then compared exactly.
 - SHARE and DURATION can use settings, but not chance.
@@ -122,6 +130,13 @@ still be in time.
 | `time` | `06:40`, `06:40:30`, or `25:10` for the next day |
 | `test` | `true`, `false`, `size > 2` |
 | `line`, `desk`, `area` | One that's declared |
+
+Times count from the midnight that begins the first day, and don't start again at 24:00. Waiting until
+a time that has passed takes no time at all. So a night shift that starts at 22:00 ends at `30:00`,
+since `06:00` has passed.
+
+A time before that first midnight, such as `00:20 - 30m`, is a mistake, even in `wait until`. If a
+flight that's due at 00:05 may land early, write its time as `24:05`.
 
 The operators are `+ - * /`, `== != < <= > >=`, `and`, `or` and `not`.
 

@@ -62,7 +62,7 @@ LANGUAGE.md gives the language. These are the rest.
 - A number within a trillionth of zero can't be a divisor, or the mean of `about`.
 - Where a duration is a divisor, or is checked for a random draw's range, the error that's ignored is
   a trillionth of an hour. So `uniform((10% + 20%) * 8h, 30% * 8h)` is allowed.
-- A time that has passed means now. A negative duration or count stops the run as a mistake.
+- A `by` whose time has passed means now. A negative duration or count stops the run as a mistake.
 - A mistake about README.md's limits on loops names whoever's turn went over. `wait 0s` doesn't count
   as a wait before a turn.
 - Blocks and parentheses nest up to 200 deep, and a chain such as `a + b + c` up to 1,000 operators.

@@ -55,9 +55,13 @@ Mean of 20 days                fixed.hall     on_call.hall
   officer hours on duty              28.0             36.0
 ```
 
-Duty runs from coming on until going off or the run's end, so it includes breaks and all waiting.
+"gave up on a line" counts each person's every try, so three people who each give up ten times show
+as 30. Duty runs from coming on until going off or the run's end, so it includes breaks and all waiting.
 Time at desks also stops when the run ends, so use `stop at` to compare the cost of whole shifts.
 Each target adds a row, `days that met NAME`, with `-` for a plan that lacks it.
+
+Each plan needs its own `--plan`. A second file after it isn't part of that plan alone, but joins every
+plan, so `--plan plans/*.hall` doesn't do what it seems to.
 
 A plan can also take automatic desks out of service, with an [outage](LANGUAGE.md#outages). This
 shows what 40 minutes without the e-gates does to the same officers' morning:
