@@ -7,9 +7,10 @@ a comment. Names and types are checked before anything runs. examples/ has a who
 A line ends with LF or CR LF. CR alone doesn't end one, so a file that's saved that way is one long
 line, and is read as empty if it begins with a comment.
 
-A name is made of letters, digits and `_`, and can't begin with a digit. So flight 6E204 needs another
-name, such as `_6E204`. The letters can be from any alphabet, but an accent or a vowel sign that's a
-separate character isn't one. Most words of the language, such as `wait` and `size`, can't be names.
+A name is made of letters, digits and `_`, and can't begin with a digit. So flight 6E204 needs
+another name, such as `_6E204`. The letters can be from any alphabet, but an accent or a vowel sign
+that's a separate character isn't one. Most words of the language, such as `wait` and `size`, can't
+be names.
 
 ## Declarations
 
@@ -131,9 +132,9 @@ still be in time.
 | `test` | `true`, `false`, `size > 2` |
 | `line`, `desk`, `area` | One that's declared |
 
-Times count from the midnight that begins the first day, and don't start again at 24:00. Waiting until
-a time that has passed takes no time at all. So a night shift that starts at 22:00 ends at `30:00`,
-since `06:00` has passed.
+Times count from the midnight that begins the first day, and don't start again at 24:00. Waiting
+until a time that has passed takes no time at all. So a night shift that starts at 22:00 ends at
+`30:00`, since `06:00` has passed.
 
 A time before that first midnight, such as `00:20 - 30m`, is a mistake, even in `wait until`. If a
 flight that's due at 00:05 may land early, write its time as `24:05`.

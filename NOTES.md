@@ -16,15 +16,15 @@ None.
    are declared.
 7. A line is first come, first served, and nobody stands in it while one of its desks is free.
 8. Every plan faces the same shared scripts, and so the same flights, families and bags, unless it
-   changes the flights itself or a setting that they use. A script from a pipe gives the same answers
-   as a file with that text, even if the pipe is named twice.
+   changes the flights itself or a setting that they use. A script from a pipe gives the same
+   answers as a file with that text, even if the pipe is named twice.
 9. `shortest` never picks a line with no open desk while a listed line has one.
 10. A day that's over README.md's limits is refused, in no more memory than a day at the limits.
 11. The choice that `search` names cheapest meets every target on enough days, and no choice that
     does so costs less, even where more officers do worse.
 12. Nobody who's still in the hall when the run ends is in time for a target.
-13. `run`, `compare` and `search` agree on whether a target was met. `search` warns of people left in
-    the hall exactly when `compare` would for the choice that it names.
+13. `run`, `compare` and `search` agree on whether a target was met. `search` warns of people left
+    in the hall exactly when `compare` would for the choice that it names.
 14. Reordering files or declarations never changes whether a variable's name is allowed.
 
 ## Other rules
@@ -63,8 +63,8 @@ LANGUAGE.md gives the language. These are the rest.
 - Where a duration is a divisor, or is checked for a random draw's range, the error that's ignored is
   a trillionth of an hour. So `uniform((10% + 20%) * 8h, 30% * 8h)` is allowed.
 - A `by` whose time has passed means now. A negative duration or count stops the run as a mistake.
-- A mistake about README.md's limits on loops names whoever's turn went over. `wait 0s` doesn't count
-  as a wait before a turn.
+- A mistake about README.md's limits on loops names whoever's turn went over. `wait 0s` doesn't
+  count as a wait before a turn.
 - Blocks and parentheses nest up to 200 deep, and a chain such as `a + b + c` up to 1,000 operators.
 - A day's limits count all who are declared, even those who would come after `stop at`. The mistake
   is at the name of the first flight, desk or officer that goes over, in the order of the files.

@@ -27,6 +27,26 @@ test "the example of an outage is the fixed plan in all else" with scenarios {
   })
 }
 
+const small_hall: [u8] = embed "../../examples/small.hall"
+
+test "README.md shows small.hall as it is" {
+  expect readme.utf8_lossy().contains("```\n{small_hall.utf8_lossy()}```")
+}
+
+test "README.md's other commands run, and print what's shown below them" with scenarios {
+  set_time_limit(120s)
+  prefix = "    ../tmp/customs "
+  text = readme.utf8_lossy()
+  commands = text.lines().filter_map(line => line.strip_prefix(prefix))
+  command = each(commands.filter(line => not line.starts_with("search ")))
+  with_examples(() => {
+    result = run_command(command)
+    expect result.exit_code == 0
+    expect text.contains("{command}\n\n```\n{result.stdout}```")
+      == text.contains("{command}\n\n```")
+  })
+}
+
 test "the search in README.md prints what's shown there" with scenarios {
   set_time_limit(120s)
   text = readme.utf8_lossy()
